@@ -1,0 +1,1 @@
+# files: legacy/whole_laps.py

@@ -1,0 +1,35 @@
+// These tests call the real Python.
+import ./helpers { recorded }
+
+test "the fastest splits in a row are added up" {
+  run = recorded([(0, 0), (300, 1000), (580, 2000), (850, 3000), (1170, 4000)])
+  expect fastest(run, 1) == FastestLaps { first_lap: 2, timer_ms: 270_000 }
+  expect fastest(run, 2) == FastestLaps { first_lap: 1, timer_ms: 550_000 }
+  expect fastest(run, 4) == FastestLaps { first_lap: 0, timer_ms: 1_170_000 }
+}
+
+test "part of a lap doesn't count" {
+  expect fastest(recorded([(0, 0), (300, 1000), (400, 1999)]), 2) is none
+  expect fastest(recorded([(0, 0)]), 1) is none
+  expect fastest([], 1) is none
+}
+
+test "a fast kilometer is missed if it lies across a mark" {
+  run = recorded([(0, 0), (150, 500), (350, 1500), (500, 2000)])
+  expect fastest(run, 1) == FastestLaps { first_lap: 0, timer_ms: 250_000 }
+}
+
+test "paused time is left out, but a stop with the timer running isn't" {
+  points = [(0, 0), (150, 500), (210, 500), (360, 1000)]
+  expect fastest(recorded(points, paused: [1]), 1)?.timer_ms == 300_000
+  expect fastest(recorded(points), 1)?.timer_ms == 360_000
+}
+
+test "a jump counts as running" {
+  expect fastest(recorded([(0, 0), (150, 500), (151, 1000)]), 1)?.timer_ms == 151_000
+}
+
+test "laps count from the first sample, and a time is rounded up" {
+  expect fastest(recorded([(50, 400), (1050, 3400)]), 1)
+    == FastestLaps { first_lap: 0, timer_ms: 333_334 }
+}

@@ -1,0 +1,21 @@
+// What a watch records. A *leg* is the way from one sample to the next, and has the first one's
+// index. The pace is taken to be steady within a leg.
+
+pub const mm_per_km = 1_000_000
+
+// These leave room for Unix times and for a faulty odometer. They also let a time that's
+// interpolated at both ends be worked out exactly in an i128.
+pub const max_ms = 10_000_000_000_000
+pub const max_km = 100_000
+
+pub type Ms = Int where 0 <= it <= max_ms
+pub type Mm = Int where 0 <= it <= max_km * mm_per_km
+
+// A named distance. It's whole kilometers, since the older function has no time for any other.
+pub type Km = Int where 1 <= it <= max_km
+
+pub data Sample {
+  ms: Ms,                   // the time on a clock that never pauses
+  mm: Mm,                   // the distance so far
+  is_paused: Bool = false,  // whether the watch's timer is stopped from here to the next sample
+}
