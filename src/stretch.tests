@@ -1,0 +1,94 @@
+import ./helpers { Moves, ShortKm, recorded, recording_of }
+import ./recording { max_km, max_ms }
+
+// The fastest kilometer's start, in meters, and its time.
+fn best_km(points: [(Int, Int)], paused: [Int] = []) -> (Int, Int)? {
+  best = try fastest(recorded(points, paused), 1)
+  (best.start.mm / 1000, best.ms)
+}
+
+test "a stretch can begin between kilometer marks" {
+  expect best_km([(0, 0), (150, 500), (350, 1500), (500, 2000)]) == (500, 200_000)
+}
+
+test "either end is interpolated" {
+  expect best_km([(0, 0), (120, 600), (420, 1600)]) == (0, 240_000)
+  expect best_km([(0, 0), (300, 1000), (420, 1600)]) == (600, 240_000)
+  expect best_km([(0, 0), (1000, 3000)]) == (0, 333_334)
+}
+
+test "a run has to be long enough" {
+  expect best_km([(0, 0), (300, 1000)]) == (0, 300_000)
+  expect best_km([(0, 0), (300, 999)]) is none
+  expect best_km([(0, 0)]) is none
+  expect best_km([]) is none
+}
+
+test "a stop counts within a stretch, paused or not, but not at its ends" {
+  points = [(0, 0), (30, 0), (180, 500), (240, 500), (390, 1000), (500, 1000)]
+  expect best_km(points) == (0, 360_000)
+  expect best_km(points, paused: [2]) == (0, 360_000)
+}
+
+test "a stretch may touch a jump, but not cross it" {
+  expect best_km([(0, 0), (300, 1000), (301, 1400), (580, 2400)]) == (1400, 279_000)
+  expect best_km([(0, 0), (270, 900), (271, 1300), (540, 2200)]) is none
+  expect best_km([(0, 0), (270, 900), (271, 899), (540, 1800)]) is none
+}
+
+test "the largest times and distances don't overflow" {
+  half = Sample { ms: max_ms / 2, mm: max_km * mm_per_km / 2 }
+  end = Sample { ms: max_ms, mm: max_km * mm_per_km }
+  expect fastest([Sample { ms: 0, mm: 0 }, end], max_km)?.ms == max_ms
+  expect fastest([Sample { ms: 0, mm: 0 }, half, end], max_km)?.ms == max_ms
+}
+
+// The model sets off from every 50 m mark, and adds up the time for each 50 m that follows.
+fn slow_best_ms(samples: [Sample], km: Int) -> F64? {
+  var steps = List<F64?>()                 // none stands for a jump
+  var waited = List<F64>(), waiting = 0.0  // the time spent standing before each step
+  for at in 1..samples.size {
+    meters = (samples[at].mm - samples[at - 1].mm) / 1000
+    ms = F64(samples[at].ms - samples[at - 1].ms)
+    if meters == 0 {
+      waiting += ms
+    } else if meters < 0 or F64(meters) > 12.5 * ms / 1000.0 {
+      steps.push(none)
+      waited.push(0.0)
+    } else {
+      for _ in 0..meters / 50 {
+        steps.push(ms / F64(meters / 50))
+        waited.push(replace(edit waiting, 0.0))
+      }
+    }
+  }
+
+  var times = List<F64>()
+  for first in 0..=steps.size - km * 20 {
+    end = first + km * 20
+    running = steps[first..end].filter_map(step => step)
+    if running.size == km * 20 { times.push(running.sum() + waited[first + 1..end].sum()) }
+  }
+
+  times.min_by(time => time)
+}
+
+test "it agrees with trying every start" (moves: Moves, km: ShortKm) {
+  samples = recording_of(moves)
+  match (fastest(samples, km), slow_best_ms(samples, km)) {
+    (some(best), some(ms)) => {
+      // The model's floats are a little inexact, and the real time is rounded up.
+      expect F64(best.ms) == (ms - 0.0001).ceil()
+      expect best.end.mm - best.start.mm == km * 1_000_000
+    }
+    (best, ms) => expect best is none and ms is none
+  }
+}
+
+test "more running never makes the best slower" (moves: Moves, km: ShortKm) {
+  samples = recording_of(moves)
+  for size in 0..samples.size {
+    before = fastest(samples[..size], km) else continue
+    expect fastest(samples[..size + 1], km) is some(after) and after.ms <= before.ms
+  }
+}
