@@ -1,4 +1,6 @@
 // Finds the fastest stretch of a recording, wherever it begins.
+part proofs/stretch
+
 import ./jumps { is_jump }
 import ./recording { Km, Mm, Ms, Sample, mm_per_km }
 
@@ -7,6 +9,45 @@ pub data Point { leg: Size, mm: Mm }
 
 // Part of a recording, with all the time that passed in it, rounded up to a millisecond.
 pub data Stretch { start: Point, end: Point, ms: Ms }
+
+// The point lies on its leg, and the runner moved forward there.
+pub spec fn is_passed(samples: [Sample], point: Point) -> Bool {
+  point.leg + 1 < samples.size
+    and samples[point.leg].mm < samples[point.leg + 1].mm
+    and samples[point.leg].mm <= point.mm <= samples[point.leg + 1].mm
+}
+
+// No leg between these two samples goes backward, or faster than 12.5 mm a millisecond.
+pub spec fn is_runnable(samples: [Sample], from: Int, to: Int) -> Bool {
+  0 <= from and to < samples.size and every leg in from..to {
+    0 <= 2 * (samples[leg + 1].mm - samples[leg].mm) <= 25 * (samples[leg + 1].ms - samples[leg].ms)
+  }
+}
+
+// The two points are exactly `length` apart, with no jump from one to the other.
+pub spec fn is_effort(samples: [Sample], length: Int, start: Point, end: Point) -> Bool {
+  is_passed(samples, start)
+    and is_passed(samples, end)
+    and start.leg <= end.leg
+    and end.mm - start.mm == length
+    and is_runnable(samples, start.leg, end.leg + 1)
+}
+
+// The time from one point to the other, rounded up: all of the clock's time between the starts of
+// their legs, plus the share of the last leg that's inside, less the share of the first that isn't.
+pub spec fn elapsed_ms(samples: [Sample], start: Point, end: Point) -> Int {
+  if not (is_passed(samples, start) and is_passed(samples, end)) { return 0 }
+  (a, b) = (samples[start.leg], samples[start.leg + 1])
+  (c, d) = (samples[end.leg], samples[end.leg + 1])
+  inside = (end.mm - c.mm) * (d.ms - c.ms) * (b.mm - a.mm)
+  outside = (start.mm - a.mm) * (b.ms - a.ms) * (d.mm - c.mm)
+  c.ms - a.ms + (inside - outside).ceil_div((b.mm - a.mm) * (d.mm - c.mm))
+}
+
+pub spec fn is_timed_effort(samples: [Sample], length: Int, stretch: Stretch) -> Bool {
+  is_effort(samples, length, stretch.start, stretch.end)
+    and stretch.ms == elapsed_ms(samples, stretch.start, stretch.end)
+}
 
 // An exact time, in milliseconds.
 data Fraction { numerator: i128, denominator: i128 }
@@ -22,19 +63,38 @@ fn time_at(samples: [Sample], point: Point) -> Fraction {
   }
 }
 
-// Times the way between two points on legs that move forward. It's only rounded once, at the end.
+// Times the way between two points with no jump between them. It's only rounded once, at the end.
 pub fn Stretch.between(samples: [Sample], start: Point, end: Point) -> Stretch {
+  proved require start.mm <= end.mm and is_effort(samples, end.mm - start.mm, start, end)
+  claim result.start == start and result.end == end
+  claim result.ms == elapsed_ms(samples, start, end)
+  claim never panics
+
+  proof speed_is_limited(samples, end.mm - start.mm, start, end)
+  proof ends_within_its_legs(samples, start, end)
   began = time_at(samples, start)
   ended = time_at(samples, end)
   numerator = ended.numerator * began.denominator - began.numerator * ended.denominator
   denominator = began.denominator * ended.denominator
-  Stretch { start, end, ms: Ms((numerator + denominator - 1) / denominator) }
+  ms = (numerator + denominator - 1).floor_div(denominator)
+  prove ms == elapsed_ms(samples, start, end)
+  Stretch { start, end, ms: Ms(ms) }
 }
 
 // Returns the fastest stretch that starts on the leg `first` and ends on the leg `last`. As it
 // slides along them, its time changes at a steady rate, so the fastest is as far as it can go in
 // one direction or the other.
 fn fastest_on_legs(samples: [Sample], length: Mm, first: Size, last: Size) -> Stretch? {
+  proved require first <= last and is_runnable(samples, first, last + 1)
+  proved require samples[last].mm < samples[last + 1].mm
+  claim if result is some(best) { is_timed_effort(samples, length, best) }
+
+  claim every start: Point, end: Point {
+    if start.leg == first and end.leg == last and is_effort(samples, length, start, end) {
+      result is some(best) and best.ms <= elapsed_ms(samples, start, end)
+    }
+  }
+
   earliest = max(samples[first].mm, samples[last].mm - length)
   latest = min(samples[first + 1].mm, samples[last + 1].mm - length)
   if earliest > latest or samples[first].mm == samples[first + 1].mm { return none }
@@ -49,18 +109,46 @@ fn fastest_on_legs(samples: [Sample], length: Mm, first: Size, last: Size) -> St
     Point { leg: first, mm: latest },
     Point { leg: last, mm: latest + length },
   )
+
+  prove every start: Point, end: Point {
+    if start.leg == first and end.leg == last and is_effort(samples, length, start, end) {
+      min(early.ms, late.ms) <= elapsed_ms(samples, start, end)
+    }
+  } by {
+    an_extreme_is_fastest(samples, early, late, start, end)
+  }
+
   if late.ms < early.ms { late } else { early }
 }
 
 // Returns the fastest stretch of exactly `km` that crosses no jump, or none if there isn't one. Of
 // equal times, it returns the first that it finds. The work is linear in the number of samples.
 pub fn fastest(samples: [Sample], km: Km) -> Stretch? {
+  // It covers exactly the distance, crosses no jump, and counts all the time that passed.
+  claim if result is some(best) { is_timed_effort(samples, km * 1_000_000, best) }
+
+  // No other stretch is faster, and there's an answer whenever there's a stretch.
+  claim every start: Point, end: Point {
+    if is_effort(samples, km * 1_000_000, start, end) {
+      result is some(best) and best.ms <= elapsed_ms(samples, start, end)
+    }
+  }
+
+  claim never panics
+  claim terminates
+
+  if samples.is_empty() { return none }
   length = km * mm_per_km
   var best: Stretch? = none
 
   // No leg before this one can start a stretch that ends on `last`, or after it.
   var oldest: Size = 0
   for last in 0..samples.size - 1 {
+    invariant oldest <= last and is_runnable(samples, oldest, last)
+    invariant if best is some(leader) { is_timed_effort(samples, length, leader) }
+    invariant leads(samples, length, best, 0, last)
+    invariant is_out_of_reach(samples, length, oldest, last)
+
     if is_jump(samples[last], samples[last + 1]) {
       oldest = last + 1
       continue
@@ -69,13 +157,66 @@ pub fn fastest(samples: [Sample], km: Km) -> Stretch? {
     // Standing still at either end only adds time.
     if samples[last].mm == samples[last + 1].mm { continue }
 
-    while samples[oldest + 1].mm + length < samples[last].mm { oldest += 1 }
+    while samples[oldest + 1].mm + length < samples[last].mm {
+      invariant oldest <= last and is_runnable(samples, oldest, last + 1)
+      invariant is_out_of_reach(samples, length, oldest, last)
+      decreases last - oldest
+
+      oldest += 1
+    }
+
     for first in oldest..last + 1 {
-      if samples[first].mm + length > samples[last + 1].mm { break }
+      invariant if best is some(leader) { is_timed_effort(samples, length, leader) }
+      invariant leads(samples, length, best, first, last)
+
+      if samples[first].mm + length > samples[last + 1].mm {
+        prove every leg in first..last + 1 { samples[first].mm <= samples[leg].mm } by {
+          runs_forward(samples, first, leg)
+        }
+
+        break
+      }
+
       found = fastest_on_legs(samples, length, first, last) else continue
       if best is not some(leader) or found.ms < leader.ms { best = found }
     }
   }
 
   best
+}
+
+// Adding more running to the end of a recording never makes its best effort slower, or takes it
+// away.
+pub proof fn more_running_is_never_slower(samples: [Sample], size: Size, km: Km) {
+  require size <= samples.size
+  claim if fastest(samples[..size], km) is some(before) {
+    fastest(samples, km) is some(after) and after.ms <= before.ms
+  }
+
+  if fastest(samples[..size], km) is some(before) {
+    prove is_effort(samples, km * 1_000_000, before.start, before.end)
+    prove elapsed_ms(samples, before.start, before.end) == before.ms
+  }
+}
+
+// The clock's time between any two samples inside a best effort is part of it, so no stop is lost.
+pub proof fn no_stop_is_left_out(samples: [Sample], km: Km, from: Size, to: Size) {
+  claim if fastest(samples, km) is some(best) and best.start.leg < from <= to <= best.end.leg {
+    best.ms >= samples[to].ms - samples[from].ms
+  }
+
+  if fastest(samples, km) is some(best) and best.start.leg < from <= to <= best.end.leg {
+    runs_forward(samples, best.start.leg + 1, from)
+    runs_forward(samples, to, best.end.leg)
+    ends_take_time(samples, best.start, best.end)
+  }
+}
+
+// Whatever the watch recorded, nobody is credited with a kilometer in under 80 seconds.
+pub proof fn no_best_is_superhuman(samples: [Sample], km: Km) {
+  claim if fastest(samples, km) is some(best) { best.ms >= km * 80_000 }
+
+  if fastest(samples, km) is some(best) {
+    speed_is_limited(samples, km * 1_000_000, best.start, best.end)
+  }
 }

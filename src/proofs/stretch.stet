@@ -1,0 +1,147 @@
+part of stretch
+
+// Dividing keeps two numbers in order.
+proof fn rounding_keeps_order(low: Int, high: Int, divisor: Int) {
+  require low <= high, divisor > 0
+  claim low.ceil_div(divisor) <= high.ceil_div(divisor)
+}
+
+proof fn rounds_to_at_most(numerator: Int, most: Int, divisor: Int) {
+  require divisor > 0, numerator <= most * divisor
+  claim numerator.ceil_div(divisor) <= most
+}
+
+// `elapsed_ms` divides this, which changes at a steady rate as both ends slide together.
+spec fn shares(samples: [Sample], start: Point, end: Point) -> Int {
+  if not (is_passed(samples, start) and is_passed(samples, end)) { return 0 }
+  (a, b) = (samples[start.leg], samples[start.leg + 1])
+  (c, d) = (samples[end.leg], samples[end.leg + 1])
+  (end.mm - c.mm) * (d.ms - c.ms) * (b.mm - a.mm)
+    - (start.mm - a.mm) * (b.ms - a.ms) * (d.mm - c.mm)
+}
+
+// A stretch that lies between two others on the same legs is no faster than both of them.
+proof fn an_extreme_is_fastest(
+  samples: [Sample],
+  early: Stretch,
+  late: Stretch,
+  start: Point,
+  end: Point,
+) {
+  require is_passed(samples, early.start), is_passed(samples, early.end)
+  require is_passed(samples, late.start), is_passed(samples, late.end)
+  require is_passed(samples, start), is_passed(samples, end)
+  require early.start.leg == start.leg == late.start.leg, early.end.leg == end.leg == late.end.leg
+  require early.start.mm <= start.mm <= late.start.mm
+  require early.end.mm - early.start.mm == end.mm - start.mm == late.end.mm - late.start.mm
+  claim elapsed_ms(samples, early.start, early.end) <= elapsed_ms(samples, start, end)
+    or elapsed_ms(samples, late.start, late.end) <= elapsed_ms(samples, start, end)
+
+  (a, b) = (samples[start.leg], samples[start.leg + 1])
+  (c, d) = (samples[end.leg], samples[end.leg + 1])
+  rate = (d.ms - c.ms) * (b.mm - a.mm) - (b.ms - a.ms) * (d.mm - c.mm)
+  divisor = (b.mm - a.mm) * (d.mm - c.mm)
+  here = shares(samples, start, end)
+  if rate >= 0 {
+    prove here == shares(samples, early.start, early.end) + (start.mm - early.start.mm) * rate
+    mul_nonnegative(start.mm - early.start.mm, rate)
+    rounding_keeps_order(shares(samples, early.start, early.end), here, divisor)
+  } else {
+    prove here == shares(samples, late.start, late.end) + (late.start.mm - start.mm) * -rate
+    mul_nonnegative(late.start.mm - start.mm, -rate)
+    rounding_keeps_order(shares(samples, late.start, late.end), here, divisor)
+  }
+}
+
+// Where there's no jump, neither the distance nor the time goes back, and the speed is limited.
+proof fn runs_forward(samples: [Sample], from: Int, to: Int) {
+  require from <= to, is_runnable(samples, from, to)
+  claim 0 <= 2 * (samples[to].mm - samples[from].mm) <= 25 * (samples[to].ms - samples[from].ms)
+  decreases to - from
+
+  if from < to { runs_forward(samples, from, to - 1) }
+}
+
+// `best` is at least as fast as every effort that ends before the leg `last`, or that ends on it
+// and starts before the leg `first`.
+spec fn leads(samples: [Sample], length: Int, best: Stretch?, first: Int, last: Int) -> Bool {
+  every start: Point, end: Point {
+    if is_effort(samples, length, start, end)
+        and (end.leg < last or (end.leg == last and start.leg < first)) {
+      best is some(leader) and leader.ms <= elapsed_ms(samples, start, end)
+    }
+  }
+}
+
+// Every leg before `oldest` is too far behind the sample `last`, or has a jump between it and
+// there.
+spec fn is_out_of_reach(samples: [Sample], length: Int, oldest: Int, last: Int) -> Bool {
+  every leg in 0..oldest {
+    if leg < last and is_runnable(samples, leg, last) {
+      samples[leg + 1].mm + length < samples[last].mm
+    }
+  }
+}
+
+// If `ms` is enough for `mm`, the same holds of any share of the two.
+proof fn share_takes_time(mm: Int, ms: Int, share: Int, scale: Int) {
+  require 2 * mm <= 25 * ms, share >= 0, scale >= 0
+  claim 2 * (share * mm * scale) <= 25 * (share * ms * scale)
+
+  mul_nonnegative(share, scale)
+  mul_monotonic(2 * mm, 25 * ms, share * scale)
+}
+
+proof fn cancel_divisor(numerator: Int, divisor: Int, whole_ms: Int, mm: Int) {
+  require divisor > 0, 2 * mm * divisor <= 25 * (numerator + whole_ms * divisor)
+  claim 2 * mm <= 25 * (numerator.ceil_div(divisor) + whole_ms)
+
+  rounded = numerator.ceil_div(divisor)
+  prove numerator <= rounded * divisor
+  if 25 * (rounded + whole_ms) < 2 * mm {
+    mul_monotonic(25 * (rounded + whole_ms) + 1, 2 * mm, divisor)
+  }
+}
+
+// The parts of its first and last legs that a stretch covers take as long as the speed limit
+// demands.
+proof fn ends_take_time(samples: [Sample], start: Point, end: Point) {
+  require is_effort(samples, end.mm - start.mm, start, end), start.leg < end.leg
+  claim 2 * (samples[start.leg + 1].mm - start.mm + end.mm - samples[end.leg].mm)
+    <= 25 * (elapsed_ms(samples, start, end) - (samples[end.leg].ms - samples[start.leg + 1].ms))
+
+  (a, b) = (samples[start.leg], samples[start.leg + 1])
+  (c, d) = (samples[end.leg], samples[end.leg + 1])
+  share_takes_time(b.mm - a.mm, b.ms - a.ms, b.mm - start.mm, d.mm - c.mm)
+  share_takes_time(d.mm - c.mm, d.ms - c.ms, end.mm - c.mm, b.mm - a.mm)
+  divisor = (b.mm - a.mm) * (d.mm - c.mm)
+  cancel_divisor(shares(samples, start, end), divisor, b.ms - a.ms, b.mm - start.mm + end.mm - c.mm)
+}
+
+proof fn speed_is_limited(samples: [Sample], length: Int, start: Point, end: Point) {
+  require length >= 0, is_effort(samples, length, start, end)
+  claim 25 * elapsed_ms(samples, start, end) >= 2 * length
+
+  if start.leg < end.leg {
+    runs_forward(samples, start.leg + 1, end.leg)
+    ends_take_time(samples, start, end)
+  } else {
+    (a, b) = (samples[start.leg], samples[start.leg + 1])
+    share_takes_time(b.mm - a.mm, b.ms - a.ms, length, b.mm - a.mm)
+    cancel_divisor(shares(samples, start, end), (b.mm - a.mm) * (b.mm - a.mm), 0, length)
+  }
+}
+
+proof fn ends_within_its_legs(samples: [Sample], start: Point, end: Point) {
+  require is_effort(samples, end.mm - start.mm, start, end)
+  claim elapsed_ms(samples, start, end) <= samples[end.leg + 1].ms - samples[start.leg].ms
+
+  (a, b) = (samples[start.leg], samples[start.leg + 1])
+  (c, d) = (samples[end.leg], samples[end.leg + 1])
+  divisor = (b.mm - a.mm) * (d.mm - c.mm)
+  prove a.ms <= b.ms and c.ms <= d.ms
+  prove (start.mm - a.mm) * (b.ms - a.ms) * (d.mm - c.mm) >= 0
+  mul_monotonic(end.mm - c.mm, d.mm - c.mm, (d.ms - c.ms) * (b.mm - a.mm))
+  prove shares(samples, start, end) <= (d.ms - c.ms) * divisor
+  rounds_to_at_most(shares(samples, start, end), d.ms - c.ms, divisor)
+}
