@@ -1,0 +1,85 @@
+// The club's members and their runs, and the CSV that they're kept in, with a row for each sample.
+import csv
+import unicode
+import ./recording { Mm, Ms, Sample }
+
+pub data Run { name: Text, samples: List<Sample> = [] }
+pub data Member { name: Text, runs: List<Run> = [] }
+
+pub table Problem | message: LogLine {
+  missing_column  | "the header needs the columns member, run, seconds and meters"
+  unknown_column  | "the only columns are member, run, seconds, meters and paused"
+  blank_name      | "the member and the run both need a name"
+  bad_seconds     | "seconds has to be a number from 0 to 10,000,000,000"
+  bad_meters      | "meters has to be a number from 0 to 100,000,000"
+  bad_paused      | "paused has to be yes, no or empty"
+  time_goes_back  | "this sample is earlier than the run's previous one"
+}
+
+pub data BadLine { line: Size, problem: Problem }
+
+const required_columns: List<Text> = ["member", "run", "seconds", "meters"]
+const columns: List<Text> = required_columns + ["paused"]
+
+type Thousandths = Decimal(3)
+
+// Watches write more places than they measure, so a number is rounded to the nearest thousandth.
+fn parse_thousandths(cell: Str) -> Int? {
+  number = try cell.to_float()
+  Thousandths.from_float(number, :half_even)?.units
+}
+
+fn cell(rows: csv.Reader, column: Str) -> Str { (rows.get(column) else "").trim() }
+
+fn parse_sample(rows: csv.Reader) -> Sample {
+  ms = parse_thousandths(cell(rows, "seconds")) else fail Problem.bad_seconds
+  mm = parse_thousandths(cell(rows, "meters")) else fail Problem.bad_meters
+  Sample {
+    ms: Ms.of(ms) else fail Problem.bad_seconds,
+    mm: Mm.of(mm) else fail Problem.bad_meters,
+    is_paused: match cell(rows, "paused") {
+      "yes" => true
+      "no" | "" => false
+      else => fail Problem.bad_paused
+    },
+  }
+}
+
+// A member as the file is read. Members and runs are both found by `unicode.name_key`.
+type Entry { name: Text, runs: Map<Text, Run> = Map() }
+
+fn add_row(edit entries: Map<Text, Entry>, rows: csv.Reader) {
+  member_name = unicode.trim(cell(rows, "member"))
+  run_name = unicode.trim(cell(rows, "run"))
+  if member_name.is_empty() or run_name.is_empty() { fail Problem.blank_name }
+  sample = parse_sample(rows)
+
+  edit entry = entries.get_or_insert(unicode.name_key(member_name), Entry { name: member_name })
+  edit run = entry.runs.get_or_insert(unicode.name_key(run_name), Run { name: run_name })
+  if run.samples.last() is some(previous) and sample.ms < previous.ms {
+    fail Problem.time_goes_back
+  }
+
+  run.samples.push(sample)
+}
+
+// Members and their runs come in the order that the file first names them.
+pub fn parse(text: Str) -> List<Member> {
+  var rows = csv.named_reader(text, ',')
+  rows.rename_columns(name => name.trim().lower_ascii())
+  if not required_columns.all(name => rows.names.has(name)) {
+    fail BadLine { line: rows.line, problem: :missing_column }
+  }
+
+  // Otherwise a misspelled `paused` would go unnoticed, and change every old best.
+  if not rows.names.all(name => columns.has(name)) {
+    fail BadLine { line: rows.line, problem: :unknown_column }
+  }
+
+  var entries = Map<Text, Entry>()
+  while rows.next() {
+    add_row(edit entries, rows) catch problem { fail BadLine { line: rows.line, problem } }
+  }
+
+  entries.map((_, entry) => Member { name: entry.name, runs: entry.runs.values() })
+}

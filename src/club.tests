@@ -1,0 +1,66 @@
+import ./helpers { recorded }
+
+const header = "member,run,seconds,meters,paused\n"
+
+test "rows are grouped by member and run, however the names are typed" {
+  text = header + "Ann,Park,0,0,\nBen,Park,0,0,no\nann ,park,60,200,yes\nAnn,Hill,5,10,\n"
+  expect parse(text) == [
+    Member {
+      name: "Ann",
+      runs: [
+        Run { name: "Park", samples: recorded([(0, 0), (60, 200)], paused: [1]) },
+        Run { name: "Hill", samples: recorded([(5, 10)]) },
+      ],
+    },
+    Member { name: "Ben", runs: [Run { name: "Park", samples: recorded([(0, 0)]) }] },
+  ]
+}
+
+test "columns come in any order, paused is optional, and numbers are rounded" {
+  members = parse("Meters, seconds,run,member\r\n2.71828, 1799999999.25,Park,Ann\r\n")
+  expect members[0].runs[0].samples == [Sample { ms: 1_799_999_999_250, mm: 2718 }]
+}
+
+test "a header alone is an empty club" { expect parse(header).is_empty() }
+
+test "a wrong header is refused" {
+  expect parse("") fails BadLine { line: 1, problem: :missing_column }
+  expect parse("member,run,seconds\n") fails BadLine { line: 1, problem: :missing_column }
+  expect parse("member,run,seconds,meters,pause\n") fails BadLine {
+    line: 1,
+    problem: :unknown_column,
+  }
+
+  expect parse("member,run,seconds,meters,Meters\n") fails csv.ParseError {
+    kind: :duplicate_column,
+    ..,
+  }
+}
+
+fn problem_in(row: Str) -> Problem? {
+  _ = parse("{header}Ann,Park,10,50,\n{row}\n") catch BadLine { line: 3, problem } {
+    return problem
+  }
+
+  none
+}
+
+test "a wrong row is refused with its line" {
+  not_a_number = each("", "fast", "-1", "NaN", "inf", "1e300")
+  expect problem_in("Ann,Park,{not_a_number},60,") == :bad_seconds
+  expect problem_in("Ann,Park,20,{not_a_number},") == :bad_meters
+  expect problem_in(each(" ,Park,20,60,", "Ann,,20,60,")) == :blank_name
+  expect problem_in("Ann,Park,20,60,maybe") == :bad_paused
+  expect problem_in("Ann,Park,9.999,60,") == :time_goes_back
+  expect problem_in("Ann,Park,20") fails csv.ParseError { line: 3, kind: :wrong_cell_count }
+}
+
+test "the limits are as the messages say" {
+  expect problem_in("Ann,Park,10000000000,100000000,") is none
+  expect problem_in("Ann,Park,10000000000.001,60,") == :bad_seconds
+  expect problem_in("Ann,Park,20,100000000.001,") == :bad_meters
+}
+
+test "a jump is kept, for the search to reject" {
+  expect problem_in(each("Ann,Park,10,9000,", "Ann,Park,11,0,")) is none
+}
