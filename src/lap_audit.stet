@@ -1,0 +1,62 @@
+// Finds what really happened in the laps that the older function chose. Nothing is proved about
+// Python, so its answer is also checked against the recording here.
+import ./jumps { is_jump }
+import ./laps { FastestLaps }
+import ./recording { Km, Mm, Sample, mm_per_km }
+import ./stretch { Point, Stretch }
+
+pub type Audit =
+  | crossed_jump(from: Sample, to: Sample)  // the first one, if there are several
+  | took(ms: Int)                           // their time with the pauses put back
+
+// The laps aren't in the recording, or can't have taken that time.
+pub data WrongLaps {}
+
+fn first_to_reach(samples: [Sample], mm: Int) -> Size {
+  samples.find_where(sample => sample.mm >= mm) else fail WrongLaps {}
+}
+
+// Adds up the legs of these samples on which the timer was, or wasn't, paused.
+fn total_ms(samples: [Sample], is_paused: Bool) -> Int {
+  claim if stretch.is_runnable(samples, 0, samples.size - 1) { result >= 0 }
+
+  var total = 0
+  for at in 1..samples.size {
+    if samples[at - 1].is_paused == is_paused { total += samples[at].ms - samples[at - 1].ms }
+  }
+
+  total
+}
+
+pub fn audit(samples: [Sample], km: Km, found: FastestLaps) -> Audit {
+  // Laps with no jump are a stretch too, so the fastest stretch is never slower than they were.
+  claim if succeeds and result is :took(ms) {
+    found.timer_ms <= ms and stretch.fastest(samples, km) is some(best) and best.ms <= ms
+  }
+
+  origin = samples.first() else fail WrongLaps {}
+  start_mm = origin.mm + Int(found.first_lap) * mm_per_km
+  end_mm = start_mm + km * mm_per_km
+
+  // A lap begins as soon as its mark is reached, which may be at a sample or partway along a leg.
+  arrival = first_to_reach(samples, start_mm)
+  first = if samples[arrival].mm == start_mm { arrival } else { arrival - 1 }
+  departure = first_to_reach(samples, start_mm + 1) - 1
+  last = first_to_reach(samples, end_mm) - 1
+  for leg in first..last + 1 {
+    if is_jump(samples[leg], samples[leg + 1]) {
+      return :crossed_jump(samples[leg], samples[leg + 1])
+    }
+  }
+
+  // A wait at the first mark is part of the laps only while the timer runs. A pause there is no
+  // part of the effort, so it isn't put back.
+  waited_ms = total_ms(samples[first..departure + 1], is_paused: false)
+  start = Point { leg: departure, mm: Mm(start_mm) }
+  end = Point { leg: last, mm: Mm(end_mm) }
+  ms = waited_ms + Stretch.between(samples, start, end).ms
+
+  most_paused_ms = total_ms(samples[departure..last + 2], is_paused: true)
+  if not (ms - most_paused_ms <= found.timer_ms <= ms) { fail WrongLaps {} }
+  :took(ms)
+}

@@ -1,0 +1,44 @@
+import ./helpers { Moves, ShortKm, recorded, recording_of }
+
+fn audit_km(samples: [Sample]) -> Audit {
+  audit(samples, 1, laps.fastest(samples, 1) else panic("the run has a whole lap"))
+}
+
+test "a pause is put back" {
+  expect audit_km(recorded([(0, 0), (150, 500), (210, 500), (360, 1000)], paused: [1]))
+    == :took(360_000)
+}
+
+test "a wait at the first mark only counts while the timer runs" {
+  points = [(0, 0), (400, 1000), (420, 1000), (480, 1000), (780, 2000)]
+  expect audit_km(recorded(points)) == :took(380_000)
+  expect audit_km(recorded(points, paused: [2])) == :took(320_000)
+}
+
+test "a jump in the laps is found, even if they only have part of it" {
+  inside = recorded([(0, 0), (150, 500), (151, 900), (181, 1000)])
+  expect audit_km(inside) == :crossed_jump(inside[1], inside[2])
+  at_start = recorded([(0, 0), (400, 900), (401, 1300), (600, 2000)])
+  expect audit_km(at_start) == :crossed_jump(at_start[1], at_start[2])
+}
+
+test "a jump that only touches the laps isn't blamed" {
+  run = recorded([(0, 0), (400, 900), (401, 1000), (700, 2000), (701, 2500)])
+  expect audit_km(run) == :took(299_000)
+}
+
+test "an answer that doesn't fit the recording is refused" {
+  run = recorded([(0, 0), (150, 500), (210, 500), (360, 1000)], paused: [1])
+  expect audit(run, 1, FastestLaps { first_lap: 1, timer_ms: 300_000 }) fails WrongLaps {}
+  expect audit(run, 1, FastestLaps { first_lap: 0, timer_ms: 299_999 }) fails WrongLaps {}
+  expect audit(run, 1, FastestLaps { first_lap: 0, timer_ms: 360_001 }) fails WrongLaps {}
+  expect audit([], 1, FastestLaps { first_lap: 0, timer_ms: 0 }) fails WrongLaps {}
+}
+
+test "Python's own answers pass, and only a pause adds time" (moves: Moves, km: ShortKm) {
+  samples = recording_of(moves)
+  found = laps.fastest(samples, km) else return
+  if audit(samples, km, found) is :took(ms) and not samples.any(sample => sample.is_paused) {
+    expect ms == found.timer_ms
+  }
+}
