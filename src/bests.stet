@@ -1,0 +1,97 @@
+// A member's personal best at one distance, by whole laps and by the fastest stretch, and why the
+// two differ.
+import ./club { Run }
+import ./lap_audit
+import ./laps { FastestLaps }
+import ./recording { Km, Sample }
+import ./stretch { Point, Stretch, elapsed_ms, is_effort, is_timed_effort }
+import ./timing { Seconds, official }
+
+// `run` is a position in the member's runs. Of equal times, the earlier run's is kept.
+pub data LapBest { run: Size, laps: FastestLaps }
+pub data StretchBest { run: Size, stretch: Stretch }
+
+pub fn LapBest.time(self) -> Seconds { official(@laps.timer_ms) }
+pub fn StretchBest.time(self) -> Seconds { official(@stretch.ms) }
+
+pub type Reason =
+  | no_whole_laps
+  | crossed_jump(from: Sample, to: Sample)
+  | retimed(paused: Seconds, gained: Seconds)  // what the laps left out, and what a new start saves
+
+pub data Bests { by_laps: LapBest?, by_stretch: StretchBest?, reason: Reason }
+
+fn best_laps(runs: [Run], km: Km) -> LapBest? {
+  var best: LapBest? = none
+  for at, run in runs {
+    found = laps.fastest(run.samples, km) else continue
+    if best is not some(leader) or found.timer_ms < leader.laps.timer_ms {
+      best = LapBest { run: at, laps: found }
+    }
+  }
+
+  best
+}
+
+// `best` is a true effort in one of the runs, and no effort in any of them is faster.
+pub spec fn is_personal_best(runs: [Run], km: Int, best: StretchBest?) -> Bool {
+  is_from(runs, km, best) and every at in 0..runs.size { beats(runs[at], km, best) }
+}
+
+spec fn is_from(runs: [Run], km: Int, best: StretchBest?) -> Bool {
+  if best is some(found) {
+    found.run < runs.size
+      and is_timed_effort(runs[found.run].samples, km * 1_000_000, found.stretch)
+  }
+}
+
+spec fn beats(run: Run, km: Int, best: StretchBest?) -> Bool {
+  every start: Point, end: Point {
+    if is_effort(run.samples, km * 1_000_000, start, end) {
+      best is some(found) and found.stretch.ms <= elapsed_ms(run.samples, start, end)
+    }
+  }
+}
+
+fn best_stretch(runs: [Run], km: Km) -> StretchBest? {
+  claim is_personal_best(runs, km, result)
+
+  var best: StretchBest? = none
+  for at, run in runs {
+    invariant is_from(runs, km, best) and every done in 0..at { beats(runs[done], km, best) }
+
+    found = stretch.fastest(run.samples, km) else continue
+    if best is not some(leader) or found.ms < leader.stretch.ms {
+      best = StretchBest { run: at, stretch: found }
+    }
+  }
+
+  best
+}
+
+pub fn compare(runs: [Run], km: Km) -> Bests {
+  claim if succeeds { is_personal_best(runs, km, result.by_stretch) }
+
+  // The reason accounts for the whole change. A pause never saves time, and a new start never costs
+  // any.
+  claim if succeeds and result.reason is :retimed(paused, gained) {
+    result.by_laps is some(before)
+      and result.by_stretch is some(after)
+      and before.time() + paused - gained == after.time()
+      and paused >= 0
+      and gained >= 0
+  }
+
+  by_stretch = best_stretch(runs, km)
+  by_laps = best_laps(runs, km)
+    else return Bests { by_laps: none, by_stretch, reason: :no_whole_laps }
+  reason: Reason = match lap_audit.audit(runs[by_laps.run].samples, km, by_laps.laps) {
+    :crossed_jump(from, to) => :crossed_jump(from, to)
+    :took(ms) => {
+      after = by_stretch else panic("laps that cross no jump are a stretch")
+      :retimed(official(ms) - by_laps.time(), official(ms) - after.time())
+    }
+  }
+
+  Bests { by_laps, by_stretch, reason }
+}

@@ -1,0 +1,65 @@
+import ./helpers { Moves, ShortKm, recorded, recording_of }
+
+fn run(points: [(Int, Int)], paused: [Int] = []) -> Run {
+  Run { name: "Park", samples: recorded(points, paused) }
+}
+
+test "an even run has the same best both ways" {
+  expect compare([run([(0, 0), (1000, 3000)])], 2).reason == :retimed(0, 0)
+}
+
+test "a start between the marks gains time" {
+  bests = compare([run([(0, 0), (150, 500), (350, 1500), (500, 2000)])], 1)
+  expect bests.by_laps?.time() == 250.0 and bests.by_stretch?.time() == 200.0
+  expect bests.reason == :retimed(0, 50.0)
+}
+
+test "a pause can move the best to another run" {
+  with_pause = run([(0, 0), (120, 500), (180, 500), (300, 1000)], paused: [1])
+  bests = compare([with_pause, run([(0, 0), (280, 1000)])], 1)
+  expect bests.by_laps?.run == 0 and bests.by_stretch?.run == 1
+  expect bests.reason == :retimed(60.0, 20.0)
+}
+
+test "a jump can take a best away" {
+  jumpy = run([(0, 0), (150, 500), (151, 1000)])
+  bests = compare([jumpy], 1)
+  expect bests.by_stretch is none
+  expect bests.reason == :crossed_jump(jumpy.samples[1], jumpy.samples[2])
+}
+
+test "a distance that resets leaves a stretch, but no whole lap" {
+  bests = compare([run([(0, 800), (1, 0), (301, 1000)])], 1)
+  expect bests.by_stretch?.time() == 300.0 and bests.reason == :no_whole_laps
+}
+
+test "two short runs aren't joined" {
+  short = run([(0, 0), (200, 600)])
+  expect compare([short, short], 1)
+    == Bests { by_laps: none, by_stretch: none, reason: :no_whole_laps }
+}
+
+test "of equal runs, the earlier is kept" {
+  even = run([(0, 0), (300, 1000)])
+  bests = compare([even, even], 1)
+  expect bests.by_laps?.run == 0 and bests.by_stretch?.run == 0
+}
+
+test "only what's in the recording is blamed" (first: Moves, second: Moves, km: ShortKm) {
+  runs = [first, second].map(moves => Run { name: "Park", samples: recording_of(moves) })
+  bests = compare(runs, km)
+  before = bests.by_laps else return
+  samples = runs[before.run].samples
+  expect runs.all(
+    other => laps.fastest(other.samples, km) is not some(found)
+      or found.timer_ms >= before.laps.timer_ms
+  )
+  match bests.reason {
+    :no_whole_laps => panic("there are whole laps")
+    :retimed(paused, _) => expect paused == 0 or samples.any(sample => sample.is_paused)
+    :crossed_jump(from, to) => {
+      expect samples.has(from) and samples.has(to)
+      expect to.mm < from.mm or F64(to.mm - from.mm) > 12.5 * F64(to.ms - from.ms)
+    }
+  }
+}
