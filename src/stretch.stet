@@ -63,6 +63,12 @@ fn time_at(samples: [Sample], point: Point) -> Fraction {
   }
 }
 
+// How long the recording had been going when the stretch began, rounded down.
+pub fn Stretch.began_ms(self, samples: [Sample]) -> Int {
+  began = time_at(samples, @start)
+  Int(began.numerator / began.denominator) - samples[0].ms
+}
+
 // Times the way between two points with no jump between them. It's only rounded once, at the end.
 pub fn Stretch.between(samples: [Sample], start: Point, end: Point) -> Stretch {
   proved require start.mm <= end.mm and is_effort(samples, end.mm - start.mm, start, end)

@@ -17,6 +17,13 @@ test "either end is interpolated" {
   expect best_km([(0, 0), (1000, 3000)]) == (0, 333_334)
 }
 
+test "the start's time counts from the first sample, and comes after any wait" {
+  run = recorded([(50, 0), (350, 1000), (470, 1600)])
+  expect fastest(run, 1)?.began_ms(run) == 180_000
+  waited = recorded([(50, 0), (80, 0), (380, 1000)])
+  expect fastest(waited, 1)?.began_ms(waited) == 30_000
+}
+
 test "a run has to be long enough" {
   expect best_km([(0, 0), (300, 1000)]) == (0, 300_000)
   expect best_km([(0, 0), (300, 999)]) is none

@@ -1,0 +1,128 @@
+// Writes the comparison at one distance: a table of the members' bests, and then the record.
+import printf
+import unicode
+import ./bests { Bests }
+import ./club { Member }
+import ./recording { Mm, Sample }
+import ./records { Record, Standings }
+import ./timing { Seconds, clock, official, signed }
+
+type Thousandths = Decimal(3)
+
+fn kilometers(mm: Mm) -> Text { "{Thousandths.units(mm / 1000)} km" }
+
+fn exactly(thousandths: Int) -> Text {
+  "{Thousandths.units(thousandths).text().without_trailing_zeros()}"
+}
+
+fn time_or_dash(time: Seconds?) -> Text {
+  if time is some(known) { clock(known) } else { "-" }
+}
+
+// Where the member's fastest stretch began.
+fn beginning(member: Member, best: Bests) -> Text {
+  found = best.by_stretch else return "-"
+  run = member.runs[found.run]
+  time = official(found.stretch.began_ms(run.samples))
+  "{kilometers(found.stretch.start.mm)}, {clock(time)} into {run.name}"
+}
+
+fn jump(from: Sample, to: Sample) -> Text {
+  manner = if to.mm < from.mm { "backward" } else { "in {exactly(to.ms - from.ms)} s" }
+  "a jump of {exactly((to.mm - from.mm).abs())} m {manner} at {kilometers(from.mm)}"
+}
+
+// Why the member's time is different, or that it isn't.
+fn explanation(member: Member, best: Bests) -> Text {
+  before = best.by_laps else return "no run has enough whole laps"
+  run = member.runs[before.run].name
+  match best.reason {
+    :no_whole_laps => panic("there's a best by laps")
+    :crossed_jump(from, to) => "the laps in {run} crossed {jump(from, to)}"
+    :retimed(paused, gained) => {
+      var causes = List<Text>()
+      if paused > 0 {
+        causes.push("the laps in {run} left out {clock(paused)} of pauses")
+      }
+
+      if gained > 0 {
+        choice = if best.by_stretch?.run == before.run { "start" } else { "run" }
+        causes.push("another {choice} saves {clock(gained)}")
+      }
+
+      if causes.is_empty() { "no change" } else { causes.join(", but ") }
+    }
+  }
+}
+
+fn bests_table(members: [Member], standings: Standings) -> Text {
+  var rows: List<List<Text>> = [["Member", "Laps", "Stretch", "Change", "Stretch began", "Why"]]
+  for at, best in standings.bests {
+    (before, after) = (best.by_laps?.time(), best.by_stretch?.time())
+    if before is none and after is none { continue }
+    change = if (before, after) is (some(was), some(now)) { signed(now - was) } else { "-" }
+    rows.push([
+      members[at].name,
+      time_or_dash(before),
+      time_or_dash(after),
+      change,
+      beginning(members[at], best),
+      explanation(members[at], best),
+    ])
+  }
+
+  unicode.format_table(rows, [:left, :right, :right, :right])
+}
+
+fn holders(members: [Member], record: Record) -> Text {
+  "{record.holders.map(at => members[at].name).join(" and ")} ({clock(record.time)})"
+}
+
+fn verdict(members: [Member], standings: Standings) -> Text {
+  match (standings.by_laps, standings.by_stretch) {
+    (none, none) => "Nobody has run this far."
+    (none, some(after)) => "The record is set for the first time, by {holders(members, after)}."
+    (some(before), none) =>
+      "The record is taken from {holders(members, before)}, and nobody holds it."
+    (some(before), some(after)) if before.holders == after.holders =>
+      "The record stays with {holders(members, after)}."
+    (some(before), some(after)) =>
+      "The record changes hands, from {holders(members, before)} to {holders(members, after)}."
+  }
+}
+
+fn holds(record: Record?, member: Size) -> Bool {
+  record is some(held) and held.holders.has(member)
+}
+
+// Says what happened to each member who held the record or holds it now.
+fn record_story(members: [Member], standings: Standings) -> List<Text> {
+  var lines: List<Text> = [verdict(members, standings)]
+  for at, best in standings.bests {
+    member = members[at]
+    is_holder = holds(standings.by_stretch, at)
+    if not is_holder and not holds(standings.by_laps, at) { continue }
+
+    times = "{time_or_dash(best.by_laps?.time())} to {time_or_dash(best.by_stretch?.time())}"
+    lines.push("  {member.name}, {times}: {explanation(member, best)}.")
+    if is_holder {
+      lines.push("    The winning stretch began at {beginning(member, best)}.")
+    }
+  }
+
+  lines
+}
+
+pub fn section(members: [Member], standings: Standings) -> Text {
+  var text = "{standings.km} km\n"
+  if standings.by_laps is not none or standings.by_stretch is not none {
+    text.add("{bests_table(members, standings)}\n")
+  }
+
+  // Names come from the file, so they mustn't be able to start a line or steer the terminal.
+  for line in record_story(members, standings) {
+    text.add("{printf.replace_control_chars(line)}\n")
+  }
+
+  text
+}

@@ -1,0 +1,60 @@
+import ./club { Run }
+import ./helpers { recorded }
+
+fn member(name: Str, points: [(Int, Int)], paused: [Int] = []) -> Member {
+  Member { name, runs: [Run { name: "Park", samples: recorded(points, paused) }] }
+}
+
+fn lines(members: [Member]) -> List<Text> {
+  section(members, Standings.of(members, 1)).lines().map(line => "{line}")
+}
+
+fn why(runner: Member) -> Text { explanation(runner, bests.compare(runner.runs, 1)) }
+
+test "a record that changes hands says where and why" {
+  ann = member("Ann", [(0, 0), (120, 500), (180, 500), (300, 1000)], paused: [1])
+  ben = member("Ben", [(0, 0), (160, 500), (390, 1500), (550, 2000)])
+  too_short = member("Cy", [(0, 0), (100, 400)])
+  expect lines([ann, ben, too_short]) == [
+    "1 km",
+    "Member    Laps  Stretch   Change  Stretch began               Why",
+    "Ann     4:00.0   5:00.0  +1:00.0  0.000 km, 0:00.0 into Park  the laps in Park left out 1:00.0 of pauses",
+    "Ben     4:35.0   3:50.0  -0:45.0  0.500 km, 2:40.0 into Park  another start saves 0:45.0",
+    "",
+    "The record changes hands, from Ann (4:00.0) to Ben (3:50.0).",
+    "  Ann, 4:00.0 to 5:00.0: the laps in Park left out 1:00.0 of pauses.",
+    "  Ben, 4:35.0 to 3:50.0: another start saves 0:45.0.",
+    "    The winning stretch began at 0.500 km, 2:40.0 into Park.",
+  ]
+}
+
+test "a record can stay, be shared, lapse or be new" {
+  even = member("Ann", [(0, 0), (300, 1000)])
+  late = member("Ben", [(0, 0), (200, 500), (500, 1500)])
+  jumpy = member("Cy", [(0, 0), (150, 500), (151, 1000)])
+  reset = member("Di", [(0, 800), (1, 0), (301, 1000)])
+  expect lines([even]).has("The record stays with Ann (5:00.0).")
+  expect lines([even, late])
+    .has("The record changes hands, from Ann (5:00.0) to Ann and Ben (5:00.0).")
+  expect lines([jumpy]).has("The record is taken from Cy (2:31.0), and nobody holds it.")
+  expect lines([reset]).has("The record is set for the first time, by Di (5:00.0).")
+  expect lines([]) == ["1 km", "Nobody has run this far."]
+}
+
+test "each reason is put in words" {
+  expect why(member("Ann", [(0, 0), (300, 1000)])) == "no change"
+  expect why(member("Ann", [(0, 800), (1, 0), (301, 1000)])) == "no run has enough whole laps"
+  expect why(member("Ann", [(0, 0), (150, 500), (151, 1000)]))
+    == "the laps in Park crossed a jump of 500 m in 1 s at 0.500 km"
+  expect why(member("Ann", [(0, 0), (150, 500), (151, 490), (300, 1000)]))
+    == "the laps in Park crossed a jump of 10 m backward at 0.500 km"
+
+  var ann = member("Ann", [(0, 0), (120, 500), (180, 500), (300, 1000)], paused: [1])
+  ann.runs.push(Run { name: "Hill", samples: recorded([(0, 0), (280, 1000)]) })
+  expect why(ann) == "the laps in Park left out 1:00.0 of pauses, but another run saves 0:20.0"
+}
+
+test "a name can't forge a line" {
+  written = lines([member("Ann\nThe record\u{1b}[2J", [(0, 0), (300, 1000)])])
+  expect written.size == 7 and not written.any(line => line.contains("\u{1b}"))
+}
