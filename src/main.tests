@@ -1,0 +1,67 @@
+// These tests run the real main, and the real Python, on a simulated machine.
+import server/scenarios { CommandResult, run_command, write_file }
+import ./laps { FastestLaps, Laps }
+
+const runs = """
+  member,run,seconds,meters,paused
+  Ann,Park,0,0,
+  Ann,Park,120,500,yes
+  Ann,Park,180,500,
+  Ann,Park,300,1000,
+  Ben,Hill,0,0,
+  Ben,Hill,540,2000,
+  """
+
+fn with_tool(scene: fn()) {
+  scenarios.run(main, autostart: false, files: [("runs.csv", runs)], scene)
+}
+
+fn refusal(exit_code: u8, message: Str) -> CommandResult {
+  CommandResult { exit_code, stderr: "stretch: {message}\n" }
+}
+
+test "a file or standard input is compared at the distances that are asked for" with scenarios {
+  stdout = """
+    2 km
+    Member    Laps  Stretch  Change  Stretch began               Why
+    Ben     9:00.0   9:00.0  0:00.0  0.000 km, 0:00.0 into Hill  no change
+
+    The record stays with Ben (9:00.0).
+      Ben, 9:00.0 to 9:00.0: no change.
+        The winning stretch began at 0.000 km, 0:00.0 into Hill.
+
+    3 km
+    Nobody has run this far.
+
+    """
+  with_tool(() => {
+    expect run_command("compare runs.csv --km 2 --km 3") == CommandResult { stdout }
+    expect run_command("compare - --km 2 --km 3", input: runs) == CommandResult { stdout }
+  })
+}
+
+test "the usual distances are 1, 5 and 10 km" with scenarios {
+  with_tool(() => {
+    usual = run_command("compare runs.csv")
+    expect usual == run_command("compare runs.csv --km 1 --km 5 --km 10")
+    expect usual.stdout.contains("changes hands, from Ann (4:00.0) to Ben (4:30.0)")
+  })
+}
+
+test "bad input is refused, and nothing is compared" with scenarios {
+  with_tool(() => {
+    expect run_command("compare x") == refusal(2, "\"x\": no such file or folder")
+    expect run_command("compare runs.csv --km 0").exit_code == 2
+    expect run_command("compare -", input: "{runs}\nBen,Hill,539,2100,")
+      == refusal(1, "line 8: this sample is earlier than the run's previous one")
+    expect run_command("compare -", input: "{runs}\nBen,Hill")
+      == refusal(1, "line 8: a row has a different number of cells than the header")
+    write_file("latin", [u8(0xe9)])
+    expect run_command("compare latin") == refusal(1, "the runs aren't in UTF-8")
+  })
+}
+
+test "a wrong answer from Python stops the comparison" {
+  Laps.fastest.answer_next(FastestLaps { first_lap: 0, timer_ms: 1 })
+  expect comparison(club.parse(runs), Distances { km: [1] }) fails Failure { exit_code: 3, .. }
+}
