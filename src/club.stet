@@ -1,7 +1,7 @@
 // The club's members and their runs, and the CSV that they're kept in, with a row for each sample.
 import csv
 import unicode
-import ./recording { Mm, Ms, Sample }
+import ./recording { Mm, Ms, Sample, Thousandths, decimal_text }
 
 pub data Run { name: Text, samples: List<Sample> = [] }
 pub data Member { name: Text, runs: List<Run> = [] }
@@ -20,8 +20,6 @@ pub data BadLine { line: Size, problem: Problem }
 
 const required_columns: List<Text> = ["member", "run", "seconds", "meters"]
 const columns: List<Text> = required_columns + ["paused"]
-
-type Thousandths = Decimal(3)
 
 // Watches write more places than they measure, so a number is rounded to the nearest thousandth.
 fn parse_thousandths(cell: Str) -> Int? {
@@ -82,4 +80,25 @@ pub fn parse(text: Str) -> List<Member> {
   }
 
   entries.map((_, entry) => Member { name: entry.name, runs: entry.runs.values() })
+}
+
+pub fn to_csv(members: [Member]) -> Text {
+  var rows = csv.Writer.for_programs(',', line_ending: :lf)
+  rows.write_row(columns)
+  for member in members {
+    for run in member.runs {
+      for sample in run.samples {
+        paused = if sample.is_paused { "yes" } else { "no" }
+        rows.write_row([
+          member.name,
+          run.name,
+          decimal_text(sample.ms),
+          decimal_text(sample.mm),
+          paused,
+        ])
+      }
+    }
+  }
+
+  rows.take_text()
 }

@@ -64,3 +64,9 @@ test "the limits are as the messages say" {
 test "a jump is kept, for the search to reject" {
   expect problem_in(each("Ann,Park,10,9000,", "Ann,Park,11,0,")) is none
 }
+
+test "what's written reads back the same" (first: Sample, second: Sample) {
+  samples = [first, second].sorted_by(sample => sample.ms)
+  members = [Member { name: "Lee, \"Ann\"", runs: [Run { name: "Park", samples }] }]
+  expect parse(to_csv(members)) == members
+}

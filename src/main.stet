@@ -5,6 +5,7 @@ import glue
 import io
 import ./club { Member }
 import ./lap_audit
+import ./made_up
 import ./recording { Km }
 import ./records { Standings }
 import ./report
@@ -12,6 +13,8 @@ import ./report
 // Finds each member's fastest stretch, and shows which club records change hands.
 type Command =
   | compare(file: cli.FileOrDash, Distances)  // compare the runs in a CSV file
+  | demo(Distances)                           // compare the runs of a made-up club
+  | sample                                    // print the made-up club's runs as CSV
 
 data Distances {
   km: List<Km>,  // a distance in whole kilometers, in place of 1, 5 and 10
@@ -65,6 +68,8 @@ fn comparison(members: [Member], distances: Distances) -> Text {
 fn run(command: Command) {
   output = match command {
     :compare(file, distances) => comparison(read_club(file), distances)
+    :demo(distances) => comparison(made_up.members(), distances)
+    :sample => club.to_csv(made_up.members())
   }
 
   io.write_stdout(output) catch e {

@@ -65,3 +65,21 @@ test "a wrong answer from Python stops the comparison" {
   Laps.fastest.answer_next(FastestLaps { first_lap: 0, timer_ms: 1 })
   expect comparison(club.parse(runs), Distances { km: [1] }) fails Failure { exit_code: 3, .. }
 }
+
+test "the made-up club has records that change hands, and one that stays" with scenarios {
+  with_tool(() => {
+    verdicts =
+      run_command("demo").stdout.lines().filter(line => line.starts_with("The record")).join("\n")
+    expect verdicts == """
+      The record changes hands, from Dev (2:49.3) to Chloe (3:19.2).
+      The record changes hands, from Amara (19:21.6) to Ben (19:40.2).
+      The record stays with Elif (40:59.4).
+      """
+  })
+}
+
+test "the sample's CSV gives the same comparison as the demo" with scenarios {
+  with_tool(() => {
+    expect run_command("compare -", input: run_command("sample").stdout) == run_command("demo")
+  })
+}

@@ -19,3 +19,10 @@ pub data Sample {
   mm: Mm,                   // the distance so far
   is_paused: Bool = false,  // whether the watch's timer is stopped from here to the next sample
 }
+
+// Milliseconds and millimeters are read and written as seconds and meters.
+pub type Thousandths = Decimal(3)
+
+pub fn decimal_text(thousandths: Int) -> Text {
+  "{Thousandths.units(thousandths).text().without_trailing_zeros()}"
+}

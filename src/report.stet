@@ -3,17 +3,11 @@ import printf
 import unicode
 import ./bests { Bests }
 import ./club { Member }
-import ./recording { Mm, Sample }
+import ./recording { Mm, Sample, Thousandths, decimal_text }
 import ./records { Record, Standings }
 import ./timing { Seconds, clock, official, signed }
 
-type Thousandths = Decimal(3)
-
 fn kilometers(mm: Mm) -> Text { "{Thousandths.units(mm / 1000)} km" }
-
-fn exactly(thousandths: Int) -> Text {
-  "{Thousandths.units(thousandths).text().without_trailing_zeros()}"
-}
 
 fn time_or_dash(time: Seconds?) -> Text {
   if time is some(known) { clock(known) } else { "-" }
@@ -28,8 +22,8 @@ fn beginning(member: Member, best: Bests) -> Text {
 }
 
 fn jump(from: Sample, to: Sample) -> Text {
-  manner = if to.mm < from.mm { "backward" } else { "in {exactly(to.ms - from.ms)} s" }
-  "a jump of {exactly((to.mm - from.mm).abs())} m {manner} at {kilometers(from.mm)}"
+  manner = if to.mm < from.mm { "backward" } else { "in {decimal_text(to.ms - from.ms)} s" }
+  "a jump of {decimal_text((to.mm - from.mm).abs())} m {manner} at {kilometers(from.mm)}"
 }
 
 // Why the member's time is different, or that it isn't.

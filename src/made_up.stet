@@ -1,0 +1,86 @@
+// A made-up club, whose runs show each way in which a best can change. They're the same every time.
+import random
+import ./club { Member, Run }
+import ./recording { Mm, Ms, Sample }
+
+type Part =
+  | run(meters: Int, seconds_per_km: Int)
+  | stand(seconds: Int)
+  | pause(seconds: Int)
+  | jump(meters: Int)
+
+const sample_ms = 5000
+
+// Adds a leg to the end of a recording.
+fn extend(edit samples: List<Sample>, ms: Int, mm: Int, is_paused: Bool = false) {
+  edit last = samples[samples.size - 1]
+  last.is_paused = is_paused
+  next = Sample { ms: Ms(last.ms + ms), mm: Mm(last.mm + mm) }
+  samples.push(next)
+}
+
+// Records a run as a watch would, with a pace that wanders by up to 4% from sample to sample.
+fn record(name: Str, seed: Int, parts: [Part]) -> Run {
+  var rng = random.new(seed), samples: List<Sample> = [Sample { ms: 0, mm: 0 }]
+  for part in parts {
+    match part {
+      :run(meters, seconds_per_km) => {
+        for _ in 0..(meters * seconds_per_km).ceil_div(sample_ms) {
+          extend(edit samples, sample_ms, sample_ms * rng.between(960, 1040) / seconds_per_km)
+        }
+      }
+      :stand(seconds) => extend(edit samples, seconds * 1000, 0)
+      :pause(seconds) => extend(edit samples, seconds * 1000, 0, is_paused: true)
+      :jump(meters) => extend(edit samples, sample_ms, meters * 1000)
+    }
+  }
+
+  Run { name, samples }
+}
+
+pub fn members() -> List<Member> {
+  // She pauses her watch at two red lights.
+  amara: List<Run> = [
+    record("Town loop", 1, [
+      :run(1700, 232),
+      :pause(45),
+      :run(1900, 234),
+      :pause(50),
+      :run(1700, 231),
+    ]),
+    record("Sunday long", 2, [:run(12_300, 282)]),
+  ]
+
+  // His fast five kilometers begin halfway through a lap.
+  ben: List<Run> = [record("River tempo", 3, [:run(1500, 330), :run(5050, 236), :run(4000, 335)])]
+
+  // Both of her fast kilometers lie across a mark.
+  chloe: List<Run> = [
+    record("Track night", 4, [
+      :run(1400, 345),
+      :run(1020, 204),
+      :run(1100, 390),
+      :run(1020, 199),
+      :run(1200, 360),
+    ]),
+  ]
+
+  // His watch loses its fix in a tunnel, and comes back far ahead.
+  dev: List<Run> = [
+    record("Tunnel route", 5, [:run(2300, 280), :jump(420), :run(7700, 284)]),
+    record("Park 5K", 6, [:run(5080, 268)]),
+  ]
+
+  // She stops for water with her timer running.
+  elif: List<Run> = [
+    record("Harbor 10K", 7, [:run(400, 300), :run(5600, 245), :stand(20), :run(4500, 243)]),
+  ]
+
+  [
+    Member { name: "Amara", runs: amara },
+    Member { name: "Ben", runs: ben },
+    Member { name: "Chloe", runs: chloe },
+    Member { name: "Dev", runs: dev },
+    Member { name: "Elif", runs: elif },
+  ]
+}
