@@ -23,11 +23,11 @@ fn refusal(exit_code: u8, message: Str) -> CommandResult {
 test "a file or standard input is compared at the distances that are asked for" with scenarios {
   stdout = """
     2 km
-    Member    Laps  Stretch  Change  Stretch began               Why
-    Ben     9:00.0   9:00.0  0:00.0  0.000 km, 0:00.0 into Hill  no change
+    Member    Laps  Stretch  Change  Stretch began
+    Ben     9:00.0   9:00.0  0:00.0  0.000 km, 0:00.0 into Hill
 
     The record stays with Ben (9:00.0).
-      Ben, 9:00.0 to 9:00.0: no change.
+      Ben: no change.
         The winning stretch began at 0.000 km, 0:00.0 into Hill.
 
     3 km

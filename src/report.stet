@@ -1,4 +1,5 @@
-// Writes the comparison at one distance: a table of the members' bests, and then the record.
+// Writes the comparison at one distance: a table of the members' bests, and then the record and the
+// reasons.
 import printf
 import unicode
 import ./bests { Bests }
@@ -50,7 +51,7 @@ fn explanation(member: Member, best: Bests) -> Text {
 }
 
 fn bests_table(members: [Member], standings: Standings) -> Text {
-  var rows: List<List<Text>> = [["Member", "Laps", "Stretch", "Change", "Stretch began", "Why"]]
+  var rows: List<List<Text>> = [["Member", "Laps", "Stretch", "Change", "Stretch began"]]
   for at, best in standings.bests {
     (before, after) = (best.by_laps?.time(), best.by_stretch?.time())
     if before is none and after is none { continue }
@@ -61,7 +62,6 @@ fn bests_table(members: [Member], standings: Standings) -> Text {
       time_or_dash(after),
       change,
       beginning(members[at], best),
-      explanation(members[at], best),
     ])
   }
 
@@ -89,22 +89,25 @@ fn holds(record: Record?, member: Size) -> Bool {
   record is some(held) and held.holders.has(member)
 }
 
-// Says what happened to each member who held the record or holds it now.
-fn record_story(members: [Member], standings: Standings) -> List<Text> {
-  var lines: List<Text> = [verdict(members, standings)]
+// Gives the reasons for those who held the record or hold it now, and then for the others whose
+// time changed.
+fn story(members: [Member], standings: Standings) -> List<Text> {
+  var lines: List<Text> = [verdict(members, standings)], others = List<Text>()
   for at, best in standings.bests {
     member = members[at]
-    is_holder = holds(standings.by_stretch, at)
-    if not is_holder and not holds(standings.by_laps, at) { continue }
-
-    times = "{time_or_dash(best.by_laps?.time())} to {time_or_dash(best.by_stretch?.time())}"
-    lines.push("  {member.name}, {times}: {explanation(member, best)}.")
-    if is_holder {
+    reason = "  {member.name}: {explanation(member, best)}."
+    if holds(standings.by_stretch, at) {
+      lines.push(reason)
       lines.push("    The winning stretch began at {beginning(member, best)}.")
+    } else if holds(standings.by_laps, at) {
+      lines.push(reason)
+    } else if best.by_laps?.time() != best.by_stretch?.time() {
+      others.push(reason)
     }
   }
 
-  lines
+  if not others.is_empty() { lines.push("Other changes:") }
+  lines + others
 }
 
 pub fn section(members: [Member], standings: Standings) -> Text {
@@ -114,9 +117,7 @@ pub fn section(members: [Member], standings: Standings) -> Text {
   }
 
   // Names come from the file, so they mustn't be able to start a line or steer the terminal.
-  for line in record_story(members, standings) {
-    text.add("{printf.replace_control_chars(line)}\n")
-  }
+  for line in story(members, standings) { text.add("{printf.replace_control_chars(line)}\n") }
 
   text
 }

@@ -17,13 +17,13 @@ test "a record that changes hands says where and why" {
   too_short = member("Cy", [(0, 0), (100, 400)])
   expect lines([ann, ben, too_short]) == [
     "1 km",
-    "Member    Laps  Stretch   Change  Stretch began               Why",
-    "Ann     4:00.0   5:00.0  +1:00.0  0.000 km, 0:00.0 into Park  the laps in Park left out 1:00.0 of pauses",
-    "Ben     4:35.0   3:50.0  -0:45.0  0.500 km, 2:40.0 into Park  another start saves 0:45.0",
+    "Member    Laps  Stretch   Change  Stretch began",
+    "Ann     4:00.0   5:00.0  +1:00.0  0.000 km, 0:00.0 into Park",
+    "Ben     4:35.0   3:50.0  -0:45.0  0.500 km, 2:40.0 into Park",
     "",
     "The record changes hands, from Ann (4:00.0) to Ben (3:50.0).",
-    "  Ann, 4:00.0 to 5:00.0: the laps in Park left out 1:00.0 of pauses.",
-    "  Ben, 4:35.0 to 3:50.0: another start saves 0:45.0.",
+    "  Ann: the laps in Park left out 1:00.0 of pauses.",
+    "  Ben: another start saves 0:45.0.",
     "    The winning stretch began at 0.500 km, 2:40.0 into Park.",
   ]
 }
@@ -39,6 +39,14 @@ test "a record can stay, be shared, lapse or be new" {
   expect lines([jumpy]).has("The record is taken from Cy (2:31.0), and nobody holds it.")
   expect lines([reset]).has("The record is set for the first time, by Di (5:00.0).")
   expect lines([]) == ["1 km", "Nobody has run this far."]
+}
+
+test "the other members get a reason if their time changed" {
+  winner = member("Ann", [(0, 0), (200, 1000)])
+  even = member("Ben", [(0, 0), (300, 1000)])
+  late = member("Cy", [(0, 0), (200, 500), (500, 1500)])
+  expect lines([winner, even, late]).last_items(2)
+    == ["Other changes:", "  Cy: another start saves 0:50.0."]
 }
 
 test "each reason is put in words" {
