@@ -11,8 +11,17 @@ import ./timing { Seconds, official }
 pub data LapBest { run: Size, laps: FastestLaps }
 pub data StretchBest { run: Size, stretch: Stretch }
 
-pub fn LapBest.time(self) -> Seconds { official(@laps.timer_ms) }
-pub fn StretchBest.time(self) -> Seconds { official(@stretch.ms) }
+pub fn LapBest.time(self) -> Seconds {
+  claim 0 <= result.units * 100 - @laps.timer_ms < 100
+
+  official(@laps.timer_ms)
+}
+
+pub fn StretchBest.time(self) -> Seconds {
+  claim 0 <= result.units * 100 - @stretch.ms < 100
+
+  official(@stretch.ms)
+}
 
 pub type Reason =
   | no_whole_laps

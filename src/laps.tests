@@ -1,5 +1,5 @@
 // These tests call the real Python.
-import ./helpers { recorded }
+import ./helpers { Moves, ShortKm, recorded, recording_of }
 
 test "the fastest splits in a row are added up" {
   run = recorded([(0, 0), (300, 1000), (580, 2000), (850, 3000), (1170, 4000)])
@@ -32,4 +32,14 @@ test "a jump counts as running" {
 test "laps count from the first sample, and a time is rounded up" {
   expect fastest(recorded([(50, 400), (1050, 3400)]), 1)
     == FastestLaps { first_lap: 0, timer_ms: 333_334 }
+}
+
+test "a pause is the same as if its time had never passed" (moves: Moves, km: ShortKm) {
+  without_pauses = moves.map(move => match move {
+    :pause(_) => helpers.Move.stand(0)
+    :run_paused(fifties, _) => helpers.Move.run(fifties, 0)
+    else => move
+  })
+
+  expect fastest(recording_of(moves), km) == fastest(recording_of(without_pauses), km)
 }
