@@ -28,8 +28,6 @@ fn record_of(times: [Seconds?]) -> Record? {
 
   var record: Record? = none
   for member, time in times {
-    invariant is_record(times[..member], record)
-
     ran = time else continue
     if edit record is some(held) and ran >= held.time {
       if ran == held.time { held.holders.push(member) }

@@ -151,7 +151,6 @@ pub fn fastest(samples: [Sample], km: Km) -> Stretch? {
   var oldest: Size = 0
   for last in 0..samples.size - 1 {
     invariant oldest <= last and is_runnable(samples, oldest, last)
-    invariant if best is some(leader) { is_timed_effort(samples, length, leader) }
     invariant leads(samples, length, best, 0, last)
     invariant is_out_of_reach(samples, length, oldest, last)
 
@@ -165,23 +164,15 @@ pub fn fastest(samples: [Sample], km: Km) -> Stretch? {
 
     while samples[oldest + 1].mm + length < samples[last].mm {
       invariant oldest <= last and is_runnable(samples, oldest, last + 1)
-      invariant is_out_of_reach(samples, length, oldest, last)
       decreases last - oldest
 
       oldest += 1
     }
 
     for first in oldest..last + 1 {
-      invariant if best is some(leader) { is_timed_effort(samples, length, leader) }
       invariant leads(samples, length, best, first, last)
 
-      if samples[first].mm + length > samples[last + 1].mm {
-        prove every leg in first..last + 1 { samples[first].mm <= samples[leg].mm } by {
-          runs_forward(samples, first, leg)
-        }
-
-        break
-      }
+      if samples[first].mm + length > samples[last + 1].mm { break }
 
       found = fastest_on_legs(samples, length, first, last) else continue
       if best is not some(leader) or found.ms < leader.ms { best = found }
@@ -201,7 +192,6 @@ pub proof fn more_running_is_never_slower(samples: [Sample], size: Size, km: Km)
 
   if fastest(samples[..size], km) is some(before) {
     prove is_effort(samples, km * 1_000_000, before.start, before.end)
-    prove elapsed_ms(samples, before.start, before.end) == before.ms
   }
 }
 

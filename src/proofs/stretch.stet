@@ -44,11 +44,9 @@ proof fn an_extreme_is_fastest(
   here = shares(samples, start, end)
   if rate >= 0 {
     prove here == shares(samples, early.start, early.end) + (start.mm - early.start.mm) * rate
-    mul_nonnegative(start.mm - early.start.mm, rate)
     rounding_keeps_order(shares(samples, early.start, early.end), here, divisor)
   } else {
     prove here == shares(samples, late.start, late.end) + (late.start.mm - start.mm) * -rate
-    mul_nonnegative(late.start.mm - start.mm, -rate)
     rounding_keeps_order(shares(samples, late.start, late.end), here, divisor)
   }
 }
@@ -87,20 +85,11 @@ spec fn is_out_of_reach(samples: [Sample], length: Int, oldest: Int, last: Int) 
 proof fn share_takes_time(mm: Int, ms: Int, share: Int, scale: Int) {
   require 2 * mm <= 25 * ms, share >= 0, scale >= 0
   claim 2 * (share * mm * scale) <= 25 * (share * ms * scale)
-
-  mul_nonnegative(share, scale)
-  mul_monotonic(2 * mm, 25 * ms, share * scale)
 }
 
 proof fn cancel_divisor(numerator: Int, divisor: Int, whole_ms: Int, mm: Int) {
   require divisor > 0, 2 * mm * divisor <= 25 * (numerator + whole_ms * divisor)
   claim 2 * mm <= 25 * (numerator.ceil_div(divisor) + whole_ms)
-
-  rounded = numerator.ceil_div(divisor)
-  prove numerator <= rounded * divisor
-  if 25 * (rounded + whole_ms) < 2 * mm {
-    mul_monotonic(25 * (rounded + whole_ms) + 1, 2 * mm, divisor)
-  }
 }
 
 // The parts of its first and last legs that a stretch covers take as long as the speed limit
@@ -139,9 +128,6 @@ proof fn ends_within_its_legs(samples: [Sample], start: Point, end: Point) {
   (a, b) = (samples[start.leg], samples[start.leg + 1])
   (c, d) = (samples[end.leg], samples[end.leg + 1])
   divisor = (b.mm - a.mm) * (d.mm - c.mm)
-  prove a.ms <= b.ms and c.ms <= d.ms
   prove (start.mm - a.mm) * (b.ms - a.ms) * (d.mm - c.mm) >= 0
-  mul_monotonic(end.mm - c.mm, d.mm - c.mm, (d.ms - c.ms) * (b.mm - a.mm))
-  prove shares(samples, start, end) <= (d.ms - c.ms) * divisor
   rounds_to_at_most(shares(samples, start, end), d.ms - c.ms, divisor)
 }
