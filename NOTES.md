@@ -13,3 +13,14 @@
 5. Running farther never makes my best effort slower.
 6. A club record goes to whoever has the fastest time, and nobody else.
 7. The reason that I'm given for a changed time is true, and its numbers add up.
+
+## Other rules
+- Times are rounded up to a tenth of a second, and members with the same tenth share a record. A record changes hands whenever its holders differ, even if one only joins another.
+- Standing still just before or after a stretch isn't part of it. A stretch may begin or end at the edge of a jump.
+- If a member's stretches are equal to the millisecond, the one that's shown is from the run that's first in the file.
+- Where a stretch began is given as the file's own distance, and the time since the run's first sample. Whole laps count from that sample.
+- If the old laps crossed a jump, the first jump is the only reason that's given.
+- A member with no time either way is left out of that distance's table.
+- Names of members and runs ignore case and surrounding spaces, and are shown as first written. Rows of different runs may be mixed.
+- A mistake anywhere in the file refuses all of it, with the line. That includes an unknown column, and a time that goes back within a run.
+- Seconds run from 0 to 10,000,000,000 and meters from 0 to 100,000,000, so that interpolation is exact. Both are rounded to three places as they're read.

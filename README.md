@@ -2,3 +2,65 @@
 
 Replaces a running group's whole-lap personal bests with the fastest stretch starting anywhere, and
 shows which club records change hands.
+
+## Running it
+Build it with `stet build`, which needs Python 3.11 and a C compiler. Keep `tmp/main.foreign`
+beside `tmp/main`, since it has the group's older function (legacy/whole_laps.py) and its Python.
+
+    tmp/main demo --km 5          # compare a made-up club
+    tmp/main sample > runs.csv    # write that club's runs
+    tmp/main compare runs.csv     # compare a file (- is standard input), at 1, 5 and 10 km
+
+The first of those prints:
+
+    5 km
+    Member     Laps  Stretch   Change  Stretch began
+    Amara   19:21.6  20:56.2  +1:34.6  0.166 km, 0:38.9 into Town loop
+    Ben     20:23.3  19:40.2  -0:43.1  1.565 km, 8:29.9 into River tempo
+    Chloe   24:47.4  24:47.4   0:00.0  0.007 km, 0:02.7 into Track night
+    Dev     21:38.8  22:18.2  +0:39.4  0.019 km, 0:05.0 into Park 5K
+    Elif    20:26.9  20:25.5  -0:01.4  0.458 km, 2:14.6 into Harbor 10K
+
+    The record changes hands, from Amara (19:21.6) to Ben (19:40.2).
+      Amara: the laps in Town loop left out 1:35.0 of pauses, but another start saves 0:00.4.
+      Ben: another start saves 0:43.1.
+        The winning stretch began at 1.565 km, 8:29.9 into River tempo.
+    Other changes:
+      Dev: the laps in Tunnel route crossed a jump of 420 m in 5 s at 2.304 km.
+      Elif: another start saves 0:01.4.
+
+`--km` takes whole kilometers, and can be repeated. The file has a row for each sample:
+
+    member,run,seconds,meters,paused
+    Ann,Park,0,0,no
+    Ann,Park,120,500,yes
+    Ann,Park,180,500,no
+    Ann,Park,300,1000,no
+
+`seconds` is a clock that never pauses, and `meters` is the distance so far. `paused` is optional,
+and `yes` means that the watch was paused until the next sample. A jump is any step from one sample
+to the next that goes backward, or faster than 12.5 m/s.
+
+The exit code is 1 for a mistake in the file, 2 for a wrong option or a file that can't be read, and
+3 if the Python fails or output is lost.
+
+## What's proved
+For any samples, taking the pace as steady from each to the next:
+- A best effort covers exactly the named distance, and crosses no jump.
+- Its time is all the time that passed in it, stopped, paused or not, rounded up.
+- No stretch of any of the member's runs is faster, whichever millimeter it sets off from. A member
+  who has such a stretch always gets a best.
+- Adding more running to the end of a recording never makes its best slower, or takes it away.
+- No best effort is faster than 80 seconds a kilometer.
+- Each record, old and new, is held by just the members with the lowest time, to a tenth of a second.
+- Where a change is put down to pauses and to another start or run, the two amounts add up to the
+  change, and neither is negative.
+
+## What's checked as it runs, or only tested
+Nothing is proved about the Python. The laps that it picks as a member's best are checked on every
+run: they have to be in the recording, and unless they cross a jump, their time has to be the clock's
+less no more than the pauses. That they're the fastest laps, and that the pause or jump that's blamed
+is the right one, is only tested.
+
+Reading the CSV, the clock time at which a stretch began, and the report's wording and layout are
+only tested. The search is also tested against a slow model, and on a million samples.
