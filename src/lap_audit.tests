@@ -22,6 +22,11 @@ test "a jump in the laps is found, even if they only have part of it" {
   expect audit_km(at_start) == :crossed_jump(at_start[1], at_start[2])
 }
 
+test "of several jumps in the laps, the first is blamed" {
+  run = recorded([(0, 0), (60, 200), (61, 400), (120, 600), (121, 590), (122, 900), (150, 1000)])
+  expect audit_km(run) == :crossed_jump(run[1], run[2])
+}
+
 test "a jump that only touches the laps isn't blamed" {
   run = recorded([(0, 0), (400, 900), (401, 1000), (700, 2000), (701, 2500)])
   expect audit_km(run) == :took(299_000)

@@ -62,6 +62,46 @@ test "each reason is put in words" {
   expect why(ann) == "the laps in Park left out 1:00.0 of pauses, but another run saves 0:20.0"
 }
 
+// The same member, with a slow run before and after the first one.
+fn among_slow_runs(take runner: Member) -> Member {
+  slow = recorded([(0, 0), (900, 1000)])
+  runner.runs.insert(0, Run { name: "Warm-up", samples: slow })
+  runner.runs.push(Run { name: "Cool-down", samples: slow })
+  runner
+}
+
+test "a stretch's start names its own run, and is timed by that run's clock" {
+  ann = among_slow_runs(member("Ann", [(50, 100), (210, 600), (440, 1600), (600, 2100)]))
+  written = lines([ann])
+  expect written[2] == "Ann     4:35.0   3:50.0  -0:45.0  0.600 km, 2:40.0 into Park"
+  expect written.last() == "    The winning stretch began at 0.600 km, 2:40.0 into Park."
+}
+
+test "a reason names the run that the old laps were in" {
+  jumpy = among_slow_runs(member("Ann", [(0, 0), (150, 500), (151, 1000)]))
+  expect why(jumpy) == "the laps in Park crossed a jump of 500 m in 1 s at 0.500 km"
+
+  paused = member("Ann", [(0, 0), (120, 500), (180, 500), (300, 1000)], paused: [1])
+  expect why(among_slow_runs(paused)) == "the laps in Park left out 1:00.0 of pauses"
+}
+
+test "everyone who shares a record, old or new, is told why" {
+  points = [(0, 0), (120, 500), (220, 500), (340, 1000)]
+  ann = member("Ann", points, paused: [1])
+  ben = member("Ben", [(0, 0), (300, 1000)])
+  cy = member("Cy", points, paused: [1])
+  di = member("Di", [(0, 0), (200, 500), (500, 1500)])
+  expect lines([ann, ben, cy, di])[7..] == [
+    "The record changes hands, from Ann and Cy (4:00.0) to Ben and Di (5:00.0).",
+    "  Ann: the laps in Park left out 1:40.0 of pauses.",
+    "  Ben: no change.",
+    "    The winning stretch began at 0.000 km, 0:00.0 into Park.",
+    "  Cy: the laps in Park left out 1:40.0 of pauses.",
+    "  Di: another start saves 0:50.0.",
+    "    The winning stretch began at 0.500 km, 3:20.0 into Park.",
+  ]
+}
+
 test "a name can't forge a line" {
   written = lines([member("Ann\nThe record\u{1b}[2J", [(0, 0), (300, 1000)])])
   expect written.size == 7 and not written.any(line => line.contains("\u{1b}"))
