@@ -3,9 +3,10 @@
 import printf
 import unicode
 import ./bests { Bests }
-import ./club { Member }
+import ./club { Member, Run }
 import ./recording { Mm, Sample, Thousandths, decimal_text }
 import ./records { Record, Standings }
+import ./stretch { Point, is_passed, passed_ms }
 import ./timing { Seconds, clock, official, signed }
 
 fn kilometers(mm: Mm) -> Text { "{Thousandths.units(mm / 1000)} km" }
@@ -14,12 +15,26 @@ fn time_or_dash(time: Seconds?) -> Text {
   if time is some(known) { clock(known) } else { "-" }
 }
 
+fn place(mm: Mm, time: Seconds, run: Str) -> Text { "{kilometers(mm)}, {clock(time)} into {run}" }
+
+// `text` gives the point's distance, the time at which it was passed, and the run's name.
+spec fn is_place(text: Str, run: Run, point: Point) -> Bool {
+  any time: Seconds {
+    0 <= time.units * 100 - passed_ms(run.samples, point) < 100
+      and text == place(point.mm, time, run.name)
+  }
+}
+
 // Where the member's fastest stretch began.
 fn beginning(member: Member, best: Bests) -> Text {
+  claim if best.by_stretch is some(found)
+      and is_passed(member.runs[found.run].samples, found.stretch.start) {
+    is_place(result, member.runs[found.run], found.stretch.start)
+  }
+
   found = best.by_stretch else return "-"
   run = member.runs[found.run]
-  time = official(found.stretch.began_ms(run.samples))
-  "{kilometers(found.stretch.start.mm)}, {clock(time)} into {run.name}"
+  place(found.stretch.start.mm, official(found.stretch.began_ms(run.samples)), run.name)
 }
 
 fn jump(from: Sample, to: Sample) -> Text {

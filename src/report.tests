@@ -77,6 +77,13 @@ test "a stretch's start names its own run, and is timed by that run's clock" {
   expect written.last() == "    The winning stretch began at 0.600 km, 2:40.0 into Park."
 }
 
+test "a stretch's start is rounded up, even by less than a millisecond" {
+  // It begins at 300 m, which is passed after 90.0003 seconds.
+  var ann = member("Ann", [(0, 0), (300, 1000), (360, 1300)])
+  ann.runs[0].samples[1].ms += 1
+  expect lines([ann]).last() == "    The winning stretch began at 0.300 km, 1:30.1 into Park."
+}
+
 test "a reason names the run that the old laps were in" {
   jumpy = among_slow_runs(member("Ann", [(0, 0), (150, 500), (151, 1000)]))
   expect why(jumpy) == "the laps in Park crossed a jump of 500 m in 1 s at 0.500 km"

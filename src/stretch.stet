@@ -44,6 +44,13 @@ pub spec fn elapsed_ms(samples: [Sample], start: Point, end: Point) -> Int {
   c.ms - a.ms + (inside - outside).ceil_div((b.mm - a.mm) * (d.mm - c.mm))
 }
 
+// The time from the recording's first sample until the runner passed the point, rounded up.
+pub spec fn passed_ms(samples: [Sample], point: Point) -> Int {
+  if not is_passed(samples, point) { return 0 }
+  (a, b) = (samples[point.leg], samples[point.leg + 1])
+  a.ms - samples[0].ms + ((point.mm - a.mm) * (b.ms - a.ms)).ceil_div(b.mm - a.mm)
+}
+
 pub spec fn is_timed_effort(samples: [Sample], length: Int, stretch: Stretch) -> Bool {
   is_effort(samples, length, stretch.start, stretch.end)
     and stretch.ms == elapsed_ms(samples, stretch.start, stretch.end)
@@ -63,10 +70,17 @@ fn time_at(samples: [Sample], point: Point) -> Fraction {
   }
 }
 
-// How long the recording had been going when the stretch began, rounded down.
+// How long the recording had been going when the stretch began, rounded up.
 pub fn Stretch.began_ms(self, samples: [Sample]) -> Int {
+  claim if is_passed(samples, @start) { result == passed_ms(samples, @start) }
+
+  // It's never a time at which the watch had the runner somewhere else.
+  claim if is_passed(samples, @start) and samples[@start.leg].ms <= samples[@start.leg + 1].ms {
+    samples[@start.leg].ms <= samples[0].ms + result <= samples[@start.leg + 1].ms
+  }
+
   began = time_at(samples, @start)
-  Int(began.numerator / began.denominator) - samples[0].ms
+  Int((began.numerator + began.denominator - 1).floor_div(began.denominator)) - samples[0].ms
 }
 
 // Times the way between two points with no jump between them. It's only rounded once, at the end.
