@@ -1,7 +1,7 @@
 // A member's personal best at one distance, by whole laps and by the fastest stretch, and why the
 // two differ.
 import ./club { Run }
-import ./lap_audit
+import ./lap_audit { has_no_jump, is_first_jump, mark }
 import ./laps { FastestLaps }
 import ./recording { Km, Sample }
 import ./stretch { Point, Stretch, elapsed_ms, is_effort, is_timed_effort }
@@ -78,8 +78,23 @@ fn best_stretch(runs: [Run], km: Km) -> StretchBest? {
   best
 }
 
+// What the reason blames is in the very laps that were the member's old best.
+pub spec fn has_true_reason(runs: [Run], km: Int, bests: Bests) -> Bool {
+  before = bests.by_laps else return bests.reason is :no_whole_laps
+  if before.run >= runs.size { return false }
+  samples = runs[before.run].samples
+  from = mark(samples, before.laps.first_lap)
+  to = mark(samples, before.laps.first_lap + km)
+  match bests.reason {
+    :no_whole_laps => false
+    :crossed_jump(start, end) => is_first_jump(samples, from, to, (start, end))
+    :retimed(_, _) => has_no_jump(samples, from, to)
+  }
+}
+
 pub fn compare(runs: [Run], km: Km) -> Bests {
   claim if succeeds { is_personal_best(runs, km, result.by_stretch) }
+  claim if succeeds { has_true_reason(runs, km, result) }
 
   // The reason accounts for the whole change. A pause never saves time, and a new start never costs
   // any.

@@ -3,7 +3,7 @@
 import ./jumps { is_jump }
 import ./laps { FastestLaps }
 import ./recording { Km, Mm, Sample, mm_per_km }
-import ./stretch { Point, Stretch }
+import ./stretch { Point, Stretch, is_runnable }
 
 pub type Audit =
   | crossed_jump(from: Sample, to: Sample)  // the first one, if there are several
@@ -12,13 +12,43 @@ pub type Audit =
 // The laps aren't in the recording, or can't have taken that time.
 pub data WrongLaps {}
 
+// The distance at which a lap begins. Laps count from the first sample.
+pub spec fn mark(samples: [Sample], lap: Int) -> Int {
+  if samples.size == 0 { 0 } else { samples[0].mm + lap * 1_000_000 }
+}
+
+// The first sample that's at least this far, or the number of samples if none is.
+pub spec fn reached(samples: [Sample], mm: Int) -> Int {
+  samples.find_where(sample => sample.mm >= mm) else samples.size
+}
+
+// The leg is a jump, and some of it comes after the mark `from` is reached and before `to` is.
+pub spec fn is_crossed_jump(samples: [Sample], from: Int, to: Int, leg: Int) -> Bool {
+  0 <= leg < reached(samples, to) < samples.size
+    and (leg >= reached(samples, from) or samples[leg + 1].mm > from)
+    and not is_runnable(samples, leg, leg + 1)
+}
+
+pub spec fn has_no_jump(samples: [Sample], from: Int, to: Int) -> Bool {
+  every leg in 0..samples.size { not is_crossed_jump(samples, from, to, leg) }
+}
+
+// The two samples are the ends of the first jump between the marks.
+pub spec fn is_first_jump(samples: [Sample], from: Int, to: Int, ends: (Sample, Sample)) -> Bool {
+  any leg in 0..samples.size - 1 {
+    ends == (samples[leg], samples[leg + 1])
+      and is_crossed_jump(samples, from, to, leg)
+      and every earlier in 0..leg { not is_crossed_jump(samples, from, to, earlier) }
+  }
+}
+
 fn first_to_reach(samples: [Sample], mm: Int) -> Size {
   samples.find_where(sample => sample.mm >= mm) else fail WrongLaps {}
 }
 
 // Adds up the legs of these samples on which the timer was, or wasn't, paused.
 fn total_ms(samples: [Sample], is_paused: Bool) -> Int {
-  claim if stretch.is_runnable(samples, 0, samples.size - 1) { result >= 0 }
+  claim if is_runnable(samples, 0, samples.size - 1) { result >= 0 }
 
   var total = 0
   for at in 1..samples.size {
@@ -29,6 +59,17 @@ fn total_ms(samples: [Sample], is_paused: Bool) -> Int {
 }
 
 pub fn audit(samples: [Sample], km: Km, found: FastestLaps) -> Audit {
+  spec from = mark(samples, found.first_lap)
+  spec to = mark(samples, found.first_lap + km)
+
+  // A jump is blamed just when the laps have one, and it's their first.
+  claim if succeeds {
+    match result {
+      :crossed_jump(before, after) => is_first_jump(samples, from, to, (before, after))
+      :took(_) => has_no_jump(samples, from, to)
+    }
+  }
+
   // Laps with no jump are a stretch too, so the fastest stretch is never slower than they were.
   claim if succeeds and result is :took(ms) {
     found.timer_ms <= ms and stretch.fastest(samples, km) is some(best) and best.ms <= ms

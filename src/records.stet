@@ -1,5 +1,5 @@
 // The club's record at one distance, by whole laps and by the fastest stretch.
-import ./bests { Bests, is_personal_best }
+import ./bests { Bests, has_true_reason, is_personal_best }
 import ./club { Member }
 import ./recording { Km }
 import ./timing { Seconds }
@@ -43,6 +43,7 @@ pub fn Standings.of(members: [Member], km: Km) -> Standings {
   claim if succeeds {
     result.km == km and result.bests.size == members.size and every at, member in members {
       is_personal_best(member.runs, km, result.bests[at].by_stretch)
+        and has_true_reason(member.runs, km, result.bests[at])
     }
   }
 
