@@ -1,7 +1,7 @@
 // A member's personal best at one distance, by whole laps and by the fastest stretch, and why the
 // two differ.
 import ./club { Run }
-import ./lap_audit { has_no_jump, is_first_jump, mark }
+import ./lap_audit { has_no_jump, is_first_jump, is_paused_time, mark }
 import ./laps { FastestLaps }
 import ./recording { Km, Sample }
 import ./stretch { Point, Stretch, elapsed_ms, is_effort, is_timed_effort }
@@ -78,7 +78,8 @@ fn best_stretch(runs: [Run], km: Km) -> StretchBest? {
   best
 }
 
-// What the reason blames is in the very laps that were the member's old best.
+// What the reason blames is in the very laps that were the member's old best: their first jump, or
+// else the time that was paused in them, to within a tenth of a second.
 pub spec fn has_true_reason(runs: [Run], km: Int, bests: Bests) -> Bool {
   before = bests.by_laps else return bests.reason is :no_whole_laps
   if before.run >= runs.size { return false }
@@ -88,7 +89,8 @@ pub spec fn has_true_reason(runs: [Run], km: Int, bests: Bests) -> Bool {
   match bests.reason {
     :no_whole_laps => false
     :crossed_jump(start, end) => is_first_jump(samples, from, to, (start, end))
-    :retimed(_, _) => has_no_jump(samples, from, to)
+    :retimed(paused, _) =>
+      has_no_jump(samples, from, to) and is_paused_time(samples, from, to, paused.units * 100, 100)
   }
 }
 

@@ -2,6 +2,7 @@
 // Python, so its answer is also checked against the recording here.
 import ./jumps { is_jump }
 import ./laps { FastestLaps }
+import ./pauses { paused_ms, timer_between, timer_over_legs }
 import ./recording { Km, Mm, Sample, mm_per_km }
 import ./stretch { Point, Stretch, is_runnable }
 
@@ -9,7 +10,7 @@ pub type Audit =
   | crossed_jump(from: Sample, to: Sample)  // the first one, if there are several
   | took(ms: Int)                           // their time with the pauses put back
 
-// The laps aren't in the recording, or can't have taken that time.
+// The laps aren't in the recording, or didn't take that time on the timer.
 pub data WrongLaps {}
 
 // The distance at which a lap begins. Laps count from the first sample.
@@ -42,20 +43,20 @@ pub spec fn is_first_jump(samples: [Sample], from: Int, to: Int, ends: (Sample, 
   }
 }
 
-fn first_to_reach(samples: [Sample], mm: Int) -> Size {
-  samples.find_where(sample => sample.mm >= mm) else fail WrongLaps {}
+// `ms` is less than `error` away from the time that the watch was paused, from when the runner set
+// off from the mark `from` until they reached the mark `to`.
+pub spec fn is_paused_time(samples: [Sample], from: Int, to: Int, ms: Int, error: Int) -> Bool {
+  any start: Point, end: Point {
+    start.mm == from
+      and start.leg == reached(samples, from + 1) - 1
+      and end.mm == to
+      and end.leg == reached(samples, to) - 1
+      and paused_ms(samples, start, end).0 - error < ms < paused_ms(samples, start, end).1 + error
+  }
 }
 
-// Adds up the legs of these samples on which the timer was, or wasn't, paused.
-fn total_ms(samples: [Sample], is_paused: Bool) -> Int {
-  claim if is_runnable(samples, 0, samples.size - 1) { result >= 0 }
-
-  var total = 0
-  for at in 1..samples.size {
-    if samples[at - 1].is_paused == is_paused { total += samples[at].ms - samples[at - 1].ms }
-  }
-
-  total
+fn first_to_reach(samples: [Sample], mm: Int) -> Size {
+  samples.find_where(sample => sample.mm >= mm) else fail WrongLaps {}
 }
 
 pub fn audit(samples: [Sample], km: Km, found: FastestLaps) -> Audit {
@@ -68,6 +69,11 @@ pub fn audit(samples: [Sample], km: Km, found: FastestLaps) -> Audit {
       :crossed_jump(before, after) => is_first_jump(samples, from, to, (before, after))
       :took(_) => has_no_jump(samples, from, to)
     }
+  }
+
+  // The time that's put back is the time that was paused in the laps.
+  claim if succeeds and result is :took(ms) {
+    is_paused_time(samples, from, to, ms - found.timer_ms, 1)
   }
 
   // Laps with no jump are a stretch too, so the fastest stretch is never slower than they were.
@@ -92,12 +98,10 @@ pub fn audit(samples: [Sample], km: Km, found: FastestLaps) -> Audit {
 
   // A wait at the first mark is part of the laps only while the timer runs. A pause there is no
   // part of the effort, so it isn't put back.
-  waited_ms = total_ms(samples[first..departure + 1], is_paused: false)
+  waited_ms = timer_over_legs(samples, first, departure)
   start = Point { leg: departure, mm: Mm(start_mm) }
   end = Point { leg: last, mm: Mm(end_mm) }
-  ms = waited_ms + Stretch.between(samples, start, end).ms
-
-  most_paused_ms = total_ms(samples[departure..last + 2], is_paused: true)
-  if not (ms - most_paused_ms <= found.timer_ms <= ms) { fail WrongLaps {} }
-  :took(ms)
+  prove stretch.is_effort(samples, km * 1_000_000, start, end)
+  if found.timer_ms != waited_ms + timer_between(samples, start, end) { fail WrongLaps {} }
+  :took(waited_ms + Stretch.between(samples, start, end).ms)
 }

@@ -40,6 +40,19 @@ test "an answer that doesn't fit the recording is refused" {
   expect audit([], 1, FastestLaps { first_lap: 0, timer_ms: 0 }) fails WrongLaps {}
 }
 
+test "a time that leaves out only some of the pauses is refused" {
+  run = recorded([(0, 0), (150, 500), (210, 500), (360, 1000)], paused: [1])
+  timer_ms = each(300_001, 330_000, 360_000)
+  expect audit(run, 1, FastestLaps { first_lap: 0, timer_ms }) fails WrongLaps {}
+}
+
+test "of a pause that lies across a mark, only the part in the laps is put back" {
+  // A third of the first pause is in the second lap, and so is a quarter of the other.
+  run = recorded([(0, 0), (400, 800), (490, 1100), (690, 1900), (810, 2300)], paused: [1, 3])
+  expect laps.fastest(run, 1) == FastestLaps { first_lap: 1, timer_ms: 200_000 }
+  expect audit_km(run) == :took(260_000)
+}
+
 test "Python's own answers pass, and only a pause adds time" (moves: Moves, km: ShortKm) {
   samples = recording_of(moves)
   found = laps.fastest(samples, km) else return

@@ -1,0 +1,67 @@
+part of pauses
+
+proof fn rounds_up(numerator: Int, divisor: Int) {
+  require divisor > 0
+  claim (numerator + divisor - 1).floor_div(divisor) == numerator.ceil_div(divisor)
+}
+
+// Rounding up a total and a part of it leaves the rest, rounded one way or the other.
+proof fn rounding_leaves_the_rest(total: Int, part: Int, rest: Int, divisor: Int) {
+  require divisor > 0, total == part + rest
+  claim rest.floor_div(divisor)
+    <= total.ceil_div(divisor) - part.ceil_div(divisor)
+    <= rest.ceil_div(divisor)
+}
+
+// `timed` is the timer's share of the first and last legs, before it's divided.
+proof fn rest_is_paused(samples: [Sample], start: Point, end: Point, timed: Int) {
+  require is_passed(samples, start), is_passed(samples, end)
+
+  spec a = samples[start.leg]
+  spec b = samples[start.leg + 1]
+  spec c = samples[end.leg]
+  spec d = samples[end.leg + 1]
+  spec divisor = (b.mm - a.mm) * (d.mm - c.mm)
+
+  require timed
+    == (end.mm - c.mm) * timed_ms(c, d) * (b.mm - a.mm)
+      - (start.mm - a.mm) * timed_ms(a, b) * (d.mm - c.mm)
+
+  spec timer = c.ms - a.ms - total_pause_ms(samples, start.leg, end.leg) + timed.ceil_div(divisor)
+  claim paused_ms(samples, start, end).0
+    <= elapsed_ms(samples, start, end) - timer
+    <= paused_ms(samples, start, end).1
+
+  total = (end.mm - c.mm) * (d.ms - c.ms) * (b.mm - a.mm)
+    - (start.mm - a.mm) * (b.ms - a.ms) * (d.mm - c.mm)
+  rest = (end.mm - c.mm) * pause_ms(samples, end.leg) * (b.mm - a.mm)
+    - (start.mm - a.mm) * pause_ms(samples, start.leg) * (d.mm - c.mm)
+  rounding_leaves_the_rest(total, timed, rest, divisor)
+}
+
+proof fn rounds_to_at_least(numerator: Int, least: Int, divisor: Int) {
+  require divisor > 0, numerator >= least * divisor
+  claim numerator.floor_div(divisor) >= least
+}
+
+proof fn pauses_are_never_negative(samples: [Sample], start: Point, end: Point) {
+  require start.mm <= end.mm, is_effort(samples, end.mm - start.mm, start, end)
+  claim paused_ms(samples, start, end).0 >= 0
+
+  (a, b) = (samples[start.leg], samples[start.leg + 1])
+  (c, d) = (samples[end.leg], samples[end.leg + 1])
+  inside = (end.mm - c.mm) * pause_ms(samples, end.leg) * (b.mm - a.mm)
+  outside = (start.mm - a.mm) * pause_ms(samples, start.leg) * (d.mm - c.mm)
+  divisor = (b.mm - a.mm) * (d.mm - c.mm)
+  prove pause_ms(samples, start.leg) >= 0 and pause_ms(samples, end.leg) >= 0
+  if start.leg < end.leg {
+    prove total_pause_ms(samples, start.leg + 1, end.leg) >= 0
+    prove total_pause_ms(samples, start.leg, end.leg) >= pause_ms(samples, start.leg)
+    prove inside >= 0
+    prove outside <= pause_ms(samples, start.leg) * divisor
+    rounds_to_at_least(inside - outside, -pause_ms(samples, start.leg), divisor)
+  } else {
+    prove inside >= outside
+    rounds_to_at_least(inside - outside, 0, divisor)
+  }
+}
