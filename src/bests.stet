@@ -42,9 +42,10 @@ fn best_laps(runs: [Run], km: Km) -> LapBest? {
   best
 }
 
-// `best` is a true effort in one of the runs, and no effort in any of them is faster.
+// `best` is a true effort in one of the runs, no effort in any of them is faster, and none in an
+// earlier run is as fast.
 pub spec fn is_personal_best(runs: [Run], km: Int, best: StretchBest?) -> Bool {
-  is_from(runs, km, best) and every at in 0..runs.size { beats(runs[at], km, best) }
+  is_from(runs, km, best) and every at in 0..runs.size { beats(runs, at, km, best) }
 }
 
 spec fn is_from(runs: [Run], km: Int, best: StretchBest?) -> Bool {
@@ -54,10 +55,12 @@ spec fn is_from(runs: [Run], km: Int, best: StretchBest?) -> Bool {
   }
 }
 
-spec fn beats(run: Run, km: Int, best: StretchBest?) -> Bool {
+spec fn beats(runs: [Run], at: Int, km: Int, best: StretchBest?) -> Bool {
   every start: Point, end: Point {
-    if is_effort(run.samples, km * 1_000_000, start, end) {
-      best is some(found) and found.stretch.ms <= elapsed_ms(run.samples, start, end)
+    if 0 <= at < runs.size and is_effort(runs[at].samples, km * 1_000_000, start, end) {
+      ms = elapsed_ms(runs[at].samples, start, end)
+      best is some(found)
+        and (found.stretch.ms < ms or (found.stretch.ms == ms and found.run <= at))
     }
   }
 }
@@ -67,7 +70,8 @@ fn best_stretch(runs: [Run], km: Km) -> StretchBest? {
 
   var best: StretchBest? = none
   for at, run in runs {
-    invariant is_from(runs, km, best) and every done in 0..at { beats(runs[done], km, best) }
+    invariant is_from(runs, km, best) and every done in 0..at { beats(runs, done, km, best) }
+    invariant if best is some(leader) { leader.run < at }
 
     found = stretch.fastest(run.samples, km) else continue
     if best is not some(leader) or found.ms < leader.stretch.ms {

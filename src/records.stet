@@ -11,11 +11,13 @@ pub data Record { time: Seconds, holders: List<Size> }
 pub data Standings { km: Km, bests: List<Bests>, by_laps: Record?, by_stretch: Record? }
 
 // Nobody is faster than the record, and it's held by just those who ran that time, if anyone has
-// one.
+// one. Each is listed once and in order, so two records have the same holders only if the lists are
+// equal.
 pub spec fn is_record(times: [Seconds?], record: Record?) -> Bool {
   match record {
     none => every time in times { time is none }
     some(held) => held.holders.size > 0
+      and (every at in 1..held.holders.size { held.holders[at - 1] < held.holders[at] })
       and (every holder in held.holders { holder < times.size and times[holder] == held.time })
       and every member, time in times {
         if time is some(ran) { ran > held.time or held.holders.has(Size(member)) }
