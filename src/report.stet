@@ -44,6 +44,13 @@ fn jump(from: Sample, to: Sample) -> Text {
 
 // Why the member's time is different, or that it isn't.
 fn explanation(member: Member, best: Bests) -> Text {
+  // A jump or a pause is put down to the run that the old laps were in.
+  claim if best.by_laps is some(before)
+      and (best.reason is :crossed_jump(_, _)
+        or best.reason is :retimed(paused, _) and paused > 0) {
+    result.starts_with("the laps in {member.runs[before.run].name} ")
+  }
+
   before = best.by_laps else return "no run has enough whole laps"
   run = member.runs[before.run].name
   match best.reason {
@@ -104,16 +111,58 @@ fn holds(record: Record?, member: Size) -> Bool {
   record is some(held) and held.holders.has(member)
 }
 
+fn reason_line(member: Member, best: Bests) -> Text {
+  "  {member.name}: {explanation(member, best)}."
+}
+
+fn start_line(member: Member, best: Bests) -> Text {
+  "    The winning stretch began at {beginning(member, best)}."
+}
+
+spec fn is_holder(record: Record?, member: Int) -> Bool {
+  record is some(held) and any holder in held.holders { holder == member }
+}
+
+spec fn is_owed_a_reason(standings: Standings, member: Int) -> Bool {
+  best = standings.bests.get(member) else return false
+  is_holder(standings.by_stretch, member)
+    or is_holder(standings.by_laps, member)
+    or best.by_laps?.time() != best.by_stretch?.time()
+}
+
 // Gives the reasons for those who held the record or hold it now, and then for the others whose
 // time changed.
 fn story(members: [Member], standings: Standings) -> List<Text> {
+  // Every holder of the new record is told where their stretch began.
+  claim every at, best in standings.bests {
+    if is_holder(standings.by_stretch, at) { result.has(start_line(members[at], best)) }
+  }
+
+  // Nobody's time changes, and nobody wins or loses the record, without a reason.
+  claim every at, best in standings.bests {
+    if is_owed_a_reason(standings, at) { result.has(reason_line(members[at], best)) }
+  }
+
   var lines: List<Text> = [verdict(members, standings)], others = List<Text>()
   for at, best in standings.bests {
+    invariant every done in 0..at {
+      if is_holder(standings.by_stretch, done) {
+        lines.has(start_line(members[done], standings.bests[done]))
+      }
+    }
+
+    invariant every done in 0..at {
+      if is_owed_a_reason(standings, done) {
+        line = reason_line(members[done], standings.bests[done])
+        lines.has(line) or others.has(line)
+      }
+    }
+
     member = members[at]
-    reason = "  {member.name}: {explanation(member, best)}."
+    reason = reason_line(member, best)
     if holds(standings.by_stretch, at) {
       lines.push(reason)
-      lines.push("    The winning stretch began at {beginning(member, best)}.")
+      lines.push(start_line(member, best))
     } else if holds(standings.by_laps, at) {
       lines.push(reason)
     } else if best.by_laps?.time() != best.by_stretch?.time() {
