@@ -1,6 +1,10 @@
 // These tests run the real main, and the real Python, on a simulated machine.
+import arrays
 import server/scenarios { CommandResult, run_command, write_file }
+import ./club { Run }
+import ./helpers { Move, Moves, ShortKm, recording_of }
 import ./laps { FastestLaps, Laps }
+import ./model
 
 const runs = """
   member,run,seconds,meters,paused
@@ -82,4 +86,46 @@ test "the sample's CSV gives the same comparison as the demo" with scenarios {
   with_tool(() => {
     expect run_command("compare -", input: run_command("sample").stdout) == run_command("demo")
   })
+}
+
+// Members pick their runs from a few routes, so that they often tie, and share a record.
+type Route = Int where 0 <= it <= 3
+type Routes = List<Route> where it.size <= 3
+type Club = List<Routes> where it.size <= 5
+
+fn expect_as_modeled(routes: [Moves; 4], picks: Club, km: ShortKm) {
+  members = List.filled_by(picks.size, member => Member {
+    name: "Member {member}",
+    runs: List.filled_by(picks[member].size, at => Run {
+      name: "Run {member}.{at}",
+      samples: recording_of(routes[picks[member][at]]),
+    }),
+  })
+
+  printed = comparison(club.parse(club.to_csv(members)), Distances { km: [km] })
+  expect printed.lines().map(line => line.words().list().join(" "))
+    == model.expected_lines(members, km)
+}
+
+test "the whole report agrees with a slow model" (routes: [Moves; 4], picks: Club, km: ShortKm) {
+  expect_as_modeled(routes, picks, km)
+}
+
+// Most generated laps cross a jump, which hides every other reason.
+test "the model also agrees where no run jumps" (routes: [Moves; 4], picks: Club, km: ShortKm) {
+  expect_as_modeled(
+    arrays.map(routes, moves => Moves(moves.map(move => without_jump(move)))),
+    picks,
+    km,
+  )
+}
+
+// It takes at least four seconds to run 50 m.
+fn without_jump(move: Move) -> Move {
+  match move {
+    :run(fifties, seconds) => :run(fifties, min(seconds + 4 * fifties, 400))
+    :run_paused(fifties, seconds) => :run_paused(fifties, min(seconds + 4 * fifties, 400))
+    :slip_back(fifties) => :run(fifties, 13 * fifties)
+    :stand(_) | :pause(_) => move
+  }
 }

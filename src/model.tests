@@ -1,0 +1,190 @@
+// A slow model of the whole comparison, old laps included. It cuts each run into steps of 50 m and
+// adds them up, so it never interpolates. It mustn't call the code that it's compared with.
+import ./club { Member, Run }
+import ./recording { Sample }
+
+// Every generated step takes a whole number of these, since 1 to 30 all divide it.
+const ticks_per_ms = 23_290_895_628
+const step_mm = 50_000
+
+// `jump` describes the leg that the step is part of, if nobody could have run it.
+data Step { from_mm: Int, to_mm: Int, ticks: Int, is_paused: Bool, jump: Text? }
+
+data OldBest { run: Text, ticks: Int, paused_ticks: Int, jump: Text? }
+data NewBest { run: Text, ticks: Int, start: Text }
+data Row { name: Text, before: OldBest?, after: NewBest? }
+
+fn ms(ticks: Int) -> Int { ticks.ceil_div(ticks_per_ms) }
+fn tenths(ticks: Int) -> Int { ticks.ceil_div(100 * ticks_per_ms) }
+fn km_text(mm: Int) -> Text { "{mm / 1_000_000}.{(mm / 1000 % 1000).zero_pad(3)} km" }
+
+fn time_text(time: Int) -> Text {
+  (hours, minutes) = (time / 36_000, time % 36_000 / 600)
+  rest = "{(time % 600 / 10).zero_pad(2)}.{time % 10}"
+  if hours > 0 { "{hours}:{minutes.zero_pad(2)}:{rest}" } else { "{minutes}:{rest}" }
+}
+
+fn jump_text(from: Sample, to: Sample) -> Text? {
+  (meters, seconds) = ((to.mm - from.mm) / 1000, (to.ms - from.ms) / 1000)
+  if meters < 0 { return "{-meters} m backward at {km_text(from.mm)}" }
+  if F64(meters) > 12.5 * F64(seconds) { return "{meters} m in {seconds} s at {km_text(from.mm)}" }
+  none
+}
+
+// Standing still and slipping back are one step each.
+fn steps_of(run: Run) -> List<Step> {
+  var steps = List<Step>()
+  for at in 1..run.samples.size {
+    (from, to) = (run.samples[at - 1], run.samples[at])
+    count = max((to.mm - from.mm) / step_mm, 1)
+    length = (to.mm - from.mm) / count
+    for done in 0..count {
+      steps.push(Step {
+        from_mm: from.mm + done * length,
+        to_mm: from.mm + (done + 1) * length,
+        ticks: (to.ms - from.ms) * ticks_per_ms / count,
+        is_paused: from.is_paused,
+        jump: jump_text(from, to),
+      })
+    }
+  }
+
+  steps
+}
+
+// Every way to pick `km` whole laps in a row, earliest first.
+fn all_laps(run: Run, km: Int) -> List<OldBest> {
+  steps = steps_of(run)
+  var marks: List<Int> = [0]
+  for at, step in steps {
+    if step.to_mm == run.samples[0].mm + marks.size * 1_000_000 { marks.push(at + 1) }
+  }
+
+  List.filled_by(max(marks.size - km, 0), first => {
+    laps = steps[marks[first]..marks[first + km]]
+    set_off = laps.find_where(step => step.to_mm > step.from_mm) else panic("laps have a length")
+    OldBest {
+      run: run.name,
+      ticks: laps.sum(step => if step.is_paused { 0 } else { step.ticks }),
+      paused_ticks: laps[set_off..].sum(step => if step.is_paused { step.ticks } else { 0 }),
+      jump: laps.filter_map(step => step.jump).first(),
+    }
+  })
+}
+
+// Every stretch that sets off from a step, earliest first.
+fn all_stretches(run: Run, km: Int) -> List<NewBest> {
+  steps = steps_of(run)
+  var stretches = List<NewBest>(), began = 0
+  for first, start in steps {
+    var ticks = 0
+    for step in steps[first..] {
+      if start.to_mm == start.from_mm or step.jump is not none { break }
+      ticks += step.ticks
+      if step.to_mm == start.from_mm + km * 1_000_000 {
+        place = "{km_text(start.from_mm)}, {time_text(tenths(began))} into {run.name}"
+        stretches.push(NewBest { run: run.name, ticks, start: place })
+        break
+      }
+    }
+
+    began += start.ticks
+  }
+
+  stretches
+}
+
+fn row_of(member: Member, km: Int) -> Row {
+  // The older function compares the laps of one run exactly.
+  each_run = member.runs.filter_map(run => all_laps(run, km).min_by(laps => laps.ticks))
+  Row {
+    name: member.name,
+    before: each_run.min_by(laps => ms(laps.ticks)),
+    after: member.runs.flat_map(run => all_stretches(run, km)).min_by(found => ms(found.ticks)),
+  }
+}
+
+fn Row.old_time(self) -> Int? { @before.map(best => tenths(best.ticks)) }
+fn Row.new_time(self) -> Int? { @after.map(best => tenths(best.ticks)) }
+
+fn Row.table_line(self) -> Text {
+  change = match (@old_time(), @new_time()) {
+    (some(was), some(now)) if now < was => "-{time_text(was - now)}"
+    (some(was), some(now)) if now > was => "+{time_text(now - was)}"
+    (some(_), some(_)) => "0:00.0"
+    else => "-"
+  }
+
+  was = @old_time().map(time => time_text(time)) else "-"
+  now = @new_time().map(time => time_text(time)) else "-"
+  "{@name} {was} {now} {change} {@after?.start else "-"}"
+}
+
+fn Row.reason(self) -> Text {
+  before = @before else return "no run has enough whole laps"
+  if before.jump is some(jump) { return "the laps in {before.run} crossed a jump of {jump}" }
+
+  after = @after else panic("laps with no jump are a stretch")
+  with_pauses = tenths(before.ticks + before.paused_ticks)
+  (paused, gained) = (with_pauses - tenths(before.ticks), with_pauses - tenths(after.ticks))
+  left_out = "the laps in {before.run} left out {time_text(paused)} of pauses"
+  saves =
+    "another {if after.run == before.run { "start" } else { "run" }} saves {time_text(gained)}"
+  match (paused, gained) {
+    (0, 0) => "no change"
+    (0, _) => saves
+    (_, 0) => left_out
+    else => "{left_out}, but {saves}"
+  }
+}
+
+fn holders(rows: [Row], time_of: fn(Row) -> Int?) -> List<Text> {
+  lowest = rows.filter_map(row => time_of(row)).min() else return []
+  rows.filter(row => time_of(row) == lowest).map(row => row.name)
+}
+
+fn verdict(rows: [Row], before: [Text], after: [Text]) -> Text {
+  old_time = rows.filter_map(row => row.old_time()).min() else 0
+  new_time = rows.filter_map(row => row.new_time()).min() else 0
+  from = "{before.join(" and ")} ({time_text(old_time)})"
+  to = "{after.join(" and ")} ({time_text(new_time)})"
+  if before.is_empty() { return "The record is set for the first time, by {to}." }
+  if after.is_empty() {
+    return "The record is taken from {from}, and nobody holds it."
+  }
+
+  if before == after { return "The record stays with {to}." }
+  "The record changes hands, from {from} to {to}."
+}
+
+// The lines that should be printed, without their padding. Names have to be different.
+pub fn expected_lines(members: [Member], km: Int) -> List<Text> {
+  rows = members
+    .map(member => row_of(member, km))
+    .filter(row => row.before is not none or row.after is not none)
+  if rows.is_empty() { return ["{km} km", "Nobody has run this far."] }
+
+  before = holders(rows, row => row.old_time())
+  after = holders(rows, row => row.new_time())
+  var lines: List<Text> = ["{km} km", "Member Laps Stretch Change Stretch began"]
+  for row in rows { lines.push(row.table_line()) }
+  lines.push("")
+  lines.push(verdict(rows, before, after))
+
+  var others = List<Text>()
+  for row in rows {
+    reason = "{row.name}: {row.reason()}."
+    if before.has(row.name) or after.has(row.name) {
+      lines.push(reason)
+    } else if row.old_time() != row.new_time() {
+      others.push(reason)
+    }
+
+    if after.has(row.name) and row.after is some(best) {
+      lines.push("The winning stretch began at {best.start}.")
+    }
+  }
+
+  if not others.is_empty() { lines.push("Other changes:") }
+  lines + others
+}
