@@ -70,3 +70,31 @@ test "what's written reads back the same" (first: Sample, second: Sample) {
   members = [Member { name: "Lee, \"Ann\"", runs: [Run { name: "Park", samples }] }]
   expect parse(to_csv(members)) == members
 }
+
+type Name = ann | ben | cy
+data Row { member: Name, run: Name, is_shouted: Bool, sample: Sample }
+
+test "mixed rows all reach their own run, in order" (unsorted: List<Row>) {
+  rows = unsorted.sorted_by(row => row.sample.ms)
+  var text: Text = header
+  for row in rows {
+    names = "{row.member.name},{row.run.name}"
+    numbers = "{Thousandths.units(row.sample.ms)},{Thousandths.units(row.sample.mm)}"
+    paused = if row.sample.is_paused { "yes" } else { "" }
+    text.add("{if row.is_shouted { names.upper_ascii() } else { names }},{numbers},{paused}\n")
+  }
+
+  var count = 0
+  for member in parse(text) {
+    for run in member.runs {
+      own = rows.filter(
+        row => row.member.name == member.name.lower_ascii()
+          and row.run.name == run.name.lower_ascii()
+      )
+      expect run.samples == own.map(row => row.sample)
+      count += run.samples.size
+    }
+  }
+
+  expect count == rows.size
+}

@@ -1,6 +1,6 @@
 // These tests run the real main, and the real Python, on a simulated machine.
 import arrays
-import server/scenarios { CommandResult, run_command, write_file }
+import server/scenarios { CommandResult, run_command, start_command, write_file }
 import ./club { Run }
 import ./helpers { Move, Moves, ShortKm, recording_of }
 import ./laps { FastestLaps, Laps }
@@ -68,6 +68,29 @@ test "bad input is refused, and nothing is compared" with scenarios {
 test "a wrong answer from Python stops the comparison" {
   Laps.fastest.answer_next(FastestLaps { first_lap: 0, timer_ms: 1 })
   expect comparison(club.parse(runs), Distances { km: [1] }) fails Failure { exit_code: 3, .. }
+}
+
+test "an exception in Python stops the comparison, and is passed on" {
+  Laps.fastest.answer_next(glue.LibraryError { message: "ZeroDivisionError" })
+  members = club.parse(runs)
+  _ = comparison(members, Distances { km: [1] }) catch failure {
+    expect failure.exit_code == 3
+    expect "{failure.message}" == "the whole-lap function failed: ZeroDivisionError"
+    return
+  }
+
+  panic("the comparison went on")
+}
+
+test "lost output isn't a success" with scenarios {
+  with_tool(() => {
+    tool = start_command("compare -")
+    tool.close_output()
+    tool.type_text(runs)
+    tool.close_input()
+    expect tool.wait_for_exit(1m) == 3
+    expect tool.stderr().starts_with("stretch: the output is incomplete: ")
+  })
 }
 
 test "the made-up club has records that change hands, and one that stays" with scenarios {
