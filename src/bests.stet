@@ -125,3 +125,22 @@ pub fn compare(runs: [Run], km: Km) -> Bests {
 
   Bests { by_laps, by_stretch, reason }
 }
+
+// A member's best never gets slower, or goes away, as they add runs or add to the end of any.
+pub proof fn more_running_never_costs_a_best(
+  runs: [Run],
+  more_runs: [Run],
+  km: Km,
+  before: StretchBest,
+  after: StretchBest?,
+) {
+  require runs.size <= more_runs.size
+  require every at, run in runs { run.samples.is_prefix_of(more_runs[at].samples) }
+  require is_personal_best(runs, km, before), is_personal_best(more_runs, km, after)
+  claim after is some(best) and best.stretch.ms <= before.stretch.ms
+
+  (start, end) = (before.stretch.start, before.stretch.end)
+  prove is_effort(more_runs[before.run].samples, km * 1_000_000, start, end)
+  prove elapsed_ms(more_runs[before.run].samples, start, end) == before.stretch.ms
+  prove beats(more_runs, before.run, km, after)
+}
