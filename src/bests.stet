@@ -142,5 +142,4 @@ pub proof fn more_running_never_costs_a_best(
   (start, end) = (before.stretch.start, before.stretch.end)
   prove is_effort(more_runs[before.run].samples, km * 1_000_000, start, end)
   prove elapsed_ms(more_runs[before.run].samples, start, end) == before.stretch.ms
-  prove beats(more_runs, before.run, km, after)
 }

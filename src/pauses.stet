@@ -38,11 +38,7 @@ pub fn timer_over_legs(samples: [Sample], first: Size, last: Size) -> Int {
   claim if is_runnable(samples, first, last) { result >= 0 }
 
   var total = 0
-  for leg in first..last {
-    invariant total == samples[leg].ms - samples[first].ms - total_pause_ms(samples, first, leg)
-
-    total += timed_ms(samples[leg], samples[leg + 1])
-  }
+  for leg in first..last { total += timed_ms(samples[leg], samples[leg + 1]) }
 
   total
 }

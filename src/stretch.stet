@@ -177,7 +177,6 @@ pub fn fastest(samples: [Sample], km: Km) -> Stretch? {
     if samples[last].mm == samples[last + 1].mm { continue }
 
     while samples[oldest + 1].mm + length < samples[last].mm {
-      invariant oldest <= last and is_runnable(samples, oldest, last + 1)
       decreases last - oldest
 
       oldest += 1

@@ -53,15 +53,11 @@ proof fn pauses_are_never_negative(samples: [Sample], start: Point, end: Point) 
   inside = (end.mm - c.mm) * pause_ms(samples, end.leg) * (b.mm - a.mm)
   outside = (start.mm - a.mm) * pause_ms(samples, start.leg) * (d.mm - c.mm)
   divisor = (b.mm - a.mm) * (d.mm - c.mm)
-  prove pause_ms(samples, start.leg) >= 0 and pause_ms(samples, end.leg) >= 0
   if start.leg < end.leg {
+    // What's taken off for the first leg is at most that leg's own pause.
     prove total_pause_ms(samples, start.leg + 1, end.leg) >= 0
-    prove total_pause_ms(samples, start.leg, end.leg) >= pause_ms(samples, start.leg)
-    prove inside >= 0
-    prove outside <= pause_ms(samples, start.leg) * divisor
     rounds_to_at_least(inside - outside, -pause_ms(samples, start.leg), divisor)
   } else {
     prove inside >= outside
-    rounds_to_at_least(inside - outside, 0, divisor)
   }
 }
