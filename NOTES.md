@@ -18,7 +18,8 @@
 - Times are rounded up to a tenth of a second, and members with the same tenth share a record. A record changes hands whenever its holders differ, even if one only joins another.
 - Standing still just before or after a stretch isn't part of it. A stretch may begin or end at the edge of a jump.
 - If a member's stretches are equal to the millisecond, the one that's shown is from the run that's first in the file. Of exactly equal ones in a run, it's the earliest. The same goes for the old laps.
-- Where a stretch began is given as the file's own distance, rounded down to a meter, and the time since the run's first sample. Whole laps count from that sample.
+- Where a stretch began is given as the file's own distance, rounded down to a meter, and the time since the run's first sample, rounded up to a tenth. Whole laps count from that sample.
+- A pause while standing at the old laps' first mark isn't among the pauses that they left out, since it's no part of the effort. A wait there with the timer running is part of the laps.
 - If the old laps crossed a jump, the first jump is the only reason that's given.
 - A member with no time either way is left out of that distance's table.
 - Names of members and runs ignore case and surrounding spaces, and are shown as first written. Rows of different runs may be mixed.

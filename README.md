@@ -48,19 +48,37 @@ The exit code is 1 for a mistake in the file, 2 for a wrong option or a file tha
 For any samples, taking the pace as steady from each to the next:
 - A best effort covers exactly the named distance, and crosses no jump.
 - Its time is all the time that passed in it, stopped, paused or not, rounded up.
-- No stretch of any of the member's runs is faster, whichever millimeter it sets off from. A member
-  who has such a stretch always gets a best.
-- Adding more running to the end of a recording never makes its best slower, or takes it away.
+- No stretch of any of the member's runs is faster, whichever millimeter it sets off from, and none
+  in an earlier run is as fast. A member who has such a stretch always gets a best.
+- Adding more running to the end of a recording, or another run, never makes a best slower, or takes
+  it away.
 - No best effort is faster than 80 seconds a kilometer.
+- Where a stretch began is worked out from its own run: the distance, the time since that run's
+  first sample, rounded up to a tenth of a second, and the run's name.
 - Each record, old and new, is held by just the members with the lowest time, to a tenth of a second.
-- Where a change is put down to pauses and to another start or run, the two amounts add up to the
-  change, and neither is negative.
+- A jump is blamed just when the old laps crossed one, and it's the first that they crossed.
+- Otherwise the pauses that are blamed are the time that the watch was really paused in those laps,
+  from setting off at their first mark, to within a tenth of a second. They and what another start
+  or run saves add up to the change, and neither is negative.
+- A jump or a pause is put down to the run that the old laps were in.
+- Every holder of the new record gets a line for where their stretch began. Every holder, old or new,
+  and everyone whose time changed, gets a line for the reason.
 
-## What's checked as it runs, or only tested
+The proofs begin once the CSV has been read. They end at those values and at which lines there are,
+so they don't cover how a line is worded, the table, or the sentence on who holds the record. Those
+about members and records only cover a comparison that finishes, and take Python's choice of laps as
+given.
+
+## What's checked as it runs
 Nothing is proved about the Python. The laps that it picks as a member's best are checked on every
-run: they have to be in the recording, and unless they cross a jump, their time has to be the clock's
-less no more than the pauses. That they're the fastest laps, and that the pause or jump that's blamed
-is the right one, is only tested.
+run: they have to be in the recording, and unless they cross a jump, their time has to be the
+timer's, to the millisecond. If not, the command prints no comparison and exits with 3.
 
-Reading the CSV, the clock time at which a stretch began, and the report's wording and layout are
-only tested. The search is also tested against a slow model, and on a million samples.
+## What's only tested
+- That the old best is the member's fastest laps, that its time is right where it crosses a jump,
+  and that a right answer from Python is never refused.
+- Reading the CSV, the options and the exit codes.
+- The report's wording and layout, including how a time or a distance is written.
+
+The way from the CSV to the whole report, Python included, is compared with a slow model on generated
+clubs (src/model.tests). The built program is also run on a million samples.
