@@ -1,5 +1,4 @@
 // These tests run the real main, and the real Python, on a simulated machine.
-import arrays
 import server/scenarios { CommandResult, run_command, start_command, write_file }
 import ./club { Run }
 import ./helpers { Move, Moves, ShortKm, recording_of }
@@ -116,7 +115,7 @@ type Route = Int where 0 <= it <= 3
 type Routes = List<Route> where it.size <= 3
 type Club = List<Routes> where it.size <= 5
 
-fn expect_as_modeled(routes: [Moves; 4], picks: Club, km: ShortKm) {
+fn expect_as_modeled(routes: [Moves], picks: Club, km: ShortKm) {
   members = List.filled_by(picks.size, member => Member {
     name: "Member {member}",
     runs: List.filled_by(picks[member].size, at => Run {
@@ -136,11 +135,8 @@ test "the whole report agrees with a slow model" (routes: [Moves; 4], picks: Clu
 
 // Most generated laps cross a jump, which hides every other reason.
 test "the model also agrees where no run jumps" (routes: [Moves; 4], picks: Club, km: ShortKm) {
-  expect_as_modeled(
-    arrays.map(routes, moves => Moves(moves.map(move => without_jump(move)))),
-    picks,
-    km,
-  )
+  possible = routes.map(moves => Moves(moves.map(move => without_jump(move))))
+  expect_as_modeled(possible, picks, km)
 }
 
 // It takes at least four seconds to run 50 m.
