@@ -62,6 +62,19 @@ test "each reason is put in words" {
   expect why(ann) == "the laps in Park left out 1:00.0 of pauses, but another run saves 0:20.0"
 }
 
+test "a jump doesn't hide the start that won the record" {
+  // The 15 m make no difference to the 45 seconds.
+  ben = member("Ben", [(0, 0), (40, 100), (41, 115), (160, 500), (390, 1500), (550, 2000)])
+  expect why(ben)
+    == "the laps in Park crossed a jump of 15 m in 1 s at 0.100 km, but another start saves 0:45.0"
+}
+
+test "a jump doesn't hide the pauses that lost the record" {
+  points = [(0, 0), (6, 20), (7, 35), (120, 500), (215, 500), (335, 1000), (347, 1050)]
+  expect why(member("Ann", points, paused: [3]))
+    == "the laps in Park crossed a jump of 15 m in 1 s at 0.020 km and left out 1:35.0 of pauses"
+}
+
 // The same member, with a slow run before and after the first one.
 fn among_slow_runs(take runner: Member) -> Member {
   slow = recorded([(0, 0), (900, 1000)])
