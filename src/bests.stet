@@ -82,6 +82,11 @@ fn best_stretch(runs: [Run], km: Km) -> StretchBest? {
   best
 }
 
+// The pauses and the saving that a reason gives.
+spec fn amounts(reason: Reason) -> (Seconds, Seconds) {
+  if reason is :retimed(paused, gained) { (paused, gained) } else { (0, 0) }
+}
+
 // What the reason blames is in the very laps that were the member's old best: their first jump, or
 // else the time that was paused in them, to within a tenth of a second.
 pub spec fn has_true_reason(runs: [Run], km: Int, bests: Bests) -> Bool {
@@ -110,6 +115,19 @@ pub fn compare(runs: [Run], km: Km) -> Bests {
       and before.time() + paused - gained == after.time()
       and paused >= 0
       and gained >= 0
+  }
+
+  // Whatever else happened in the laps, their pauses are given, and so is any time that was saved.
+  claim if succeeds and result.by_laps is some(before) {
+    (paused, _) = amounts(result.reason)
+    samples = runs[before.run].samples
+    from = mark(samples, before.laps.first_lap)
+    is_paused_time(samples, from, from + km * 1_000_000, paused.units * 100, 100)
+  }
+
+  claim if succeeds and result.by_laps is some(before) and result.by_stretch is some(after) {
+    (paused, gained) = amounts(result.reason)
+    before.time() + paused - gained <= after.time()
   }
 
   by_stretch = best_stretch(runs, km)

@@ -10,7 +10,7 @@ const step_mm = 50_000
 // `jump` describes the leg that the step is part of, if nobody could have run it.
 data Step { from_mm: Int, to_mm: Int, ticks: Int, is_paused: Bool, jump: Text? }
 
-data OldBest { run: Text, ticks: Int, paused_ticks: Int, jump: Text? }
+data OldBest { run: Text, ticks: Int, paused_ms: Int, jump: Text? }
 data NewBest { run: Text, ticks: Int, start: Text }
 data Row { name: Text, before: OldBest?, after: NewBest? }
 
@@ -52,6 +52,10 @@ fn steps_of(run: Run) -> List<Step> {
   steps
 }
 
+fn timer_ticks(steps: [Step]) -> Int {
+  steps.sum(step => if step.is_paused { 0 } else { step.ticks })
+}
+
 // Every way to pick `km` whole laps in a row, earliest first.
 fn all_laps(run: Run, km: Int) -> List<OldBest> {
   steps = steps_of(run)
@@ -62,11 +66,12 @@ fn all_laps(run: Run, km: Int) -> List<OldBest> {
 
   List.filled_by(max(marks.size - km, 0), first => {
     laps = steps[marks[first]..marks[first + km]]
-    set_off = laps.find_where(step => step.to_mm > step.from_mm) else panic("laps have a length")
+    set_off = laps.find_where(step => step.to_mm > laps[0].from_mm) else panic("laps have a length")
+    effort = laps[set_off..]
     OldBest {
       run: run.name,
-      ticks: laps.sum(step => if step.is_paused { 0 } else { step.ticks }),
-      paused_ticks: laps[set_off..].sum(step => if step.is_paused { step.ticks } else { 0 }),
+      ticks: timer_ticks(laps),
+      paused_ms: ms(effort.sum(step => step.ticks)) - ms(timer_ticks(effort)),
       jump: laps.filter_map(step => step.jump).first(),
     }
   })
@@ -122,20 +127,24 @@ fn Row.table_line(self) -> Text {
 
 fn Row.reason(self) -> Text {
   before = @before else return "no run has enough whole laps"
-  if before.jump is some(jump) { return "the laps in {before.run} crossed a jump of {jump}" }
-
-  after = @after else panic("laps with no jump are a stretch")
-  with_pauses = tenths(before.ticks + before.paused_ticks)
-  (paused, gained) = (with_pauses - tenths(before.ticks), with_pauses - tenths(after.ticks))
-  left_out = "the laps in {before.run} left out {time_text(paused)} of pauses"
-  saves =
-    "another {if after.run == before.run { "start" } else { "run" }} saves {time_text(gained)}"
-  match (paused, gained) {
-    (0, 0) => "no change"
-    (0, _) => saves
-    (_, 0) => left_out
-    else => "{left_out}, but {saves}"
+  with_pauses = (ms(before.ticks) + before.paused_ms).ceil_div(100)
+  paused = with_pauses - tenths(before.ticks)
+  crossed = before.jump.map(jump => "crossed a jump of {jump}")
+  left_out = "left out {time_text(paused)} of pauses"
+  laps: Text? = match (crossed, paused) {
+    (none, 0) => none
+    (none, _) => "the laps in {before.run} {left_out}"
+    (some(jump), 0) => "the laps in {before.run} {jump}"
+    (some(jump), _) => "the laps in {before.run} {jump} and {left_out}"
   }
+
+  if @after is some(after) and tenths(after.ticks) < with_pauses {
+    choice = if after.run == before.run { "start" } else { "run" }
+    saves = "another {choice} saves {time_text(with_pauses - tenths(after.ticks))}"
+    return if laps is some(fault) { "{fault}, but {saves}" } else { saves }
+  }
+
+  laps else "no change"
 }
 
 fn holders(rows: [Row], time_of: fn(Row) -> Int?) -> List<Text> {
