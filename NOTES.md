@@ -20,7 +20,7 @@
 - If a member's stretches are equal to the millisecond, the one that's shown is from the run that's first in the file. Of exactly equal ones in a run, it's the earliest. The same goes for the old laps.
 - Where a stretch began is given as the file's own distance, rounded down to a meter, and the time since the run's first sample, rounded up to a tenth. Whole laps count from that sample.
 - A pause while standing at the old laps' first mark isn't among the pauses that they left out, since it's no part of the effort. A wait there with the timer running is part of the laps.
-- If the old laps crossed a jump, the first jump is the only reason that's given.
+- If the old laps crossed jumps, only the first is named. Their pauses are given too, and so is any time that the stretch saves on the laps with those put back.
 - A member with no time either way is left out of that distance's table.
 - Names of members and runs ignore case and surrounding spaces, and are shown as first written. Rows of different runs may be mixed.
 - A mistake anywhere in the file refuses all of it, with the line. That includes an unknown column, and a time that goes back within a run.

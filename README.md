@@ -57,9 +57,10 @@ For any samples, taking the pace as steady from each to the next:
   first sample, rounded up to a tenth of a second, and the run's name.
 - Each record, old and new, is held by just the members with the lowest time, to a tenth of a second.
 - A jump is blamed just when the old laps crossed one, and it's the first that they crossed.
-- Otherwise the pauses that are blamed are the time that the watch was really paused in those laps,
-  from setting off at their first mark, to within a tenth of a second. They and what another start
-  or run saves add up to the change, and neither is negative.
+- The pauses that are blamed are the time that the watch was really paused in those laps, from
+  setting off past their first mark, to within a tenth of a second.
+- Those pauses and what another start or run saves add up to the change. The one exception is laps
+  that crossed a jump, where the new time may be slower still, or gone. Then no saving is given.
 - A jump or a pause is put down to the run that the old laps were in.
 - Every holder of the new record gets a line for where their stretch began. Every holder, old or new,
   and everyone whose time changed, gets a line for the reason.

@@ -1,9 +1,10 @@
 // A member's personal best at one distance, by whole laps and by the fastest stretch, and why the
 // two differ.
 import ./club { Run }
-import ./lap_audit { has_no_jump, is_first_jump, is_paused_time, mark }
+import ./jumps { Jump }
+import ./lap_audit { is_first_jump, is_paused_time, mark }
 import ./laps { FastestLaps }
-import ./recording { Km, Sample }
+import ./recording { Km }
 import ./stretch { Point, Stretch, elapsed_ms, is_effort, is_timed_effort }
 import ./timing { Seconds, official }
 
@@ -23,10 +24,8 @@ pub fn StretchBest.time(self) -> Seconds {
   official(@stretch.ms)
 }
 
-pub type Reason =
-  | no_whole_laps
-  | crossed_jump(from: Sample, to: Sample)
-  | retimed(paused: Seconds, gained: Seconds)  // what the laps left out, and what a new start saves
+// `paused` is what the laps left out, and `gained` is what a new start saves.
+pub type Reason = no_whole_laps | retimed(jump: Jump?, paused: Seconds, gained: Seconds)
 
 pub data Bests { by_laps: LapBest?, by_stretch: StretchBest?, reason: Reason }
 
@@ -82,66 +81,53 @@ fn best_stretch(runs: [Run], km: Km) -> StretchBest? {
   best
 }
 
-// The pauses and the saving that a reason gives.
-spec fn amounts(reason: Reason) -> (Seconds, Seconds) {
-  if reason is :retimed(paused, gained) { (paused, gained) } else { (0, 0) }
-}
-
-// What the reason blames is in the very laps that were the member's old best: their first jump, or
-// else the time that was paused in them, to within a tenth of a second.
-pub spec fn has_true_reason(runs: [Run], km: Int, bests: Bests) -> Bool {
+// What the reason blames is in the very laps that were the member's old best: their first jump, and
+// the time that was paused in them, to within a tenth of a second.
+spec fn blames_the_laps(runs: [Run], km: Int, bests: Bests) -> Bool {
   before = bests.by_laps else return bests.reason is :no_whole_laps
+  :retimed(jump, paused, _) = bests.reason else return false
   if before.run >= runs.size { return false }
   samples = runs[before.run].samples
   from = mark(samples, before.laps.first_lap)
   to = mark(samples, before.laps.first_lap + km)
-  match bests.reason {
-    :no_whole_laps => false
-    :crossed_jump(start, end) => is_first_jump(samples, from, to, (start, end))
-    :retimed(paused, _) =>
-      has_no_jump(samples, from, to) and is_paused_time(samples, from, to, paused.units * 100, 100)
+  is_first_jump(samples, from, to, jump)
+    and is_paused_time(samples, from, to, paused.units * 100, 100)
+}
+
+// The pauses and the saving account for the whole change, and a new start never costs time. All
+// that's ever left to a jump is a time that's slower still, or gone.
+spec fn adds_up(bests: Bests) -> Bool {
+  before = bests.by_laps else return true
+  :retimed(jump, paused, gained) = bests.reason else return false
+  after = bests.by_stretch else return jump is not none and gained == 0
+  explained = before.time() + paused - gained
+  gained >= 0 and match jump {
+    none => paused >= 0 and after.time() == explained
+    some(_) => after.time() == explained or (after.time() > explained and gained == 0)
   }
+}
+
+pub spec fn has_true_reason(runs: [Run], km: Int, bests: Bests) -> Bool {
+  blames_the_laps(runs, km, bests) and adds_up(bests)
 }
 
 pub fn compare(runs: [Run], km: Km) -> Bests {
   claim if succeeds { is_personal_best(runs, km, result.by_stretch) }
   claim if succeeds { has_true_reason(runs, km, result) }
 
-  // The reason accounts for the whole change. A pause never saves time, and a new start never costs
-  // any.
-  claim if succeeds and result.reason is :retimed(paused, gained) {
-    result.by_laps is some(before)
-      and result.by_stretch is some(after)
-      and before.time() + paused - gained == after.time()
-      and paused >= 0
-      and gained >= 0
-  }
-
-  // Whatever else happened in the laps, their pauses are given, and so is any time that was saved.
-  claim if succeeds and result.by_laps is some(before) {
-    (paused, _) = amounts(result.reason)
-    samples = runs[before.run].samples
-    from = mark(samples, before.laps.first_lap)
-    is_paused_time(samples, from, from + km * 1_000_000, paused.units * 100, 100)
-  }
-
-  claim if succeeds and result.by_laps is some(before) and result.by_stretch is some(after) {
-    (paused, gained) = amounts(result.reason)
-    before.time() + paused - gained <= after.time()
-  }
-
   by_stretch = best_stretch(runs, km)
   by_laps = best_laps(runs, km)
     else return Bests { by_laps: none, by_stretch, reason: :no_whole_laps }
-  reason: Reason = match lap_audit.audit(runs[by_laps.run].samples, km, by_laps.laps) {
-    :crossed_jump(from, to) => :crossed_jump(from, to)
-    :took(ms) => {
-      after = by_stretch else panic("laps that cross no jump are a stretch")
-      :retimed(official(ms) - by_laps.time(), official(ms) - after.time())
-    }
+  audit = lap_audit.audit(runs[by_laps.run].samples, km, by_laps.laps)
+  with_pauses = official(audit.ms)
+
+  // Laps that crossed a jump may be faster than any stretch, and then nothing is saved.
+  gained: Seconds = match by_stretch {
+    some(after) if after.time() < with_pauses => with_pauses - after.time()
+    else => 0
   }
 
-  Bests { by_laps, by_stretch, reason }
+  Bests { by_laps, by_stretch, reason: :retimed(audit.jump, with_pauses - by_laps.time(), gained) }
 }
 
 // A member's best never gets slower, or goes away, as they add runs or add to the end of any.

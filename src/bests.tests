@@ -5,27 +5,27 @@ fn run(points: [(Int, Int)], paused: [Int] = []) -> Run {
 }
 
 test "an even run has the same best both ways" {
-  expect compare([run([(0, 0), (1000, 3000)])], 2).reason == :retimed(0, 0)
+  expect compare([run([(0, 0), (1000, 3000)])], 2).reason == :retimed(none, 0, 0)
 }
 
 test "a start between the marks gains time" {
   bests = compare([run([(0, 0), (150, 500), (350, 1500), (500, 2000)])], 1)
   expect bests.by_laps?.time() == 250.0 and bests.by_stretch?.time() == 200.0
-  expect bests.reason == :retimed(0, 50.0)
+  expect bests.reason == :retimed(none, 0, 50.0)
 }
 
 test "a pause can move the best to another run" {
   with_pause = run([(0, 0), (120, 500), (180, 500), (300, 1000)], paused: [1])
   bests = compare([with_pause, run([(0, 0), (280, 1000)])], 1)
   expect bests.by_laps?.run == 0 and bests.by_stretch?.run == 1
-  expect bests.reason == :retimed(60.0, 20.0)
+  expect bests.reason == :retimed(none, 60.0, 20.0)
 }
 
 test "a jump can take a best away" {
   jumpy = run([(0, 0), (150, 500), (151, 1000)])
   bests = compare([jumpy], 1)
   expect bests.by_stretch is none
-  expect bests.reason == :crossed_jump(jumpy.samples[1], jumpy.samples[2])
+  expect bests.reason == :retimed(Jump { from: jumpy.samples[1], to: jumpy.samples[2] }, 0, 0)
 }
 
 test "a distance that resets leaves a stretch, but no whole lap" {
@@ -54,12 +54,10 @@ test "only what's in the recording is blamed" (first: Moves, second: Moves, km: 
     other => laps.fastest(other.samples, km) is not some(found)
       or found.timer_ms >= before.laps.timer_ms
   )
-  match bests.reason {
-    :no_whole_laps => panic("there are whole laps")
-    :retimed(paused, _) => expect paused == 0 or samples.any(sample => sample.is_paused)
-    :crossed_jump(from, to) => {
-      expect samples.has(from) and samples.has(to)
-      expect to.mm < from.mm or F64(to.mm - from.mm) > 12.5 * F64(to.ms - from.ms)
-    }
+  :retimed(jump, paused, _) = bests.reason else panic("there are whole laps")
+  expect paused == 0 or samples.any(sample => sample.is_paused)
+  if jump is some(Jump { from, to }) {
+    expect samples.has(from) and samples.has(to)
+    expect to.mm < from.mm or F64(to.mm - from.mm) > 12.5 * F64(to.ms - from.ms)
   }
 }

@@ -5,6 +5,9 @@ import ./recording { Sample }
 // 12.5 meters a second, which is just over the top speed of the fastest sprinter.
 const max_mm_per_second = 12_500
 
+// The two ends of a rejected leg.
+pub data Jump { from: Sample, to: Sample }
+
 // A leg is rejected if it goes backward, or forward faster than anyone can run.
 pub fn is_jump(from: Sample, to: Sample) -> Bool {
   to.mm < from.mm or (to.mm - from.mm) * 1000 > (to.ms - from.ms) * max_mm_per_second

@@ -1,14 +1,15 @@
 // Finds what really happened in the laps that the older function chose. Nothing is proved about
 // Python, so its answer is also checked against the recording here.
-import ./jumps { is_jump }
+import ./jumps { Jump, is_jump }
 import ./laps { FastestLaps }
 import ./pauses { paused_ms, timer_between, timer_over_legs }
 import ./recording { Km, Mm, Sample, mm_per_km }
-import ./stretch { Point, Stretch, is_runnable }
+import ./stretch { Point, is_runnable }
 
-pub type Audit =
-  | crossed_jump(from: Sample, to: Sample)  // the first one, if there are several
-  | took(ms: Int)                           // their time with the pauses put back
+pub data Audit {
+  jump: Jump?,  // the first one that the laps crossed
+  ms: Int,      // their time with the pauses put back
+}
 
 // The laps aren't in the recording, or didn't take that time on the timer.
 pub data WrongLaps {}
@@ -30,14 +31,15 @@ pub spec fn is_crossed_jump(samples: [Sample], from: Int, to: Int, leg: Int) -> 
     and not is_runnable(samples, leg, leg + 1)
 }
 
-pub spec fn has_no_jump(samples: [Sample], from: Int, to: Int) -> Bool {
+spec fn has_no_jump(samples: [Sample], from: Int, to: Int) -> Bool {
   every leg in 0..samples.size { not is_crossed_jump(samples, from, to, leg) }
 }
 
-// The two samples are the ends of the first jump between the marks.
-pub spec fn is_first_jump(samples: [Sample], from: Int, to: Int, ends: (Sample, Sample)) -> Bool {
+// `jump` is the first jump between the marks, and is none just when there isn't one.
+pub spec fn is_first_jump(samples: [Sample], from: Int, to: Int, jump: Jump?) -> Bool {
+  first = jump else return has_no_jump(samples, from, to)
   any leg in 0..samples.size - 1 {
-    ends == (samples[leg], samples[leg + 1])
+    first == Jump { from: samples[leg], to: samples[leg + 1] }
       and is_crossed_jump(samples, from, to, leg)
       and every earlier in 0..leg { not is_crossed_jump(samples, from, to, earlier) }
   }
@@ -59,26 +61,32 @@ fn first_to_reach(samples: [Sample], mm: Int) -> Size {
   samples.find_where(sample => sample.mm >= mm) else fail WrongLaps {}
 }
 
+fn first_jump(samples: [Sample], first: Size, last: Size) -> Jump? {
+  for leg in first..last + 1 {
+    (from, to) = (samples[leg], samples[leg + 1])
+    if is_jump(from, to) { return Jump { from, to } }
+  }
+
+  none
+}
+
 pub fn audit(samples: [Sample], km: Km, found: FastestLaps) -> Audit {
   spec from = mark(samples, found.first_lap)
   spec to = mark(samples, found.first_lap + km)
 
   // A jump is blamed just when the laps have one, and it's their first.
-  claim if succeeds {
-    match result {
-      :crossed_jump(before, after) => is_first_jump(samples, from, to, (before, after))
-      :took(_) => has_no_jump(samples, from, to)
-    }
-  }
+  claim if succeeds { is_first_jump(samples, from, to, result.jump) }
 
   // The time that's put back is the time that was paused in the laps.
-  claim if succeeds and result is :took(ms) {
-    is_paused_time(samples, from, to, ms - found.timer_ms, 1)
+  claim if succeeds {
+    is_paused_time(samples, from, to, result.ms - found.timer_ms, 1)
   }
 
   // Laps with no jump are a stretch too, so the fastest stretch is never slower than they were.
-  claim if succeeds and result is :took(ms) {
-    found.timer_ms <= ms and stretch.fastest(samples, km) is some(best) and best.ms <= ms
+  claim if succeeds and result.jump is none {
+    found.timer_ms <= result.ms
+      and stretch.fastest(samples, km) is some(best)
+      and best.ms <= result.ms
   }
 
   origin = samples.first() else fail WrongLaps {}
@@ -90,18 +98,19 @@ pub fn audit(samples: [Sample], km: Km, found: FastestLaps) -> Audit {
   first = if samples[arrival].mm == start_mm { arrival } else { arrival - 1 }
   departure = first_to_reach(samples, start_mm + 1) - 1
   last = first_to_reach(samples, end_mm) - 1
-  for leg in first..last + 1 {
-    if is_jump(samples[leg], samples[leg + 1]) {
-      return :crossed_jump(samples[leg], samples[leg + 1])
-    }
-  }
+  jump = first_jump(samples, first, last)
 
   // A wait at the first mark is part of the laps only while the timer runs. A pause there is no
   // part of the effort, so it isn't put back.
-  waited_ms = timer_over_legs(samples, first, departure)
   start = Point { leg: departure, mm: Mm(start_mm) }
   end = Point { leg: last, mm: Mm(end_mm) }
-  prove stretch.is_effort(samples, km * 1_000_000, start, end)
-  if found.timer_ms != waited_ms + timer_between(samples, start, end) { fail WrongLaps {} }
-  :took(waited_ms + Stretch.between(samples, start, end).ms)
+  timer_ms = timer_between(samples, start, end)
+  if jump is none {
+    prove stretch.is_effort(samples, km * 1_000_000, start, end)
+    waited_ms = timer_over_legs(samples, first, departure)
+    if found.timer_ms != waited_ms + timer_ms { fail WrongLaps {} }
+  }
+
+  left_out_ms = Int(stretch.ms_between(samples, start, end)) - timer_ms
+  Audit { jump, ms: found.timer_ms + left_out_ms }
 }

@@ -6,30 +6,30 @@ fn audit_km(samples: [Sample]) -> Audit {
 
 test "a pause is put back" {
   expect audit_km(recorded([(0, 0), (150, 500), (210, 500), (360, 1000)], paused: [1]))
-    == :took(360_000)
+    == Audit { jump: none, ms: 360_000 }
 }
 
 test "a wait at the first mark only counts while the timer runs" {
   points = [(0, 0), (400, 1000), (420, 1000), (480, 1000), (780, 2000)]
-  expect audit_km(recorded(points)) == :took(380_000)
-  expect audit_km(recorded(points, paused: [2])) == :took(320_000)
+  expect audit_km(recorded(points)) == Audit { jump: none, ms: 380_000 }
+  expect audit_km(recorded(points, paused: [2])) == Audit { jump: none, ms: 320_000 }
 }
 
 test "a jump in the laps is found, even if they only have part of it" {
   inside = recorded([(0, 0), (150, 500), (151, 900), (181, 1000)])
-  expect audit_km(inside) == :crossed_jump(inside[1], inside[2])
+  expect audit_km(inside).jump == Jump { from: inside[1], to: inside[2] }
   at_start = recorded([(0, 0), (400, 900), (401, 1300), (600, 2000)])
-  expect audit_km(at_start) == :crossed_jump(at_start[1], at_start[2])
+  expect audit_km(at_start).jump == Jump { from: at_start[1], to: at_start[2] }
 }
 
 test "of several jumps in the laps, the first is blamed" {
   run = recorded([(0, 0), (60, 200), (61, 400), (120, 600), (121, 590), (122, 900), (150, 1000)])
-  expect audit_km(run) == :crossed_jump(run[1], run[2])
+  expect audit_km(run).jump == Jump { from: run[1], to: run[2] }
 }
 
 test "a jump that only touches the laps isn't blamed" {
   run = recorded([(0, 0), (400, 900), (401, 1000), (700, 2000), (701, 2500)])
-  expect audit_km(run) == :took(299_000)
+  expect audit_km(run) == Audit { jump: none, ms: 299_000 }
 }
 
 test "an answer that doesn't fit the recording is refused" {
@@ -50,13 +50,13 @@ test "of a pause that lies across a mark, only the part in the laps is put back"
   // A third of the first pause is in the second lap, and so is a quarter of the other.
   run = recorded([(0, 0), (400, 800), (490, 1100), (690, 1900), (810, 2300)], paused: [1, 3])
   expect laps.fastest(run, 1) == FastestLaps { first_lap: 1, timer_ms: 200_000 }
-  expect audit_km(run) == :took(260_000)
+  expect audit_km(run) == Audit { jump: none, ms: 260_000 }
 }
 
 test "Python's own answers pass, and only a pause adds time" (moves: Moves, km: ShortKm) {
   samples = recording_of(moves)
   found = laps.fastest(samples, km) else return
-  if audit(samples, km, found) is :took(ms) and not samples.any(sample => sample.is_paused) {
-    expect ms == found.timer_ms
-  }
+  audited = audit(samples, km, found)
+  expect audited.ms >= found.timer_ms
+  if not samples.any(sample => sample.is_paused) { expect audited.ms == found.timer_ms }
 }

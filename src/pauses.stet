@@ -43,14 +43,15 @@ pub fn timer_over_legs(samples: [Sample], first: Size, last: Size) -> Int {
   total
 }
 
-// The timer's time between two points with no jump between them. It's only rounded up once, at the
-// end.
+// The timer's time between two points. It's only rounded up once, at the end.
 pub fn timer_between(samples: [Sample], start: Point, end: Point) -> Int {
-  proved require start.mm <= end.mm and is_effort(samples, end.mm - start.mm, start, end)
+  proved require is_passed(samples, start) and is_passed(samples, end)
+  proved require start.leg <= end.leg and start.mm <= end.mm
   spec paused = paused_ms(samples, start, end)
 
   // It's the clock's time less the pauses, which never add to it.
-  claim 0 <= paused.0 <= elapsed_ms(samples, start, end) - result <= paused.1
+  claim paused.0 <= elapsed_ms(samples, start, end) - result <= paused.1
+  claim if is_runnable(samples, start.leg, end.leg + 1) { paused.0 >= 0 }
 
   (a, b) = (samples[start.leg], samples[start.leg + 1])
   (c, d) = (samples[end.leg], samples[end.leg + 1])
@@ -59,7 +60,10 @@ pub fn timer_between(samples: [Sample], start: Point, end: Point) -> Int {
   divisor = i128(b.mm - a.mm) * (d.mm - c.mm)
   shares = (inside - outside + divisor - 1).floor_div(divisor)
 
-  proof pauses_are_never_negative(samples, start, end)
+  prove if is_runnable(samples, start.leg, end.leg + 1) { paused.0 >= 0 } by {
+    pauses_are_never_negative(samples, start, end)
+  }
+
   proof rounds_up(inside - outside, divisor)
   proof rest_is_paused(samples, start, end, inside - outside)
   timer_over_legs(samples, start.leg, end.leg) + Int(shares)

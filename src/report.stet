@@ -4,7 +4,8 @@ import printf
 import unicode
 import ./bests { Bests }
 import ./club { Member, Run }
-import ./recording { Mm, Sample, Thousandths, decimal_text }
+import ./jumps { Jump }
+import ./recording { Mm, Thousandths, decimal_text }
 import ./records { Record, Standings }
 import ./stretch { Point, is_passed, passed_ms }
 import ./timing { Seconds, clock, official, signed }
@@ -37,7 +38,8 @@ fn beginning(member: Member, best: Bests) -> Text {
   place(found.stretch.start.mm, official(found.stretch.began_ms(run.samples)), run.name)
 }
 
-fn jump(from: Sample, to: Sample) -> Text {
+fn jump_text(jump: Jump) -> Text {
+  Jump { from, to } = jump
   manner = if to.mm < from.mm { "backward" } else { "in {decimal_text(to.ms - from.ms)} s" }
   "a jump of {decimal_text((to.mm - from.mm).abs())} m {manner} at {kilometers(from.mm)}"
 }
@@ -46,30 +48,24 @@ fn jump(from: Sample, to: Sample) -> Text {
 fn explanation(member: Member, best: Bests) -> Text {
   // A jump or a pause is put down to the run that the old laps were in.
   claim if best.by_laps is some(before)
-      and (best.reason is :crossed_jump(_, _)
-        or best.reason is :retimed(paused, _) and paused > 0) {
+      and best.reason is :retimed(jump, paused, _)
+      and (jump is not none or paused > 0) {
     result.starts_with("the laps in {member.runs[before.run].name} ")
   }
 
   before = best.by_laps else return "no run has enough whole laps"
   run = member.runs[before.run].name
-  match best.reason {
-    :no_whole_laps => panic("there's a best by laps")
-    :crossed_jump(from, to) => "the laps in {run} crossed {jump(from, to)}"
-    :retimed(paused, gained) => {
-      var causes = List<Text>()
-      if paused > 0 {
-        causes.push("the laps in {run} left out {clock(paused)} of pauses")
-      }
-
-      if gained > 0 {
-        choice = if best.by_stretch?.run == before.run { "start" } else { "run" }
-        causes.push("another {choice} saves {clock(gained)}")
-      }
-
-      if causes.is_empty() { "no change" } else { causes.join(", but ") }
-    }
+  :retimed(jump, paused, gained) = best.reason else panic("there's a best by laps")
+  var faults = List<Text>(), causes = List<Text>()
+  if jump is some(crossed) { faults.push("crossed {jump_text(crossed)}") }
+  if paused > 0 { faults.push("left out {clock(paused)} of pauses") }
+  if not faults.is_empty() { causes.push("the laps in {run} {faults.join(" and ")}") }
+  if gained > 0 {
+    choice = if best.by_stretch?.run == before.run { "start" } else { "run" }
+    causes.push("another {choice} saves {clock(gained)}")
   }
+
+  if causes.is_empty() { "no change" } else { causes.join(", but ") }
 }
 
 fn bests_table(members: [Member], standings: Standings) -> Text {

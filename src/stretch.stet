@@ -83,8 +83,21 @@ pub fn Stretch.began_ms(self, samples: [Sample]) -> Int {
   Int((began.numerator + began.denominator - 1).floor_div(began.denominator)) - samples[0].ms
 }
 
-// Times the way between two points with no jump between them. It's only rounded once, at the end.
-pub fn Stretch.between(samples: [Sample], start: Point, end: Point) -> Stretch {
+// The clock's time between two points. It's only rounded up once, at the end.
+pub fn ms_between(samples: [Sample], start: Point, end: Point) -> i128 {
+  proved require is_passed(samples, start) and is_passed(samples, end)
+  claim result == elapsed_ms(samples, start, end)
+  claim never panics
+
+  began = time_at(samples, start)
+  ended = time_at(samples, end)
+  numerator = ended.numerator * began.denominator - began.numerator * ended.denominator
+  denominator = began.denominator * ended.denominator
+  (numerator + denominator - 1).floor_div(denominator)
+}
+
+// Times the way between two points with no jump between them.
+fn Stretch.between(samples: [Sample], start: Point, end: Point) -> Stretch {
   proved require start.mm <= end.mm and is_effort(samples, end.mm - start.mm, start, end)
   claim result.start == start and result.end == end
   claim result.ms == elapsed_ms(samples, start, end)
@@ -92,13 +105,7 @@ pub fn Stretch.between(samples: [Sample], start: Point, end: Point) -> Stretch {
 
   proof speed_is_limited(samples, end.mm - start.mm, start, end)
   proof ends_within_its_legs(samples, start, end)
-  began = time_at(samples, start)
-  ended = time_at(samples, end)
-  numerator = ended.numerator * began.denominator - began.numerator * ended.denominator
-  denominator = began.denominator * ended.denominator
-  ms = (numerator + denominator - 1).floor_div(denominator)
-  prove ms == elapsed_ms(samples, start, end)
-  Stretch { start, end, ms: Ms(ms) }
+  Stretch { start, end, ms: Ms(ms_between(samples, start, end)) }
 }
 
 // Returns the fastest stretch that starts on the leg `first` and ends on the leg `last`. As it
