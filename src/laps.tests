@@ -43,3 +43,25 @@ test "a pause is the same as if its time had never passed" (moves: Moves, km: Sh
 
   expect fastest(recording_of(moves), km) == fastest(recording_of(without_pauses), km)
 }
+
+// Part of a run at one pace, in steps of at most a kilometer. Small numbers make for many ties.
+data Steady { steps: helpers.Few, hundreds: UpToTen, minutes: UpToTen, is_paused: Bool }
+type UpToTen = Int where 0 <= it <= 10
+type Parts = List<Steady> where it.size <= 8
+
+fn sampled(parts: [Steady], at_each_step: Bool) -> List<Sample> {
+  var points: List<(Int, Int)> = [(0, 150)], paused = List<Int>()
+  for part in parts {
+    (seconds, meters) = points[points.size - 1]
+    for step in (if at_each_step { 1 } else { part.steps })..=part.steps {
+      if part.is_paused { paused.push(points.size - 1) }
+      points.push((seconds + step * part.minutes * 60, meters + step * part.hundreds * 100))
+    }
+  }
+
+  recorded(points, paused)
+}
+
+test "laps are the same however seldom a steady pace is sampled" (parts: Parts, km: helpers.Few) {
+  expect fastest(sampled(parts, false), km) == fastest(sampled(parts, true), km)
+}

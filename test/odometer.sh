@@ -13,3 +13,20 @@ awk 'BEGIN {
 }' > faulty.csv
 timeout 30 "$PROGRAM" compare faulty.csv > compared
 grep -qxF 'The record stays with Ann (4:10.0).' compared
+
+# The work depends on the number of samples, whatever they say. These runs have any times and
+# distances that a file may have, so they leap forward and back, or are just very long.
+awk 'BEGIN {
+  srand(1)
+  print "member,run,seconds,meters,paused"
+  for (run = 0; run < 500; run++) {
+    seconds = 0
+    for (sample = 0; sample < 5; sample++) {
+      seconds += rand() * 2 * 10 ^ int(rand() * 10)
+      paused = rand() < 0.2 ? "yes" : "no"
+      printf "Member %d,Run,%.3f,%.3f,%s\n", run, seconds, rand() * 100000000, paused
+    }
+  }
+}' > drawn.csv
+timeout 30 "$PROGRAM" compare drawn.csv --km 1 --km 42 --km 30000 > compared
+test "$(grep -c '^The record ' compared)" = 3
