@@ -59,8 +59,8 @@ test "bad input is refused, and nothing is compared" with scenarios {
       == refusal(1, "line 8: this sample is earlier than the run's previous one")
     expect run_command("compare -", input: "{runs}\nBen,Hill")
       == refusal(1, "line 8: a row has a different number of cells than the header")
-    write_file("latin", [u8(0xe9)])
-    expect run_command("compare latin") == refusal(1, "the runs aren't in UTF-8")
+    write_file("latin", concat([runs, "\nChlo", [u8(0xe9)], ",Park,0,0,\n"]))
+    expect run_command("compare latin") == refusal(1, "line 8: the runs have to be in UTF-8")
   })
 }
 
