@@ -64,6 +64,33 @@ test "bad input is refused, and nothing is compared" with scenarios {
   })
 }
 
+// Each of these is a mistake wherever it's put in a row: a cell too many, a lone quote, or a byte
+// that's no character by itself.
+type Stray = u8 where it == ',' or it == '"' or it >= 0x80
+type RowNumber = Int where 2 <= it <= 7
+
+test "any mistake in a row is refused with its line" (
+  line: RowNumber,
+  column: u8,
+  stray: Stray,
+  ends_in_cr_lf: Bool,
+) with scenarios {
+  var file = List<u8>()
+  for at, row in runs.lines() {
+    var bytes = copy row.bytes
+    if at + 1 == line { bytes.insert(Int(column) % (row.size + 1), stray) }
+    file.extend(bytes)
+    file.extend(if ends_in_cr_lf { "\r\n" } else { "\n" })
+  }
+
+  with_tool(() => {
+    write_file("damaged.csv", file)
+    refused = run_command("compare damaged.csv")
+    expect refused.exit_code == 1 and refused.stdout == ""
+    expect refused.stderr.starts_with("stretch: line {line}: ")
+  })
+}
+
 test "a wrong answer from Python stops the comparison" {
   Laps.fastest.answer_next(FastestLaps { first_lap: 0, timer_ms: 1 })
   expect comparison(club.parse(runs), Distances { km: [1] }) fails Failure { exit_code: 3, .. }
