@@ -7,6 +7,7 @@ pub data Run { name: Text, samples: List<Sample> = [] }
 pub data Member { name: Text, runs: List<Run> = [] }
 
 pub table Problem | message: LogLine {
+  not_utf8        | "the runs have to be in UTF-8"
   missing_column  | "the header needs the columns member, run, seconds and meters"
   unknown_column  | "the only columns are member, run, seconds, meters and paused"
   blank_name      | "the member and the run both need a name"
@@ -61,9 +62,15 @@ fn add_row(edit entries: Map<Text, Entry>, rows: csv.Reader) {
   run.samples.push(sample)
 }
 
+fn decode(bytes: [u8]) -> Str {
+  if bytes.utf8() is some(text) { return text }
+  at = bytes.find_invalid_utf8() else panic("bytes that aren't UTF-8 go wrong somewhere")
+  fail BadLine { line: bytes[..at].count(byte => byte == '\n') + 1, problem: :not_utf8 }
+}
+
 // Members and their runs come in the order that the file first names them.
-pub fn parse(text: Str) -> List<Member> {
-  var rows = csv.named_reader(text, ',')
+pub fn parse(bytes: [u8]) -> List<Member> {
+  var rows = csv.named_reader(decode(bytes), ',')
   rows.rename_columns(name => name.trim().lower_ascii())
   if not required_columns.all(name => rows.names.has(name)) {
     fail BadLine { line: rows.line, problem: :missing_column }

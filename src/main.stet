@@ -32,8 +32,7 @@ fn read_club(file: cli.FileOrDash) -> List<Member> {
     fail Failure { exit_code: 2, message: "{e}" }
   }
 
-  text = bytes.utf8() else fail Failure { exit_code: 1, message: "the runs aren't in UTF-8" }
-  club.parse(text) catch e {
+  club.parse(bytes) catch e {
     fail match e {
       club.BadLine(bad) => Failure {
         exit_code: 1,
