@@ -39,10 +39,12 @@ The first of those prints:
 
 `seconds` is a clock that never pauses, and `meters` is the distance so far. `paused` is optional,
 and `yes` means that the watch was paused until the next sample. A jump is any step from one sample
-to the next that goes backward, or faster than 12.5 m/s.
+to the next that goes backward, or faster than 12.5 m/s. Give each outing its own name, since all
+of a member's rows with one name are one run.
 
-The exit code is 1 for a mistake in the file, 2 for a wrong option or a file that can't be read, and
-3 if the Python fails or output is lost.
+The exit code is 1 for a mistake in the file, 2 for a wrong option, a file that can't be read or a
+missing `main.foreign`, and 3 if the Python raises an error or gives a wrong answer, or output is
+lost. If Python's process dies, as it may when memory runs out, the command panics with 101.
 
 ## What's proved
 For any samples, taking the pace as steady from each to the next:
@@ -52,7 +54,8 @@ For any samples, taking the pace as steady from each to the next:
   in an earlier run is as fast. A member who has such a stretch always gets a best.
 - Adding more running to the end of a recording, or another run, never makes a best slower, or takes
   it away.
-- No best effort is faster than 80 seconds a kilometer.
+- No best effort is faster than 80 seconds a kilometer. That's still far faster than anyone runs, so
+  it doesn't keep out a ride or every GPS error (see NOTES.md).
 - Where a stretch began is worked out from its own run: the distance, the time since that run's
   first sample, rounded up to a tenth of a second, and the run's name.
 - Each record, old and new, is held by just the members with the lowest time, to a tenth of a second.
@@ -65,10 +68,10 @@ For any samples, taking the pace as steady from each to the next:
 - Every holder of the new record gets a line for where their stretch began. Every holder, old or new,
   and everyone whose time changed, gets a line for the reason.
 
-The proofs begin once the CSV has been read. They end at those values and at which lines there are,
-so they don't cover how a line is worded, the table, or the sentence on who holds the record. Those
-about members and records only cover a comparison that finishes, and take Python's choice of laps as
-given.
+The proofs begin once the CSV has been read. They end at those values and at which lines are chosen,
+so they don't cover how a line is worded or printed, the table, or the sentence on who holds the
+record. Those about members and records only cover a comparison that finishes. They take each
+member's old best as given: both Python's choice of laps, and the choice among the member's runs.
 
 ## What's checked as it runs
 Nothing is proved about the Python. The laps that it picks as a member's best are checked on every
@@ -82,4 +85,5 @@ timer's, to the millisecond. If not, the command prints no comparison and exits 
 - The report's wording and layout, including how a time or a distance is written.
 
 The way from the CSV to the whole report, Python included, is compared with a slow model on generated
-clubs (src/model.tests). The built program is also run on a million samples.
+clubs (src/model.tests). The built program is also run on a million samples, and on runs with wild
+distances.
