@@ -69,6 +69,7 @@ fn best_stretch(runs: [Run], km: Km) -> StretchBest? {
 
   var best: StretchBest? = none
   for at, run in runs {
+    // `best` is the personal best over the runs so far.
     invariant is_from(runs, km, best) and every done in 0..at { beats(runs, done, km, best) }
     invariant if best is some(leader) { leader.run < at }
 
