@@ -24,10 +24,24 @@ fn time_text(time: Int) -> Text {
   if hours > 0 { "{hours}:{minutes.zero_pad(2)}:{rest}" } else { "{minutes}:{rest}" }
 }
 
-fn jump_text(from: Sample, to: Sample) -> Text? {
+// How far the leg's pause has gone forward by the end of the leg.
+fn ridden_mm(samples: [Sample], leg: Int) -> Int {
+  var mm = 0
+  for at in reverse 0..leg + 1 {
+    if not samples[at].is_paused { break }
+    if samples[at + 1].mm > samples[at].mm { mm += samples[at + 1].mm - samples[at].mm }
+  }
+
+  mm
+}
+
+fn jump_text(samples: [Sample], leg: Int) -> Text? {
+  (from, to) = (samples[leg], samples[leg + 1])
   (meters, seconds) = ((to.mm - from.mm) / 1000, (to.ms - from.ms) / 1000)
   if meters < 0 { return "{-meters} m backward at {km_text(from.mm)}" }
-  if F64(meters) > 12.5 * F64(seconds) { return "{meters} m in {seconds} s at {km_text(from.mm)}" }
+  is_too_fast = F64(meters) > 12.5 * F64(seconds)
+  is_ridden = meters > 0 and ridden_mm(samples, leg) > 50_000
+  if is_too_fast or is_ridden { return "{meters} m in {seconds} s at {km_text(from.mm)}" }
   none
 }
 
@@ -44,7 +58,7 @@ fn steps_of(run: Run) -> List<Step> {
         to_mm: from.mm + (done + 1) * length,
         ticks: (to.ms - from.ms) * ticks_per_ms / count,
         is_paused: from.is_paused,
-        jump: jump_text(from, to),
+        jump: jump_text(run.samples, at - 1),
       })
     }
   }

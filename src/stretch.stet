@@ -236,3 +236,13 @@ pub proof fn no_best_is_superhuman(samples: [Sample], km: Km) {
     speed_is_limited(samples, km * 1_000_000, best.start, best.end)
   }
 }
+
+// Nobody is carried to a best: no pause in it moves the runner over 50 m, however it's sampled.
+pub proof fn no_ride_is_counted(samples: [Sample], km: Km, from: Size, to: Size) {
+  require from <= to < samples.size, every leg in from..to { samples[leg].is_paused }
+  claim if fastest(samples, km) is some(best)
+      and best.start.leg <= from
+      and to <= best.end.leg + 1 {
+    samples[to].mm - samples[from].mm <= 50_000
+  }
+}
