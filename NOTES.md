@@ -2,7 +2,6 @@
 
 ## Open questions
 - **How fast is an impossible jump?** The spec doesn't say. It's over 12.5 m/s between two samples, which no sprinter has reached. But the limit is the same however long that lasts, so a watch that's silent for a minute and comes back 700 m ahead counts as running, and can win a record. So can a bicycle ride. The alternative is a limit that falls as the gap grows, or a fastest believable record for each distance.
-- **Does ground that's covered while the watch is paused count?** It does, with its time, as long as it isn't a jump. Most watches record none. With one that does, a member who pauses and drives 6 km in ten minutes holds the 5 km record in 8:20.0. The alternative is to reject any paused step that moves, which would also split a run where someone drifts a few meters at a red light.
 - **Is a tiny glitch a jump?** It is, whatever its size: a millimeter backward, or 0.4 m between two samples with the same time. No stretch crosses it, so it can cost a member their best. A watch that writes several samples in one whole second would leave its owner no bests at all. The alternative is to allow a few meters of error.
 - **What does it mean when the distance starts again from zero?** It's one run with a jump in it. The old laps stop counting until the distance passes its earlier high. So two outings that share a name and use Unix times are taken as one run, the second has no laps, and a record can seem to change hands because "another start saves" time. If a restart leaves only pieces that are too short, the report can say "Nobody has run this far" of someone who has. The alternative is to begin a new run there, or to refuse the file.
 - **Are a mile and a half marathon needed?** Distances are whole kilometers, since the older function has no time for any other. The alternative is to show only the stretch for those.
@@ -11,7 +10,7 @@
 ## Rules that must always hold
 1. My best effort covers exactly the named distance.
 2. Any time that I spent stopped within it counts, whether or not I paused my watch.
-3. It never crosses a rejected jump.
+3. It never crosses a jump of any kind. README.md lists them.
 4. No stretch of any of my runs was faster, wherever it began.
 5. Running farther never makes my best effort slower.
 6. A club record goes to whoever has the fastest time, and nobody else.
@@ -19,6 +18,7 @@
 
 ## Other rules
 - Times are rounded up to a tenth of a second, and members with the same tenth share a record. A record changes hands whenever its holders differ, even if one only joins another.
+- A pause's total includes its legs that are jumps for another reason, and any that come before the stretch or the laps. Going backward takes nothing off it.
 - Standing still just before or after a stretch isn't part of it. A stretch may begin or end at the edge of a jump.
 - If a member's stretches are equal to the millisecond, the one that's shown is from the run that's first in the file. Of exactly equal ones in a run, it's the earliest. The same goes for the old laps.
 - Where a stretch began is given as the file's own distance, rounded down to a meter, and the time since the run's first sample, rounded up to a tenth. Whole laps count from that sample.

@@ -38,24 +38,35 @@ The first of those prints:
     Ann,Park,300,1000,no
 
 `seconds` is a clock that never pauses, and `meters` is the distance so far. `paused` is optional,
-and `yes` means that the watch was paused until the next sample. A jump is any step from one sample
-to the next that goes backward, or faster than 12.5 m/s. Give each outing its own name, since all
-of a member's rows with one name are one run.
+and `yes` means that the watch was paused until the next sample. Give each outing its own name,
+since all of a member's rows with one name are one run.
 
 The exit code is 1 for a mistake in the file, 2 for a wrong option, a file that can't be read or a
 missing `main.foreign`, and 3 if the Python raises an error or gives a wrong answer, or output is
 lost. If Python's process dies, as it may when memory runs out, the command panics with 101.
 
+## What counts as running
+A *step* runs from one sample to the next. No stretch crosses a *jump*, which is a step that:
+- goes backward, or faster than 12.5 m/s, or
+- goes forward in a pause, and leaves that pause's total over 50 m. A pause is one or more paused
+  steps in a row, and its total is the meters that they go forward. Up to 50 m counts, with its
+  time, so drifting at a red light costs nobody a run.
+
+There are two limits to what the samples can tell:
+- A ride with the watch running looks like fast running, so it can still take a record.
+- A runner who forgot to resume looks like a paused ride, so no stretch crosses that part.
+
 ## What's proved
 For any samples, taking the pace as steady from each to the next:
-- A best effort covers exactly the named distance, and crosses no jump.
+- A best effort covers exactly the named distance, and crosses no jump. No pause in it moves the
+  runner more than 50 m.
 - Its time is all the time that passed in it, stopped, paused or not, rounded up.
 - No stretch of any of the member's runs is faster, whichever millimeter it sets off from, and none
   in an earlier run is as fast. A member who has such a stretch always gets a best.
 - Adding more running to the end of a recording, or another run, never makes a best slower, or takes
   it away.
 - No best effort is faster than 80 seconds a kilometer. That's still far faster than anyone runs, so
-  it doesn't keep out a ride or every GPS error (see NOTES.md).
+  it doesn't keep out an unpaused ride or every GPS error.
 - Where a stretch began is worked out from its own run: the distance, the time since that run's
   first sample, rounded up to a tenth of a second, and the run's name.
 - Each record, old and new, is held by just the members with the lowest time, to a tenth of a second.

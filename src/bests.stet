@@ -145,6 +145,7 @@ pub proof fn more_running_never_costs_a_best(
   claim after is some(best) and best.stretch.ms <= before.stretch.ms
 
   (start, end) = (before.stretch.start, before.stretch.end)
+  jumps.later_samples_change_no_jump(runs[before.run].samples, more_runs[before.run].samples)
   prove is_effort(more_runs[before.run].samples, km * 1_000_000, start, end)
   prove elapsed_ms(more_runs[before.run].samples, start, end) == before.stretch.ms
 }

@@ -1,4 +1,5 @@
 import ./helpers { Moves, ShortKm, recorded, recording_of }
+import ./model
 
 fn run(points: [(Int, Int)], paused: [Int] = []) -> Run {
   Run { name: "Park", samples: recorded(points, paused) }
@@ -58,6 +59,6 @@ test "only what's in the recording is blamed" (first: Moves, second: Moves, km: 
   expect paused == 0 or samples.any(sample => sample.is_paused)
   if jump is some(Jump { from, to }) {
     expect samples.has(from) and samples.has(to)
-    expect to.mm < from.mm or F64(to.mm - from.mm) > 12.5 * F64(to.ms - from.ms)
+    expect model.has_jump(samples, from, to)
   }
 }

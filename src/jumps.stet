@@ -1,28 +1,73 @@
-// Finds the legs that nobody could have run. Only a leg's own two samples decide that, so nothing
-// that's recorded later can turn good running into a jump.
+// Finds the legs that don't count as running. Only a leg's own samples and earlier ones decide
+// that, so nothing that's recorded later can turn good running into a jump.
 import ./recording { Sample }
 
 // 12.5 meters a second, which is just over the top speed of the fastest sprinter.
 const max_mm_per_second = 12_500
 
+// Enough for drifting at a red light, but not for a ride.
+const max_mm_per_pause = 50_000
+
 // The two ends of a rejected leg.
 pub data Jump { from: Sample, to: Sample }
 
-// A leg is rejected if it goes backward, or forward faster than anyone can run.
-pub fn is_jump(from: Sample, to: Sample) -> Bool {
+// How far the leg's pause has gone forward by the end of the leg, or 0 if it isn't paused.
+spec fn drifted_mm(samples: [Sample], leg: Int) -> Int {
+  if not (0 <= leg < samples.size - 1 and samples[leg].is_paused) { return 0 }
+  drifted_mm(samples, leg - 1) + max(samples[leg + 1].mm - samples[leg].mm, 0)
+}
+
+// No leg between these two samples goes backward, or faster than 12.5 mm a millisecond, or forward
+// in a pause that has then gone over 50 m.
+pub spec fn is_runnable(samples: [Sample], from: Int, to: Int) -> Bool {
+  0 <= from and to < samples.size and every leg in from..to {
+    (mm, ms) = (samples[leg + 1].mm - samples[leg].mm, samples[leg + 1].ms - samples[leg].ms)
+    0 <= 2 * mm <= 25 * ms and (mm == 0 or drifted_mm(samples, leg) <= 50_000)
+  }
+}
+
+// The leg goes backward, or forward faster than anyone can run.
+fn is_impossible(from: Sample, to: Sample) -> Bool {
   to.mm < from.mm or (to.mm - from.mm) * 1000 > (to.ms - from.ms) * max_mm_per_second
 }
 
-test "the limit itself is possible" {
-  start = Sample { ms: 1000, mm: 1000 }
-  expect not is_jump(start, Sample { ms: 2000, mm: 13_500 })
-  expect is_jump(start, Sample { ms: 2000, mm: 13_501 })
+// Says of each leg whether it's a jump. Give it the whole recording, since a pause's total may
+// begin before the legs that matter.
+pub fn find(samples: [Sample]) -> List<Bool> {
+  claim result.size == max(samples.size - 1, 0)
+  claim every leg, is_jump in result { is_jump == not is_runnable(samples, leg, leg + 1) }
+  claim never panics
+
+  var found = List<Bool>(), drifted: i128 = 0
+  for leg in 0..samples.size - 1 {
+    invariant drifted == drifted_mm(samples, leg - 1)
+    invariant 0 <= drifted <= leg * 100_000_000_000
+
+    (from, to) = (samples[leg], samples[leg + 1])
+    forward = max(to.mm - from.mm, 0)
+    drifted = if from.is_paused { drifted + forward } else { 0 }
+    found.push(is_impossible(from, to) or (forward > 0 and drifted > max_mm_per_pause))
+  }
+
+  found
 }
 
-test "standing still is possible, but moving backward or in no time isn't" {
-  start = Sample { ms: 1000, mm: 1000 }
-  expect not is_jump(start, Sample { ms: 9000, mm: 1000 })
-  expect not is_jump(start, start)
-  expect is_jump(start, Sample { ms: 9000, mm: 999 })
-  expect is_jump(start, Sample { ms: 1000, mm: 1001 })
+// Adding samples to the end of a recording never changes which of its legs are jumps.
+pub proof fn later_samples_change_no_jump(samples: [Sample], longer: [Sample]) {
+  require samples.is_prefix_of(longer)
+  claim every leg in 0..samples.size - 1 {
+    is_runnable(samples, leg, leg + 1) == is_runnable(longer, leg, leg + 1)
+  }
+
+  prove every leg in 0..samples.size - 1 { drifted_mm(samples, leg) == drifted_mm(longer, leg) }
+}
+
+// Paused legs in a row with no jump among them go 50 m at most.
+pub proof fn a_pause_is_short(samples: [Sample], from: Int, to: Int) {
+  require from <= to, is_runnable(samples, from, to)
+  require every leg in from..to { samples[leg].is_paused }
+  claim samples[to].mm - samples[from].mm <= min(drifted_mm(samples, to - 1), 50_000)
+  decreases to - from
+
+  if from < to { a_pause_is_short(samples, from, to - 1) }
 }

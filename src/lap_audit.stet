@@ -1,10 +1,10 @@
 // Finds what really happened in the laps that the older function chose. Nothing is proved about
 // Python, so its answer is also checked against the recording here.
-import ./jumps { Jump, is_jump }
+import ./jumps { Jump, is_runnable }
 import ./laps { FastestLaps }
 import ./pauses { paused_ms, timer_between, timer_over_legs }
 import ./recording { Km, Mm, Sample, mm_per_km }
-import ./stretch { Point, is_runnable }
+import ./stretch { Point }
 
 pub data Audit {
   jump: Jump?,  // the first one that the laps crossed
@@ -62,9 +62,9 @@ fn first_to_reach(samples: [Sample], mm: Int) -> Size {
 }
 
 fn first_jump(samples: [Sample], first: Size, last: Size) -> Jump? {
+  is_jump = jumps.find(samples)
   for leg in first..last + 1 {
-    (from, to) = (samples[leg], samples[leg + 1])
-    if is_jump(from, to) { return Jump { from, to } }
+    if is_jump[leg] { return Jump { from: samples[leg], to: samples[leg + 1] } }
   }
 
   none

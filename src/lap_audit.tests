@@ -50,7 +50,16 @@ test "of a pause that lies across a mark, only the part in the laps is put back"
   // A third of the first pause is in the second lap, and so is a quarter of the other.
   run = recorded([(0, 0), (400, 800), (490, 1100), (690, 1900), (810, 2300)], paused: [1, 3])
   expect laps.fastest(run, 1) == FastestLaps { first_lap: 1, timer_ms: 200_000 }
-  expect audit_km(run) == Audit { jump: none, ms: 260_000 }
+  expect audit_km(run) == Audit { jump: Jump { from: run[1], to: run[2] }, ms: 260_000 }
+
+  // The same, where the pauses are too short to be jumps.
+  drift = recorded([(0, 0), (400, 980), (490, 1010), (690, 1990), (810, 2030)], paused: [1, 3])
+  expect audit_km(drift) == Audit { jump: none, ms: 260_000 }
+}
+
+test "a pause's total includes what it moved before the laps began" {
+  run = recorded([(0, 0), (400, 960), (430, 1000), (460, 1020), (700, 2000)], paused: [1, 2])
+  expect audit_km(run) == Audit { jump: Jump { from: run[2], to: run[3] }, ms: 270_000 }
 }
 
 test "Python's own answers pass, and only a pause adds time" (moves: Moves, km: ShortKm) {

@@ -230,16 +230,24 @@ test "the whole report agrees with a slow model" (routes: [Moves; 4], picks: Clu
 
 // Most generated laps cross a jump, which hides every other reason.
 test "the model also agrees where no run jumps" (routes: [Moves; 4], picks: Club, km: ShortKm) {
-  possible = routes.map(moves => Moves(moves.map(move => without_jump(move))))
+  possible = routes.map(moves => without_jumps(moves))
   expect_as_modeled(possible, picks, km)
 }
 
-// It takes at least four seconds to run 50 m.
-fn without_jump(move: Move) -> Move {
-  match move {
-    :run(fifties, seconds) => :run(fifties, min(seconds + 4 * fifties, 400))
-    :run_paused(fifties, seconds) => :run_paused(fifties, min(seconds + 4 * fifties, 400))
-    :slip_back(fifties) => :run(fifties, 13 * fifties)
-    :stand(_) | :pause(_) => move
+// It takes at least four seconds to run 50 m, and a pause may only go that far.
+fn without_jumps(moves: Moves) -> Moves {
+  var possible = List<Move>(), has_drifted = false
+  for move in moves {
+    possible.push(match move {
+      :run_paused(_, seconds) if not has_drifted => :run_paused(1, max(seconds, 4))
+      :run(fifties, seconds) | :run_paused(fifties, seconds) =>
+        :run(fifties, min(seconds + 4 * fifties, 400))
+      :slip_back(fifties) => :run(fifties, 13 * fifties)
+      :stand(_) | :pause(_) => move
+    })
+
+    if move is not :pause(_) { has_drifted = possible.last() is some(:run_paused(_, _)) }
   }
+
+  Moves(possible)
 }

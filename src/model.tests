@@ -45,6 +45,14 @@ fn jump_text(samples: [Sample], leg: Int) -> Text? {
   none
 }
 
+pub fn has_jump(samples: [Sample], from: Sample, to: Sample) -> Bool {
+  for leg in 0..samples.size - 1 {
+    if samples[leg..leg + 2] == [from, to] and jump_text(samples, leg) is not none { return true }
+  }
+
+  false
+}
+
 // Standing still and slipping back are one step each.
 fn steps_of(run: Run) -> List<Step> {
   var steps = List<Step>()

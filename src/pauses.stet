@@ -1,8 +1,9 @@
 // The time on a watch's timer, which stands still while it's paused.
 part proofs/pauses
 
+import ./jumps { is_runnable }
 import ./recording { Sample }
-import ./stretch { Point, elapsed_ms, is_effort, is_passed, is_runnable }
+import ./stretch { Point, elapsed_ms, is_effort, is_passed }
 
 spec fn pause_ms(samples: [Sample], leg: Int) -> Int {
   if not (0 <= leg < samples.size - 1 and samples[leg].is_paused) { return 0 }

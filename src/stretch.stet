@@ -1,7 +1,7 @@
 // Finds the fastest stretch of a recording, wherever it begins.
 part proofs/stretch
 
-import ./jumps { is_jump }
+import ./jumps { is_runnable }
 import ./recording { Km, Mm, Ms, Sample, mm_per_km }
 
 // A point on a leg, given by the distance so far.
@@ -15,13 +15,6 @@ pub spec fn is_passed(samples: [Sample], point: Point) -> Bool {
   point.leg + 1 < samples.size
     and samples[point.leg].mm < samples[point.leg + 1].mm
     and samples[point.leg].mm <= point.mm <= samples[point.leg + 1].mm
-}
-
-// No leg between these two samples goes backward, or faster than 12.5 mm a millisecond.
-pub spec fn is_runnable(samples: [Sample], from: Int, to: Int) -> Bool {
-  0 <= from and to < samples.size and every leg in from..to {
-    0 <= 2 * (samples[leg + 1].mm - samples[leg].mm) <= 25 * (samples[leg + 1].ms - samples[leg].ms)
-  }
 }
 
 // The two points are exactly `length` apart, with no jump from one to the other.
@@ -166,6 +159,7 @@ pub fn fastest(samples: [Sample], km: Km) -> Stretch? {
 
   if samples.is_empty() { return none }
   length = km * mm_per_km
+  is_jump = jumps.find(samples)
   var best: Stretch? = none
 
   // No leg before this one can start a stretch that ends on `last`, or after it.
@@ -175,7 +169,7 @@ pub fn fastest(samples: [Sample], km: Km) -> Stretch? {
     invariant leads(samples, length, best, 0, last)
     invariant is_out_of_reach(samples, length, oldest, last)
 
-    if is_jump(samples[last], samples[last + 1]) {
+    if is_jump[last] {
       oldest = last + 1
       continue
     }
@@ -211,6 +205,7 @@ pub proof fn more_running_is_never_slower(samples: [Sample], size: Size, km: Km)
   }
 
   if fastest(samples[..size], km) is some(before) {
+    jumps.later_samples_change_no_jump(samples[..size], samples)
     prove is_effort(samples, km * 1_000_000, before.start, before.end)
   }
 }
@@ -245,4 +240,6 @@ pub proof fn no_ride_is_counted(samples: [Sample], km: Km, from: Size, to: Size)
       and to <= best.end.leg + 1 {
     samples[to].mm - samples[from].mm <= 50_000
   }
+
+  if is_runnable(samples, from, to) { jumps.a_pause_is_short(samples, from, to) }
 }

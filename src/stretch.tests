@@ -54,12 +54,14 @@ test "the largest times and distances don't overflow" {
 fn slow_best_ms(samples: [Sample], km: Int) -> F64? {
   var steps = List<F64?>()                 // none stands for a jump
   var waited = List<F64>(), waiting = 0.0  // the time spent standing before each step
+  var ridden = 0                           // the meters gone forward in this pause
   for at in 1..samples.size {
     meters = (samples[at].mm - samples[at - 1].mm) / 1000
     ms = F64(samples[at].ms - samples[at - 1].ms)
+    if not samples[at - 1].is_paused { ridden = 0 } else if meters > 0 { ridden += meters }
     if meters == 0 {
       waiting += ms
-    } else if meters < 0 or F64(meters) > 12.5 * ms / 1000.0 {
+    } else if meters < 0 or F64(meters) > 12.5 * ms / 1000.0 or ridden > 50 {
       steps.push(none)
       waited.push(0.0)
     } else {
