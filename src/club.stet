@@ -1,6 +1,7 @@
 // The club's members and their runs, and the CSV that they're kept in, with a row for each sample.
 import csv
 import unicode
+import ./jumps { is_runnable }
 import ./recording { Mm, Ms, Sample, Thousandths, decimal_text }
 
 pub data Run { name: Text, samples: List<Sample> = [] }
@@ -44,6 +45,32 @@ fn parse_sample(rows: csv.Reader) -> Sample {
   }
 }
 
+// The reading is at most 10 m behind the last sample, or at its time and at most 10 m ahead.
+spec fn wobbles(samples: [Sample], reading: Sample) -> Bool {
+  last = samples.last() else return false
+  last.mm - 10_000 <= reading.mm <= last.mm + if reading.ms == last.ms { 10_000 } else { 0 }
+}
+
+// Adds a row's reading to the end of the run. All that comes after uses the samples as taken here.
+fn Run.add(edit self, reading: Sample) {
+  spec before = old @samples
+  claim fails == (before.last() is some(last) and reading.ms < last.ms)
+
+  // The earlier rows stay as they were taken, and only a wobble's distance is ever changed.
+  claim if succeeds {
+    mm = if wobbles(before, reading) { before[before.size - 1].mm } else { reading.mm }
+    @samples == before + [Sample { ..reading, mm }]
+  }
+
+  // A wobble never breaks a run.
+  claim if succeeds and wobbles(before, reading) {
+    is_runnable(@samples, before.size - 1, before.size)
+  }
+
+  if @samples.last() is some(previous) and reading.ms < previous.ms { fail Problem.time_goes_back }
+  @samples.push(reading)
+}
+
 // A member as the file is read. Members and runs are both found by `unicode.name_key`.
 type Entry { name: Text, runs: Map<Text, Run> = Map() }
 
@@ -55,11 +82,7 @@ fn add_row(edit entries: Map<Text, Entry>, rows: csv.Reader) {
 
   edit entry = entries.get_or_insert(unicode.name_key(member_name), Entry { name: member_name })
   edit run = entry.runs.get_or_insert(unicode.name_key(run_name), Run { name: run_name })
-  if run.samples.last() is some(previous) and sample.ms < previous.ms {
-    fail Problem.time_goes_back
-  }
-
-  run.samples.push(sample)
+  run.add(sample)
 }
 
 fn decode(bytes: [u8]) -> Str {

@@ -1,4 +1,5 @@
-import ./helpers { recorded }
+import ./helpers { Moves, ShortKm, Wobble, Wobbles, recorded, recording_of, with_wobbles }
+import ./stretch
 
 const header = "member,run,seconds,meters,paused\n"
 
@@ -69,6 +70,38 @@ test "what's written reads back the same" (first: Sample, second: Sample) {
   samples = [first, second].sorted_by(sample => sample.ms)
   members = [Member { name: "Lee, \"Ann\"", runs: [Run { name: "Park", samples }] }]
   expect parse(to_csv(members)) == members
+}
+
+// The samples that a file with just this run is taken to have.
+fn taken(readings: [Sample]) -> List<Sample> {
+  members = parse(to_csv([Member { name: "Ann", runs: [Run { name: "Park", samples: readings }] }]))
+  members[0].runs[0].samples
+}
+
+test "a wobble is the same as standing still for its time" (moves: Moves, wobbles: Wobbles) {
+  run = recording_of(moves)
+  readings = with_wobbles(run, wobbles)
+  standing = wobbles.map(wobble => Wobble {
+    ..wobble,
+    mm: 0,
+    seconds: if wobble.mm > 0 { 0 } else { wobble.seconds },
+  })
+
+  expect taken(readings) == with_wobbles(run, standing)
+}
+
+test "another row changes no earlier one, and costs no best" (
+  moves: Moves,
+  wobbles: Wobbles,
+  km: ShortKm,
+) {
+  readings = with_wobbles(recording_of(moves), wobbles)
+  for size in 1..readings.size {
+    (before, after) = (taken(readings[..size]), taken(readings[..size + 1]))
+    expect after[..size] == before
+    best = stretch.fastest(before, km) else continue
+    expect stretch.fastest(after, km) is some(later) and later.ms <= best.ms
+  }
 }
 
 type Name = ann | ben | cy

@@ -36,3 +36,25 @@ pub fn recording_of(moves: [Move]) -> List<Sample> {
 
   recorded(points, paused)
 }
+
+// An extra reading near one of a recording's samples. Only one that isn't ahead can come later.
+pub data Wobble { after: u8, mm: WobbleMm, seconds: Seconds, is_paused: Bool }
+pub type WobbleMm = Int where -10_000 <= it <= 10_000
+pub type Wobbles = List<Wobble> where it.size <= 8
+
+pub fn with_wobbles(samples: [Sample], wobbles: [Wobble]) -> List<Sample> {
+  var readings = List<Sample>(), delay_ms = 0
+  for at, sample in samples {
+    readings.push(Sample { ..sample, ms: sample.ms + delay_ms })
+    for wobble in wobbles.filter(wobble => Int(wobble.after) % samples.size == at) {
+      if wobble.mm <= 0 { delay_ms += wobble.seconds * 1000 }
+      readings.push(Sample {
+        ms: sample.ms + delay_ms,
+        mm: max(sample.mm + wobble.mm, 0),
+        is_paused: wobble.is_paused,
+      })
+    }
+  }
+
+  readings
+}

@@ -1,7 +1,7 @@
 // These tests run the real main, and the real Python, on a simulated machine.
 import server/scenarios { CommandResult, run_command, start_command, write_file }
 import ./club { Run }
-import ./helpers { Move, Moves, ShortKm, recording_of }
+import ./helpers { Move, Moves, ShortKm, Wobbles, recording_of, with_wobbles }
 import ./laps { FastestLaps, Laps }
 import ./model
 
@@ -282,12 +282,12 @@ type Route = Int where 0 <= it <= 3
 type Routes = List<Route> where it.size <= 3
 type Club = List<Routes> where it.size <= 5
 
-fn expect_as_modeled(routes: [Moves], picks: Club, km: ShortKm) {
+fn expect_as_modeled(routes: [Moves], picks: Club, km: ShortKm, wobbles: Wobbles = []) {
   members = List.filled_by(picks.size, member => Member {
     name: "Member {member}",
     runs: List.filled_by(picks[member].size, at => Run {
       name: "Run {member}.{at}",
-      samples: recording_of(routes[picks[member][at]]),
+      samples: with_wobbles(recording_of(routes[picks[member][at]]), wobbles),
     }),
   })
 
@@ -298,6 +298,15 @@ fn expect_as_modeled(routes: [Moves], picks: Club, km: ShortKm) {
 
 test "the whole report agrees with a slow model" (routes: [Moves; 4], picks: Club, km: ShortKm) {
   expect_as_modeled(routes, picks, km)
+}
+
+test "the model also agrees where watches wobble" (
+  routes: [Moves; 4],
+  picks: Club,
+  km: ShortKm,
+  wobbles: Wobbles,
+) {
+  expect_as_modeled(routes, picks, km, wobbles)
 }
 
 // Most generated laps cross a jump, which hides every other reason.

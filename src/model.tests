@@ -24,6 +24,19 @@ fn time_text(time: Int) -> Text {
   if hours > 0 { "{hours}:{minutes.zero_pad(2)}:{rest}" } else { "{minutes}:{rest}" }
 }
 
+// Puts each wobble at the distance of the sample before it.
+pub fn as_taken(readings: [Sample]) -> List<Sample> {
+  var samples = copy readings
+  for at in 1..samples.size {
+    ahead = samples[at].mm - samples[at - 1].mm
+    is_behind = -10_000 <= ahead < 0
+    is_instant = samples[at].ms == samples[at - 1].ms and 0 < ahead <= 10_000
+    if is_behind or is_instant { samples[at].mm = samples[at - 1].mm }
+  }
+
+  samples
+}
+
 // How far the leg's pause has gone forward by the end of the leg.
 fn ridden_mm(samples: [Sample], leg: Int) -> Int {
   var mm = 0
@@ -55,9 +68,10 @@ pub fn has_jump(samples: [Sample], from: Sample, to: Sample) -> Bool {
 
 // Standing still and slipping back are one step each.
 fn steps_of(run: Run) -> List<Step> {
+  samples = as_taken(run.samples)
   var steps = List<Step>()
-  for at in 1..run.samples.size {
-    (from, to) = (run.samples[at - 1], run.samples[at])
+  for at in 1..samples.size {
+    (from, to) = (samples[at - 1], samples[at])
     count = max((to.mm - from.mm) / step_mm, 1)
     length = (to.mm - from.mm) / count
     for done in 0..count {
@@ -66,7 +80,7 @@ fn steps_of(run: Run) -> List<Step> {
         to_mm: from.mm + (done + 1) * length,
         ticks: (to.ms - from.ms) * ticks_per_ms / count,
         is_paused: from.is_paused,
-        jump: jump_text(run.samples, at - 1),
+        jump: jump_text(samples, at - 1),
       })
     }
   }
