@@ -2,7 +2,6 @@
 
 ## Open questions
 - **How fast is an impossible jump?** The spec doesn't say. It's over 12.5 m/s between two samples, which no sprinter has reached. But the limit is the same however long that lasts, so a watch that's silent for a minute and comes back 700 m ahead counts as running, and can win a record. So can a bicycle ride. The alternative is a limit that falls as the gap grows, or a fastest believable record for each distance.
-- **Is a tiny glitch a jump?** It is, whatever its size: a millimeter backward, or 0.4 m between two samples with the same time. No stretch crosses it, so it can cost a member their best. A watch that writes several samples in one whole second would leave its owner no bests at all. The alternative is to allow a few meters of error.
 - **What does it mean when the distance starts again from zero?** It's one run with a jump in it. The old laps stop counting until the distance passes its earlier high. So two outings that share a name and use Unix times are taken as one run, the second has no laps, and a record can seem to change hands because "another start saves" time. If a restart leaves only pieces that are too short, the report can say "Nobody has run this far" of someone who has. The alternative is to begin a new run there, or to refuse the file.
 - **Are a mile and a half marathon needed?** Distances are whole kilometers, since the older function has no time for any other. The alternative is to show only the stretch for those.
 - **What exactly did the older Python function do?** It wasn't supplied, so it's written here from the spec's words. Its splits are whole kilometers, and it knows nothing of jumps.
@@ -12,16 +11,17 @@
 2. Any time that I spent stopped within it counts, whether or not I paused my watch.
 3. It never crosses a jump of any kind. README.md lists them.
 4. No stretch of any of my runs was faster, wherever it began.
-5. Running farther never makes my best effort slower.
+5. Adding rows to the end of my run never changes how its earlier rows are taken, so in a file that's accepted it never makes my best effort slower.
 6. A club record goes to whoever has the fastest time, and nobody else.
 7. The reason that I'm given for a changed time is true, and its numbers add up.
+8. A wobble never breaks my run, and never takes any time out of it.
 
 ## Other rules
 - Times are rounded up to a tenth of a second, and members with the same tenth share a record. A record changes hands whenever its holders differ, even if one only joins another.
 - A pause's total includes its legs that are jumps for another reason, and any that come before the stretch or the laps. Going backward takes nothing off it.
 - Standing still just before or after a stretch isn't part of it. A stretch may begin or end at the edge of a jump.
 - If a member's stretches are equal to the millisecond, the one that's shown is from the run that's first in the file. Of exactly equal ones in a run, it's the earliest. The same goes for the old laps.
-- Where a stretch began is given as the file's own distance, rounded down to a meter, and the time since the run's first sample, rounded up to a tenth. Whole laps count from that sample.
+- Where a stretch began is given as the file's own distance, as taken and rounded down to a meter, and the time since the run's first sample, rounded up to a tenth. Whole laps count from that sample.
 - A pause while standing at the old laps' first mark isn't among the pauses that they left out, since it's no part of the effort. A wait there with the timer running is part of the laps.
 - If the old laps crossed jumps, only the first is named. Their pauses are given too, and so is any time that the stretch saves on the laps with those put back.
 - A member with no time either way is left out of that distance's table.

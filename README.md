@@ -46,6 +46,10 @@ missing `main.foreign`, and 3 if the Python raises an error or gives a wrong ans
 lost. If Python's process dies, as it may when memory runs out, the command panics with 101.
 
 ## What counts as running
+A sample is a *wobble* if it's at most 10 m behind the previous one, or has the same time and is at
+most 10 m ahead. It keeps its time and its `paused`, but is taken to be at the previous sample's
+distance, as that one was taken. Everything else uses the distances as taken, the old laps included.
+
 A *step* runs from one sample to the next. No stretch crosses a *jump*, which is a step that:
 - goes backward, or faster than 12.5 m/s, or
 - goes forward in a pause, and leaves that pause's total over 50 m. A pause is one or more paused
@@ -63,6 +67,8 @@ For any samples, taking the pace as steady from each to the next:
 - Its time is all the time that passed in it, stopped, paused or not, rounded up.
 - No stretch of any of the member's runs is faster, whichever millimeter it sets off from, and none
   in an earlier run is as fast. A member who has such a stretch always gets a best.
+- A wobble is taken as above, so it keeps its time, and the step to it is never a jump. Any other
+  row is taken as it's written, and no row changes how an earlier one was taken, or its jumps.
 - Adding more running to the end of a recording, or another run, never makes a best slower, or takes
   it away.
 - No best effort is faster than 80 seconds a kilometer. That's still far faster than anyone runs, so
@@ -79,8 +85,8 @@ For any samples, taking the pace as steady from each to the next:
 - Every holder of the new record gets a line for where their stretch began. Every holder, old or new,
   and everyone whose time changed, gets a line for the reason.
 
-The proofs begin once the CSV has been read. They end at those values and at which lines are chosen,
-so they don't cover how a line is worded or printed, the table, or the sentence on who holds the
+The proofs begin once a row has been read and its run found. They end at those values and at which
+lines are chosen, so they don't cover how a line is worded or printed, the table, or the sentence on who holds the
 record. Those about members and records only cover a comparison that finishes. They take each
 member's old best as given: both Python's choice of laps, and the choice among the member's runs.
 

@@ -45,6 +45,13 @@ fn parse_sample(rows: csv.Reader) -> Sample {
   }
 }
 
+const max_wobble_mm = 10_000
+
+fn is_wobble(previous: Sample, reading: Sample) -> Bool {
+  (reading.mm - previous.mm).abs() <= max_wobble_mm
+    and (reading.mm < previous.mm or reading.ms == previous.ms)
+}
+
 // The reading is at most 10 m behind the last sample, or at its time and at most 10 m ahead.
 spec fn wobbles(samples: [Sample], reading: Sample) -> Bool {
   last = samples.last() else return false
@@ -67,8 +74,13 @@ fn Run.add(edit self, reading: Sample) {
     is_runnable(@samples, before.size - 1, before.size)
   }
 
-  if @samples.last() is some(previous) and reading.ms < previous.ms { fail Problem.time_goes_back }
-  @samples.push(reading)
+  var sample = reading
+  if @samples.last() is some(previous) {
+    if reading.ms < previous.ms { fail Problem.time_goes_back }
+    if is_wobble(previous, reading) { sample.mm = previous.mm }
+  }
+
+  @samples.push(sample)
 }
 
 // A member as the file is read. Members and runs are both found by `unicode.name_key`.

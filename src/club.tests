@@ -1,4 +1,5 @@
 import ./helpers { Moves, ShortKm, Wobble, Wobbles, recorded, recording_of, with_wobbles }
+import ./model
 import ./stretch
 
 const header = "member,run,seconds,meters,paused\n"
@@ -66,17 +67,17 @@ test "a jump is kept, for the search to reject" {
   expect problem_in(each("Ann,Park,10,9000,", "Ann,Park,11,0,")) is none
 }
 
-test "what's written reads back the same" (first: Sample, second: Sample) {
+fn club_of(samples: [Sample]) -> List<Member> {
+  [Member { name: "Lee, \"Ann\"", runs: [Run { name: "Park", samples }] }]
+}
+
+test "what's written reads back the same, but for a wobble" (first: Sample, second: Sample) {
   samples = [first, second].sorted_by(sample => sample.ms)
-  members = [Member { name: "Lee, \"Ann\"", runs: [Run { name: "Park", samples }] }]
-  expect parse(to_csv(members)) == members
+  expect parse(to_csv(club_of(samples))) == club_of(model.as_taken(samples))
 }
 
 // The samples that a file with just this run is taken to have.
-fn taken(readings: [Sample]) -> List<Sample> {
-  members = parse(to_csv([Member { name: "Ann", runs: [Run { name: "Park", samples: readings }] }]))
-  members[0].runs[0].samples
-}
+fn taken(readings: [Sample]) -> List<Sample> { parse(to_csv(club_of(readings)))[0].runs[0].samples }
 
 test "a wobble is the same as standing still for its time" (moves: Moves, wobbles: Wobbles) {
   run = recording_of(moves)
@@ -124,7 +125,7 @@ test "mixed rows all reach their own run, in order" (unsorted: List<Row>) {
         row => row.member.name == member.name.lower_ascii()
           and row.run.name == run.name.lower_ascii()
       )
-      expect run.samples == own.map(row => row.sample)
+      expect run.samples == model.as_taken(own.map(row => row.sample))
       count += run.samples.size
     }
   }

@@ -55,8 +55,8 @@ test "each reason is put in words" {
   expect why(member("Ann", [(0, 800), (1, 0), (301, 1000)])) == "no run has enough whole laps"
   expect why(member("Ann", [(0, 0), (150, 500), (151, 1000)]))
     == "the laps in Park crossed a jump of 500 m in 1 s at 0.500 km"
-  expect why(member("Ann", [(0, 0), (150, 500), (151, 490), (300, 1000)]))
-    == "the laps in Park crossed a jump of 10 m backward at 0.500 km"
+  expect why(member("Ann", [(0, 0), (150, 500), (151, 489), (300, 1000)]))
+    == "the laps in Park crossed a jump of 11 m backward at 0.500 km"
 
   var ann = member("Ann", [(0, 0), (120, 500), (180, 500), (300, 1000)], paused: [1])
   ann.runs.push(Run { name: "Hill", samples: recorded([(0, 0), (280, 1000)]) })
