@@ -277,6 +277,62 @@ test "a wobble is within 10 m of the previous sample, as that was taken" with sc
   })
 }
 
+test "a lost signal wins no record" with scenarios {
+  input = """
+    member,run,seconds,meters,paused
+    Ann,Park,0,0,no
+    Ann,Park,300,1200,no
+    Ann,Park,360,1900,no
+    Ann,Park,660,3100,no
+    Bea,Road,0,0,no
+    Bea,Road,230,1000,no
+    """
+  stdout = """
+    1 km
+    Member    Laps  Stretch   Change  Stretch began
+    Ann     2:15.0   4:10.0  +1:55.0  0.000 km, 0:00.0 into Park
+    Bea     3:50.0   3:50.0   0:00.0  0.000 km, 0:00.0 into Road
+
+    The record changes hands, from Ann (2:15.0) to Bea (3:50.0).
+      Ann: the laps in Park crossed a jump of 700 m in 60 s at 1.200 km.
+      Bea: no change.
+        The winning stretch began at 0.000 km, 0:00.0 into Road.
+
+    """
+  with_tool(() => {
+    expect run_command("compare - --km 1", input) == CommandResult { stdout }
+  })
+}
+
+test "a step may cover 100 m and 7 m a second, and no more" with scenarios {
+  input = """
+    member,run,seconds,meters,paused
+    Ann,Park,0,0,no
+    Ann,Park,60,240,no
+    Ann,Park,120,760,no
+    Ann,Park,180,1000,no
+    Bea,Park,0,0,no
+    Bea,Park,60,240,no
+    Bea,Park,120,760.001,no
+    Bea,Park,180,1000,no
+    """
+  stdout = """
+    1 km
+    Member    Laps  Stretch  Change  Stretch began
+    Ann     3:00.0   3:00.0  0:00.0  0.000 km, 0:00.0 into Park
+    Bea     3:00.0        -       -  -
+
+    The record changes hands, from Ann and Bea (3:00.0) to Ann (3:00.0).
+      Ann: no change.
+        The winning stretch began at 0.000 km, 0:00.0 into Park.
+      Bea: the laps in Park crossed a jump of 520.001 m in 60 s at 0.240 km.
+
+    """
+  with_tool(() => {
+    expect run_command("compare - --km 1", input) == CommandResult { stdout }
+  })
+}
+
 // Members pick their runs from a few routes, so that they often tie, and share a record.
 type Route = Int where 0 <= it <= 3
 type Routes = List<Route> where it.size <= 3
