@@ -17,12 +17,14 @@ spec fn drifted_mm(samples: [Sample], leg: Int) -> Int {
   drifted_mm(samples, leg - 1) + max(samples[leg + 1].mm - samples[leg].mm, 0)
 }
 
-// No leg between these two samples goes backward, or faster than 12.5 mm a millisecond, or forward
-// in a pause that has then gone over 50 m.
+// No leg between these two samples goes backward, or faster than 12.5 mm a millisecond, or farther
+// than 100 m and 7 mm a millisecond, or forward in a pause that has then gone over 50 m.
 pub spec fn is_runnable(samples: [Sample], from: Int, to: Int) -> Bool {
   0 <= from and to < samples.size and every leg in from..to {
     (mm, ms) = (samples[leg + 1].mm - samples[leg].mm, samples[leg + 1].ms - samples[leg].ms)
-    0 <= 2 * mm <= 25 * ms and (mm == 0 or drifted_mm(samples, leg) <= 50_000)
+    0 <= 2 * mm <= 25 * ms
+      and mm <= 100_000 + 7 * ms
+      and (mm == 0 or drifted_mm(samples, leg) <= 50_000)
   }
 }
 

@@ -52,7 +52,7 @@ fn jump_text(samples: [Sample], leg: Int) -> Text? {
   (from, to) = (samples[leg], samples[leg + 1])
   (meters, seconds) = ((to.mm - from.mm) / 1000, (to.ms - from.ms) / 1000)
   if meters < 0 { return "{-meters} m backward at {km_text(from.mm)}" }
-  is_too_fast = F64(meters) > 12.5 * F64(seconds)
+  is_too_fast = F64(meters) > 12.5 * F64(seconds) or meters > 100 + 7 * seconds
   is_ridden = meters > 0 and ridden_mm(samples, leg) > 50_000
   if is_too_fast or is_ridden { return "{meters} m in {seconds} s at {km_text(from.mm)}" }
   none

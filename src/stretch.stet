@@ -243,3 +243,11 @@ pub proof fn no_ride_is_counted(samples: [Sample], km: Km, from: Size, to: Size)
 
   if is_runnable(samples, from, to) { jumps.a_pause_is_short(samples, from, to) }
 }
+
+// Nobody gains a best by losing their signal: one that lies in a single silence of the watch is
+// slower than 2:08 a kilometer, however long the silence.
+pub proof fn no_silence_is_a_sprint(samples: [Sample], km: Km) {
+  claim if fastest(samples, km) is some(best) and best.start.leg == best.end.leg {
+    best.ms > km * 128_000
+  }
+}
