@@ -1,7 +1,6 @@
 # Notes
 
 ## Open questions
-- **How fast is an impossible jump?** The spec doesn't say. It's over 12.5 m/s between two samples, which no sprinter has reached. But the limit is the same however long that lasts, so a watch that's silent for a minute and comes back 700 m ahead counts as running, and can win a record. So can a bicycle ride. The alternative is a limit that falls as the gap grows, or a fastest believable record for each distance.
 - **What does it mean when the distance starts again from zero?** It's one run with a jump in it. The old laps stop counting until the distance passes its earlier high. So two outings that share a name and use Unix times are taken as one run, the second has no laps, and a record can seem to change hands because "another start saves" time. If a restart leaves only pieces that are too short, the report can say "Nobody has run this far" of someone who has. The alternative is to begin a new run there, or to refuse the file.
 - **Are a mile and a half marathon needed?** Distances are whole kilometers, since the older function has no time for any other. The alternative is to show only the stretch for those.
 - **What exactly did the older Python function do?** It wasn't supplied, so it's written here from the spec's words. Its splits are whole kilometers, and it knows nothing of jumps.

@@ -51,7 +51,9 @@ most 10 m ahead. It keeps its time and its `paused`, but is taken to be at the p
 distance, as that one was taken. Everything else uses the distances as taken, the old laps included.
 
 A *step* runs from one sample to the next. No stretch crosses a *jump*, which is a step that:
-- goes backward, or faster than 12.5 m/s, or
+- goes backward, or faster than 12.5 m/s,
+- covers more than 100 m plus 7 m for each second that it lasts, as when a lost signal comes back
+  far ahead (520 m in 60 s is allowed), or
 - goes forward in a pause, and leaves that pause's total over 50 m. A pause is one or more paused
   steps in a row, and its total is the meters that they go forward. Up to 50 m counts, with its
   time, so drifting at a red light costs nobody a run.
@@ -71,8 +73,9 @@ For any samples, taking the pace as steady from each to the next:
   row is taken as it's written, and no row changes how an earlier one was taken, or its jumps.
 - Adding more running to the end of a recording, or another run, never makes a best slower, or takes
   it away.
-- No best effort is faster than 80 seconds a kilometer. That's still far faster than anyone runs, so
-  it doesn't keep out an unpaused ride or every GPS error.
+- No best effort is faster than 80 seconds a kilometer, or than 2:08 a kilometer if it lies within
+  one step. That's still faster than anyone runs, so it doesn't keep out an unpaused ride or every
+  GPS error.
 - Where a stretch began is worked out from its own run: the distance, the time since that run's
   first sample, rounded up to a tenth of a second, and the run's name.
 - Each record, old and new, is held by just the members with the lowest time, to a tenth of a second.

@@ -5,6 +5,10 @@ import ./recording { Sample }
 // 12.5 meters a second, which is just over the top speed of the fastest sprinter.
 const max_mm_per_second = 12_500
 
+// Nobody keeps that speed up, so a leg also can't cover more than 100 m and 7 meters a second.
+const max_burst_mm = 100_000
+const max_lasting_mm_per_ms = 7
+
 // Enough for drifting at a red light, but not for a ride.
 const max_mm_per_pause = 50_000
 
@@ -28,9 +32,10 @@ pub spec fn is_runnable(samples: [Sample], from: Int, to: Int) -> Bool {
   }
 }
 
-// The leg goes backward, or forward faster than anyone can run.
+// The leg goes backward, or forward faster than anyone can run for that long.
 fn is_impossible(from: Sample, to: Sample) -> Bool {
-  to.mm < from.mm or (to.mm - from.mm) * 1000 > (to.ms - from.ms) * max_mm_per_second
+  (mm, ms) = (to.mm - from.mm, to.ms - from.ms)
+  mm < 0 or mm * 1000 > ms * max_mm_per_second or mm > max_burst_mm + ms * max_lasting_mm_per_ms
 }
 
 // Says of each leg whether it's a jump. Give it the whole recording, since a pause's total may

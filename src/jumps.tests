@@ -6,6 +6,14 @@ test "the limit itself is possible" {
   expect is_impossible(start, Sample { ms: 2000, mm: 13_501 })
 }
 
+test "the longer a leg lasts, the slower it has to be" {
+  // The two limits meet at just over 18 seconds.
+  (seconds, most_mm) = each((18, 225_000), (19, 233_000), (60, 520_000), (3600, 25_300_000))
+  start = Sample { ms: 0, mm: 0 }
+  expect not is_impossible(start, Sample { ms: seconds * 1000, mm: most_mm })
+  expect is_impossible(start, Sample { ms: seconds * 1000, mm: most_mm + 1 })
+}
+
 test "standing still is possible, but moving backward or in no time isn't" {
   start = Sample { ms: 1000, mm: 1000 }
   expect not is_impossible(start, Sample { ms: 9000, mm: 1000 })

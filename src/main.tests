@@ -371,14 +371,14 @@ test "the model also agrees where no run jumps" (routes: [Moves; 4], picks: Club
   expect_as_modeled(possible, picks, km)
 }
 
-// It takes at least four seconds to run 50 m, and a pause may only go that far.
+// A leg is given the least time that its length allows, and more. A pause may only go 50 m.
 fn without_jumps(moves: Moves) -> Moves {
   var possible = List<Move>(), has_drifted = false
   for move in moves {
     possible.push(match move {
       :run_paused(_, seconds) if not has_drifted => :run_paused(1, max(seconds, 4))
       :run(fifties, seconds) | :run_paused(fifties, seconds) =>
-        :run(fifties, min(seconds + 4 * fifties, 400))
+        :run(fifties, min(seconds + max(4 * fifties, (50 * fifties - 100).ceil_div(7)), 400))
       :slip_back(fifties) => :run(fifties, 13 * fifties)
       :stand(_) | :pause(_) => move
     })

@@ -250,4 +250,8 @@ pub proof fn no_silence_is_a_sprint(samples: [Sample], km: Km) {
   claim if fastest(samples, km) is some(best) and best.start.leg == best.end.leg {
     best.ms > km * 128_000
   }
+
+  if fastest(samples, km) is some(best) and best.start.leg == best.end.leg {
+    one_leg_takes_time(samples, km, best.start, best.end)
+  }
 }

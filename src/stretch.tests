@@ -59,9 +59,10 @@ fn slow_best_ms(samples: [Sample], km: Int) -> F64? {
     meters = (samples[at].mm - samples[at - 1].mm) / 1000
     ms = F64(samples[at].ms - samples[at - 1].ms)
     if not samples[at - 1].is_paused { ridden = 0 } else if meters > 0 { ridden += meters }
+    is_too_fast = F64(meters) > min(12.5 * ms / 1000.0, 100.0 + 7.0 * ms / 1000.0)
     if meters == 0 {
       waiting += ms
-    } else if meters < 0 or F64(meters) > 12.5 * ms / 1000.0 or ridden > 50 {
+    } else if meters < 0 or is_too_fast or ridden > 50 {
       steps.push(none)
       waited.push(0.0)
     } else {

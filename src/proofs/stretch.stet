@@ -131,3 +131,20 @@ proof fn ends_within_its_legs(samples: [Sample], start: Point, end: Point) {
   prove (start.mm - a.mm) * (b.ms - a.ms) * (d.mm - c.mm) >= 0
   rounds_to_at_most(shares(samples, start, end), d.ms - c.ms, divisor)
 }
+
+proof fn rounds_to_more_than(numerator: Int, least: Int, divisor: Int) {
+  require divisor > 0, numerator > least * divisor
+  claim numerator.ceil_div(divisor) > least
+}
+
+// The 100 m that any leg is allowed are at most a tenth of one that holds a whole kilometer.
+proof fn one_leg_takes_time(samples: [Sample], km: Int, start: Point, end: Point) {
+  require km >= 1, is_effort(samples, km * 1_000_000, start, end), start.leg == end.leg
+  claim elapsed_ms(samples, start, end) > km * 128_000
+
+  (a, b) = (samples[start.leg], samples[start.leg + 1])
+  (mm, ms) = (b.mm - a.mm, b.ms - a.ms)
+  prove 1000 * ms > 128 * mm
+  prove shares(samples, start, end) == km * 1_000_000 * ms * mm
+  rounds_to_more_than(shares(samples, start, end), km * 128_000, mm * mm)
+}
