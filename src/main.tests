@@ -333,6 +333,20 @@ test "a step may cover 100 m and 7 m a second, and no more" with scenarios {
   })
 }
 
+test "two outings with one name are refused" with scenarios {
+  input = """
+    member,run,seconds,meters,paused
+    Ann,Parkrun,1799000000,0,no
+    Ann,Parkrun,1799001500,5000,no
+    Ann,Parkrun,1799604800,0,no
+    Ann,Parkrun,1799606000,5000,no
+    """
+  message = "line 4: the distance goes back after over an hour, so give each outing its own name"
+  with_tool(() => {
+    expect run_command("compare - --km 5", input) == refusal(1, message)
+  })
+}
+
 // Members pick their runs from a few routes, so that they often tie, and share a record.
 type Route = Int where 0 <= it <= 3
 type Routes = List<Route> where it.size <= 3
