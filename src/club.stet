@@ -16,6 +16,7 @@ pub table Problem | message: LogLine {
   bad_meters      | "meters has to be a number from 0 to 100,000,000"
   bad_paused      | "paused has to be yes, no or empty"
   time_goes_back  | "this sample is earlier than the run's previous one"
+  another_outing  | "the distance goes back after over an hour, so give each outing its own name"
 }
 
 pub data BadLine { line: Size, problem: Problem }
@@ -61,7 +62,12 @@ spec fn wobbles(samples: [Sample], reading: Sample) -> Bool {
 // Adds a row's reading to the end of the run. All that comes after uses the samples as taken here.
 fn Run.add(edit self, reading: Sample) {
   spec before = old @samples
-  claim fails == (before.last() is some(last) and reading.ms < last.ms)
+
+  // It's refused just if it's earlier than the last, or over 10 m behind it and over an hour later.
+  claim fails
+    == (before.last() is some(last)
+      and (reading.ms < last.ms
+        or (reading.mm < last.mm - 10_000 and reading.ms > last.ms + 3_600_000)))
 
   // The earlier rows stay as they were taken, and only a wobble's distance is ever changed.
   claim if succeeds {

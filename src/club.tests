@@ -63,6 +63,16 @@ test "the limits are as the messages say" {
   expect problem_in("Ann,Park,20,100000000.001,") == :bad_meters
 }
 
+test "another outing is over 10 m behind the sample as taken, and over an hour after it" {
+  expect problem_in("Ann,Park,3610.001,39.999,") == :another_outing
+  expect problem_in(each("Ann,Park,3610,0,", "Ann,Park,3610.001,40,", "Ann,Park,99999,60,")) is none
+
+  // The wobble is taken to be at 50 m, and the hour counts from its time.
+  wobbly = "{header}Ann,Park,10,50,\nAnn,Park,20,44,\nBen,Park,0,0,\n"
+  expect parse("{wobbly}Ann,Park,3621,38,\n") fails BadLine { line: 5, problem: :another_outing }
+  expect parse("{wobbly}Ann,Park,3620,38,\n")[0].runs[0].samples.size == 3
+}
+
 test "a jump is kept, for the search to reject" {
   expect problem_in(each("Ann,Park,10,9000,", "Ann,Park,11,0,")) is none
 }
@@ -89,6 +99,21 @@ test "a wobble is the same as standing still for its time" (moves: Moves, wobble
   })
 
   expect taken(readings) == with_wobbles(run, standing)
+}
+
+test "another outing is refused at its first row, however the two went" (
+  first: Moves,
+  second: Moves,
+  wobbles: Wobbles,
+  extra_ms: u32,
+) {
+  // The first outing ends at least a kilometer ahead of where the second begins.
+  earlier = with_wobbles(recording_of(first), wobbles)
+    .map(sample => Sample { ..sample, mm: sample.mm + 1_150_000 })
+  gap_ms = earlier[earlier.size - 1].ms + 3_600_000 + Int(extra_ms)
+  later = recording_of(second).map(sample => Sample { ..sample, ms: sample.ms + gap_ms })
+  expect taken(earlier + later) fails BadLine { line, problem: :another_outing }
+    and line == earlier.size + 2
 }
 
 test "another row changes no earlier one, and costs no best" (

@@ -37,6 +37,17 @@ pub fn as_taken(readings: [Sample]) -> List<Sample> {
   samples
 }
 
+// The position of the first reading that belongs to another outing.
+pub fn second_outing(readings: [Sample]) -> Int? {
+  samples = as_taken(readings)
+  for at in 1..samples.size {
+    (from, to) = (samples[at - 1], samples[at])
+    if from.mm - to.mm > 10_000 and to.ms - from.ms > 60 * 60 * 1000 { return at }
+  }
+
+  none
+}
+
 // How far the leg's pause has gone forward by the end of the leg.
 fn ridden_mm(samples: [Sample], leg: Int) -> Int {
   var mm = 0
