@@ -1,7 +1,6 @@
 # Notes
 
 ## Open questions
-- **What does it mean when the distance starts again from zero?** It's one run with a jump in it. The old laps stop counting until the distance passes its earlier high. So two outings that share a name and use Unix times are taken as one run, the second has no laps, and a record can seem to change hands because "another start saves" time. If a restart leaves only pieces that are too short, the report can say "Nobody has run this far" of someone who has. The alternative is to begin a new run there, or to refuse the file.
 - **Are a mile and a half marathon needed?** Distances are whole kilometers, since the older function has no time for any other. The alternative is to show only the stretch for those.
 - **What exactly did the older Python function do?** It wasn't supplied, so it's written here from the spec's words. Its splits are whole kilometers, and it knows nothing of jumps.
 
@@ -18,6 +17,7 @@
 ## Other rules
 - Times are rounded up to a tenth of a second, and members with the same tenth share a record. A record changes hands whenever its holders differ, even if one only joins another.
 - A pause's total includes its legs that are jumps for another reason, and any that come before the stretch or the laps. Going backward takes nothing off it.
+- A distance that starts again within the hour is one run with a jump in it. The old laps stop counting until the distance passes its earlier high.
 - Standing still just before or after a stretch isn't part of it. A stretch may begin or end at the edge of a jump.
 - If a member's stretches are equal to the millisecond, the one that's shown is from the run that's first in the file. Of exactly equal ones in a run, it's the earliest. The same goes for the old laps.
 - Where a stretch began is given as the file's own distance, as taken and rounded down to a meter, and the time since the run's first sample, rounded up to a tenth. Whole laps count from that sample.

@@ -39,7 +39,8 @@ The first of those prints:
 
 `seconds` is a clock that never pauses, and `meters` is the distance so far. `paused` is optional,
 and `yes` means that the watch was paused until the next sample. Give each outing its own name,
-since all of a member's rows with one name are one run.
+since all of a member's rows with one name are one run. A file is refused, with the line, if a
+sample is more than 10 m behind its run's previous one and more than an hour after it.
 
 The exit code is 1 for a mistake in the file, 2 for a wrong option, a file that can't be read or a
 missing `main.foreign`, and 3 if the Python raises an error or gives a wrong answer, or output is
@@ -71,6 +72,8 @@ For any samples, taking the pace as steady from each to the next:
   in an earlier run is as fast. A member who has such a stretch always gets a best.
 - A wobble is taken as above, so it keeps its time, and the step to it is never a jump. Any other
   row is taken as it's written, and no row changes how an earlier one was taken, or its jumps.
+- A run refuses a sample just when it's earlier than the previous one, or more than 10 m behind it
+  and more than an hour later.
 - Adding more running to the end of a recording, or another run, never makes a best slower, or takes
   it away.
 - No best effort is faster than 80 seconds a kilometer, or than 2:08 a kilometer if it lies within

@@ -47,6 +47,11 @@ fn parse_sample(rows: csv.Reader) -> Sample {
 }
 
 const max_wobble_mm = 10_000
+const max_restart_ms = 3_600_000  // A distance that goes back within an hour is only a jump.
+
+fn is_another_outing(previous: Sample, reading: Sample) -> Bool {
+  previous.mm - reading.mm > max_wobble_mm and reading.ms - previous.ms > max_restart_ms
+}
 
 fn is_wobble(previous: Sample, reading: Sample) -> Bool {
   (reading.mm - previous.mm).abs() <= max_wobble_mm
@@ -83,6 +88,7 @@ fn Run.add(edit self, reading: Sample) {
   var sample = reading
   if @samples.last() is some(previous) {
     if reading.ms < previous.ms { fail Problem.time_goes_back }
+    if is_another_outing(previous, reading) { fail Problem.another_outing }
     if is_wobble(previous, reading) { sample.mm = previous.mm }
   }
 

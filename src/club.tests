@@ -81,9 +81,17 @@ fn club_of(samples: [Sample]) -> List<Member> {
   [Member { name: "Lee, \"Ann\"", runs: [Run { name: "Park", samples }] }]
 }
 
-test "what's written reads back the same, but for a wobble" (first: Sample, second: Sample) {
+test "what's written reads back as it's taken, unless it's two outings" (
+  first: Sample,
+  second: Sample,
+) {
   samples = [first, second].sorted_by(sample => sample.ms)
-  expect parse(to_csv(club_of(samples))) == club_of(model.as_taken(samples))
+  written = to_csv(club_of(samples))
+  if model.second_outing(samples) is none {
+    expect parse(written) == club_of(model.as_taken(samples))
+  } else {
+    expect parse(written) fails BadLine { line: 3, problem: :another_outing }
+  }
 }
 
 // The samples that a file with just this run is taken to have.
@@ -134,13 +142,21 @@ type Name = ann | ben | cy
 data Row { member: Name, run: Name, is_shouted: Bool, sample: Sample }
 
 test "mixed rows all reach their own run, in order" (unsorted: List<Row>) {
-  rows = unsorted.sorted_by(row => row.sample.ms)
-  var text: Text = header
-  for row in rows {
+  var text: Text = header, rows = List<Row>()
+  for row in unsorted.sorted_by(row => row.sample.ms) {
     names = "{row.member.name},{row.run.name}"
     numbers = "{Thousandths.units(row.sample.ms)},{Thousandths.units(row.sample.mm)}"
     paused = if row.sample.is_paused { "yes" } else { "" }
-    text.add("{if row.is_shouted { names.upper_ascii() } else { names }},{numbers},{paused}\n")
+    written = "{if row.is_shouted { names.upper_ascii() } else { names }},{numbers},{paused}\n"
+    earlier = rows.filter(other => other.member == row.member and other.run == row.run)
+    if model.second_outing(earlier.map(other => other.sample) + [row.sample]) is none {
+      text.add(written)
+      rows.push(row)
+    } else {
+      // It would refuse the whole file, so the test goes on without it.
+      expect parse(text + written) fails BadLine { line, problem: :another_outing }
+        and line == rows.size + 2
+    }
   }
 
   var count = 0

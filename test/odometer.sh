@@ -15,16 +15,20 @@ timeout 30 "$PROGRAM" compare faulty.csv > compared
 grep -qxF 'The record stays with Ann (4:10.0).' compared
 
 # The work depends on the number of samples, whatever they say. These runs have any times and
-# distances that a file may have, so they leap forward and back, or are just very long.
+# distances that a file may have, so they leap forward and back, or are just very long. A leap back
+# has to come within the hour, or the file is refused.
 awk 'BEGIN {
   srand(1)
   print "member,run,seconds,meters,paused"
   for (run = 0; run < 500; run++) {
-    seconds = 0
+    seconds = meters = 0
     for (sample = 0; sample < 5; sample++) {
-      seconds += rand() * 2 * 10 ^ int(rand() * 10)
+      previous = meters
+      meters = rand() * 100000000
+      gap = rand() * 2 * 10 ^ int(rand() * 10)
+      seconds += meters < previous ? gap % 3600 : gap
       paused = rand() < 0.2 ? "yes" : "no"
-      printf "Member %d,Run,%.3f,%.3f,%s\n", run, seconds, rand() * 100000000, paused
+      printf "Member %d,Run,%.3f,%.3f,%s\n", run, seconds, meters, paused
     }
   }
 }' > drawn.csv
