@@ -347,6 +347,24 @@ test "two outings with one name are refused" with scenarios {
   })
 }
 
+test "a restart that leaves no time doesn't say that nobody ran that far" with scenarios {
+  input = """
+    member,run,seconds,meters,paused
+    Ann,Park,0,0,no
+    Ann,Park,150,600,no
+    Ann,Park,3750,0,no
+    Ann,Park,3900,600,no
+    """
+  stdout = """
+    1 km
+    Nobody has a time at this distance.
+
+    """
+  with_tool(() => {
+    expect run_command("compare - --km 1", input) == CommandResult { stdout }
+  })
+}
+
 // Members pick their runs from a few routes, so that they often tie, and share a record.
 type Route = Int where 0 <= it <= 3
 type Routes = List<Route> where it.size <= 3
