@@ -218,7 +218,7 @@ pub fn expected_lines(members: [Member], km: Int) -> List<Text> {
   rows = members
     .map(member => row_of(member, km))
     .filter(row => row.before is not none or row.after is not none)
-  if rows.is_empty() { return ["{km} km", "Nobody has run this far."] }
+  if rows.is_empty() { return ["{km} km", "Nobody has a time at this distance."] }
 
   before = holders(rows, row => row.old_time())
   after = holders(rows, row => row.new_time())

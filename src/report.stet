@@ -91,6 +91,10 @@ fn holders(members: [Member], record: Record) -> Text {
 }
 
 fn verdict(members: [Member], standings: Standings) -> Text {
+  // With no record either way, it says no more than that. How far anyone ran isn't known here.
+  claim (result == "Nobody has a time at this distance.")
+    == (standings.by_laps is none and standings.by_stretch is none)
+
   match (standings.by_laps, standings.by_stretch) {
     (none, none) => "Nobody has run this far."
     (none, some(after)) => "The record is set for the first time, by {holders(members, after)}."
