@@ -82,6 +82,7 @@ For any samples, taking the pace as steady from each to the next:
 - Where a stretch began is worked out from its own run: the distance, the time since that run's
   first sample, rounded up to a tenth of a second, and the run's name.
 - Each record, old and new, is held by just the members with the lowest time, to a tenth of a second.
+- The verdict is "Nobody has a time at this distance." just when no member has one, old or new.
 - A jump is blamed just when the old laps crossed one, and it's the first that they crossed.
 - The pauses that are blamed are the time that the watch was really paused in those laps, from
   setting off past their first mark, to within a tenth of a second.
@@ -92,9 +93,10 @@ For any samples, taking the pace as steady from each to the next:
   and everyone whose time changed, gets a line for the reason.
 
 The proofs begin once a row has been read and its run found. They end at those values and at which
-lines are chosen, so they don't cover how a line is worded or printed, the table, or the sentence on who holds the
-record. Those about members and records only cover a comparison that finishes. They take each
-member's old best as given: both Python's choice of laps, and the choice among the member's runs.
+lines are chosen, so they don't cover how a line is worded or printed, the table, or the other
+sentences on who holds the record. Those about members and records only cover a comparison that
+finishes. They take each member's old best as given: both Python's choice of laps, and the choice
+among the member's runs.
 
 ## What's checked as it runs
 Nothing is proved about the Python. The laps that it picks as a member's best are checked on every

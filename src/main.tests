@@ -34,7 +34,7 @@ test "a file or standard input is compared at the distances that are asked for" 
         The winning stretch began at 0.000 km, 0:00.0 into Hill.
 
     3 km
-    Nobody has run this far.
+    Nobody has a time at this distance.
 
     """
   with_tool(() => {

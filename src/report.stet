@@ -96,7 +96,7 @@ fn verdict(members: [Member], standings: Standings) -> Text {
     == (standings.by_laps is none and standings.by_stretch is none)
 
   match (standings.by_laps, standings.by_stretch) {
-    (none, none) => "Nobody has run this far."
+    (none, none) => "Nobody has a time at this distance."
     (none, some(after)) => "The record is set for the first time, by {holders(members, after)}."
     (some(before), none) =>
       "The record is taken from {holders(members, before)}, and nobody holds it."

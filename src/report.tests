@@ -39,7 +39,7 @@ test "a record can stay, be shared, lapse or be new" {
     .has("The record changes hands, from Ann (5:00.0) to Ann and Ben (5:00.0).")
   expect lines([jumpy]).has("The record is taken from Cy (2:31.0), and nobody holds it.")
   expect lines([reset]).has("The record is set for the first time, by Di (5:00.0).")
-  expect lines([]) == ["1 km", "Nobody has run this far."]
+  expect lines([]) == ["1 km", "Nobody has a time at this distance."]
 }
 
 test "the other members get a reason if their time changed" {
