@@ -1,8 +1,7 @@
 # Notes
 
 ## Open questions
-- **Are a mile and a half marathon needed?** Distances are whole kilometers, since the older function has no time for any other. The alternative is to show only the stretch for those.
-- **What exactly did the older Python function do?** It wasn't supplied, so it's written here from the spec's words. Its splits are whole kilometers, and it knows nothing of jumps.
+- **May the step after a wobble be a jump?** It may, since it's measured from the distance as taken. Readings of 500 m and 510 m in one second, and 514 m in the next, are a jump of 14 m in 1 s, as they'd be without the wobble. So rule 8 is read as being about the step to the wobble. The alternative is to leave a wobble's meters out when the next step is judged.
 
 ## Rules that must always hold
 1. My best effort covers exactly the named distance.
@@ -15,8 +14,9 @@
 8. A wobble never breaks my run, and never takes any time out of it.
 
 ## Other rules
+- The older function in legacy/whole_laps.py stands as the group's. Its splits are whole kilometers, and it knows nothing of jumps.
 - Times are rounded up to a tenth of a second, and members with the same tenth share a record. A record changes hands whenever its holders differ, even if one only joins another.
-- A pause's total includes its legs that are jumps for another reason, and any that come before the stretch or the laps. Going backward takes nothing off it.
+- A pause's total includes its steps that are jumps for another reason, and any that come before the stretch or the laps. Going backward takes nothing off it.
 - A distance that starts again within the hour is one run with a jump in it. The old laps stop counting until the distance passes its earlier high.
 - Standing still just before or after a stretch isn't part of it. A stretch may begin or end at the edge of a jump.
 - If a member's stretches are equal to the millisecond, the one that's shown is from the run that's first in the file. Of exactly equal ones in a run, it's the earliest. The same goes for the old laps.

@@ -106,7 +106,8 @@ timer's, to the millisecond. If not, the command prints no comparison and exits 
 ## What's only tested
 - That the old best is the member's fastest laps, that its time is right where it crosses a jump,
   and that a right answer from Python is never refused.
-- Reading the CSV, the options and the exit codes.
+- Reading the CSV, including which run a row goes to and a refusal's line and message.
+- The options and the exit codes.
 - The report's wording and layout, including how a time or a distance is written.
 
 The way from the CSV to the whole report, Python included, is compared with a slow model on generated

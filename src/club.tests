@@ -109,6 +109,11 @@ test "a wobble is the same as standing still for its time" (moves: Moves, wobble
   expect taken(readings) == with_wobbles(run, standing)
 }
 
+test "the step after a wobble is measured from the distance as taken" {
+  expect jumps.find(taken(recorded([(0, 500), (0, 510), (1, 514)]))) == [false, true]
+  expect jumps.find(taken(recorded([(0, 500), (1, 490), (2, 512)]))) == [false, false]
+}
+
 test "another outing is refused at its first row, however the two went" (
   first: Moves,
   second: Moves,
