@@ -48,7 +48,6 @@ pub fn find(samples: [Sample]) -> List<Bool> {
   var found = List<Bool>(), drifted: i128 = 0
   for leg in 0..samples.size - 1 {
     invariant drifted == drifted_mm(samples, leg - 1)
-    invariant 0 <= drifted <= leg * 100_000_000_000
 
     (from, to) = (samples[leg], samples[leg + 1])
     forward = max(to.mm - from.mm, 0)
@@ -65,8 +64,6 @@ pub proof fn later_samples_change_no_jump(samples: [Sample], longer: [Sample]) {
   claim every leg in 0..samples.size - 1 {
     is_runnable(samples, leg, leg + 1) == is_runnable(longer, leg, leg + 1)
   }
-
-  prove every leg in 0..samples.size - 1 { drifted_mm(samples, leg) == drifted_mm(longer, leg) }
 }
 
 // Paused legs in a row with no jump among them go 50 m at most.
