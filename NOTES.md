@@ -1,7 +1,7 @@
 # Notes
 
 ## Open questions
-- **May the step after a wobble be a jump?** It may, since it's measured from the distance as taken. Readings of 500 m and 510 m in one second, and 514 m in the next, are a jump of 14 m in 1 s, as they'd be without the wobble. So rule 8 is read as being about the step to the wobble. The alternative is to leave a wobble's meters out when the next step is judged.
+- **Should the board's CSV also guard a spreadsheet that splits cells at semicolons?** It doesn't. A name gets an apostrophe only in front, and quotes only where CSV needs them, so `a;=1+1` is written as it is. That's safe when it's opened with commas as the separator. The alternative is to put apostrophes inside such a name too.
 
 ## Rules that must always hold
 1. My best effort covers exactly the named distance.
@@ -11,12 +11,16 @@
 5. Adding rows to the end of my run never changes how its earlier rows are taken, so in a file that's accepted it never makes my best effort slower.
 6. A club record goes to whoever has the fastest time, and nobody else.
 7. The reason that I'm given for a changed time is true, and its numbers add up.
-8. A wobble never breaks my run, and never takes any time out of it.
+8. The step to a wobble never breaks my run, and a wobble never takes any time out of it.
+9. Every rule about my best effort holds at every distance, to the millimeter. At whole kilometers, the board and the comparison give me the same time and start.
+10. Everyone with a time is ranked once, and my place is one more than the number who were faster.
+11. A run that covers the distance either has a stretch of it or is listed as broken, never both, and its line is true.
 
 ## Other rules
 - The older function in legacy/whole_laps.py stands as the group's. Its splits are whole kilometers, and it knows nothing of jumps.
 - Times are rounded up to a tenth of a second, and members with the same tenth share a record. A record changes hands whenever its holders differ, even if one only joins another.
 - A pause's total includes its steps that are jumps for another reason, and any that come before the stretch or the laps. Going backward takes nothing off it.
+- The step after a wobble may be a jump, since it's measured from the distance as taken. Readings of 500 m and 510 m in one second, and 514 m in the next, are a jump of 14 m in 1 s.
 - A distance that starts again within the hour is one run with a jump in it. The old laps stop counting until the distance passes its earlier high.
 - Standing still just before or after a stretch isn't part of it. A stretch may begin or end at the edge of a jump.
 - If a member's stretches are equal to the millisecond, the one that's shown is from the run that's first in the file. Of exactly equal ones in a run, it's the earliest. The same goes for the old laps.
@@ -27,3 +31,6 @@
 - Names of members and runs ignore case and surrounding spaces, and are shown as first written. Rows of different runs may be mixed.
 - A mistake anywhere in the file refuses all of it, with the line. That includes an unknown column, and a time that goes back within a run.
 - Seconds run from 0 to 10,000,000,000 and meters from 0 to 100,000,000, so that interpolation is exact. Both are rounded to three places as they're read.
+- The board's distances are written in lower case, with no sign or space, and are checked before the file is read. `1mi` is headed `1 mi`, and `1000m` is headed `1000 m`.
+- A run's parts are compared to the millimeter. A lone sample between two jumps, or between a jump and either end of the run, is a part of no length.
+- In the board's CSV, a member's or a run's name counts as a formula if it begins with `=`, `+`, `-` or `@`, or a full-width form of one, even if it's only a number such as `-5`.
