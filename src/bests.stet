@@ -4,7 +4,7 @@ import ./club { Run }
 import ./jumps { Jump }
 import ./lap_audit { is_first_jump, is_paused_time, mark }
 import ./laps { FastestLaps }
-import ./recording { Km }
+import ./recording { Km, Length, mm_per_km }
 import ./stretch { Point, Stretch, elapsed_ms, is_effort, is_timed_effort }
 import ./timing { Seconds, official }
 
@@ -43,20 +43,19 @@ fn best_laps(runs: [Run], km: Km) -> LapBest? {
 
 // `best` is a true effort in one of the runs, no effort in any of them is faster, and none in an
 // earlier run is as fast.
-pub spec fn is_personal_best(runs: [Run], km: Int, best: StretchBest?) -> Bool {
-  is_from(runs, km, best) and every at in 0..runs.size { beats(runs, at, km, best) }
+pub spec fn is_personal_best(runs: [Run], length: Int, best: StretchBest?) -> Bool {
+  is_from(runs, length, best) and every at in 0..runs.size { beats(runs, at, length, best) }
 }
 
-spec fn is_from(runs: [Run], km: Int, best: StretchBest?) -> Bool {
+spec fn is_from(runs: [Run], length: Int, best: StretchBest?) -> Bool {
   if best is some(found) {
-    found.run < runs.size
-      and is_timed_effort(runs[found.run].samples, km * 1_000_000, found.stretch)
+    found.run < runs.size and is_timed_effort(runs[found.run].samples, length, found.stretch)
   }
 }
 
-spec fn beats(runs: [Run], at: Int, km: Int, best: StretchBest?) -> Bool {
+spec fn beats(runs: [Run], at: Int, length: Int, best: StretchBest?) -> Bool {
   every start: Point, end: Point {
-    if 0 <= at < runs.size and is_effort(runs[at].samples, km * 1_000_000, start, end) {
+    if 0 <= at < runs.size and is_effort(runs[at].samples, length, start, end) {
       ms = elapsed_ms(runs[at].samples, start, end)
       best is some(found)
         and (found.stretch.ms < ms or (found.stretch.ms == ms and found.run <= at))
@@ -64,16 +63,17 @@ spec fn beats(runs: [Run], at: Int, km: Int, best: StretchBest?) -> Bool {
   }
 }
 
-fn best_stretch(runs: [Run], km: Km) -> StretchBest? {
-  claim is_personal_best(runs, km, result)
+fn best_stretch(runs: [Run], length: Length) -> StretchBest? {
+  claim is_personal_best(runs, length, result)
 
   var best: StretchBest? = none
   for at, run in runs {
     // `best` is the personal best over the runs so far.
-    invariant is_from(runs, km, best) and every done in 0..at { beats(runs, done, km, best) }
+    invariant is_from(runs, length, best)
+      and every done in 0..at { beats(runs, done, length, best) }
     invariant if best is some(leader) { leader.run < at }
 
-    found = stretch.fastest(run.samples, km) else continue
+    found = stretch.fastest(run.samples, length) else continue
     if best is not some(leader) or found.ms < leader.stretch.ms {
       best = StretchBest { run: at, stretch: found }
     }
@@ -113,10 +113,10 @@ pub spec fn has_true_reason(runs: [Run], km: Int, bests: Bests) -> Bool {
 }
 
 pub fn compare(runs: [Run], km: Km) -> Bests {
-  claim if succeeds { is_personal_best(runs, km, result.by_stretch) }
+  claim if succeeds { is_personal_best(runs, km * 1_000_000, result.by_stretch) }
   claim if succeeds { has_true_reason(runs, km, result) }
 
-  by_stretch = best_stretch(runs, km)
+  by_stretch = best_stretch(runs, km * mm_per_km)
   by_laps = best_laps(runs, km)
     else return Bests { by_laps: none, by_stretch, reason: :no_whole_laps }
   audit = lap_audit.audit(runs[by_laps.run].samples, km, by_laps.laps)
@@ -135,17 +135,17 @@ pub fn compare(runs: [Run], km: Km) -> Bests {
 pub proof fn more_running_never_costs_a_best(
   runs: [Run],
   more_runs: [Run],
-  km: Km,
+  length: Length,
   before: StretchBest,
   after: StretchBest?,
 ) {
   require runs.size <= more_runs.size
   require every at, run in runs { run.samples.is_prefix_of(more_runs[at].samples) }
-  require is_personal_best(runs, km, before), is_personal_best(more_runs, km, after)
+  require is_personal_best(runs, length, before), is_personal_best(more_runs, length, after)
   claim after is some(best) and best.stretch.ms <= before.stretch.ms
 
   (start, end) = (before.stretch.start, before.stretch.end)
   jumps.later_samples_change_no_jump(runs[before.run].samples, more_runs[before.run].samples)
-  prove is_effort(more_runs[before.run].samples, km * 1_000_000, start, end)
+  prove is_effort(more_runs[before.run].samples, length, start, end)
   prove elapsed_ms(more_runs[before.run].samples, start, end) == before.stretch.ms
 }

@@ -138,8 +138,8 @@ test "another row changes no earlier one, and costs no best" (
   for size in 1..readings.size {
     (before, after) = (taken(readings[..size]), taken(readings[..size + 1]))
     expect after[..size] == before
-    best = stretch.fastest(before, km) else continue
-    expect stretch.fastest(after, km) is some(later) and later.ms <= best.ms
+    best = stretch.fastest(before, km * 1_000_000) else continue
+    expect stretch.fastest(after, km * 1_000_000) is some(later) and later.ms <= best.ms
   }
 }
 

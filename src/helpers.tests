@@ -21,6 +21,7 @@ pub type Few = Int where 1 <= it <= 30
 pub type Seconds = Int where 0 <= it <= 400
 pub type Moves = List<Move> where it.size <= 40
 pub type ShortKm = Int where 1 <= it <= 3
+pub type Fifties = Int where 8 <= it <= 60  // a distance from 400 m to 3 km
 
 pub fn recording_of(moves: [Move]) -> List<Sample> {
   var points: List<(Int, Int)> = [(7, 150)], paused = List<Int>()

@@ -85,7 +85,7 @@ pub fn audit(samples: [Sample], km: Km, found: FastestLaps) -> Audit {
   // Laps with no jump are a stretch too, so the fastest stretch is never slower than they were.
   claim if succeeds and result.jump is none {
     found.timer_ms <= result.ms
-      and stretch.fastest(samples, km) is some(best)
+      and stretch.fastest(samples, km * 1_000_000) is some(best)
       and best.ms <= result.ms
   }
 

@@ -11,7 +11,11 @@ pub const max_km = 100_000
 pub type Ms = Int where 0 <= it <= max_ms
 pub type Mm = Int where 0 <= it <= max_km * mm_per_km
 
-// A named distance. It's whole kilometers, since the older function has no time for any other.
+// The length of a named distance, in millimeters.
+pub type Length = Int where 400_000 <= it <= max_km * mm_per_km
+
+// A distance to compare at. It's whole kilometers, since the older function has no time for any
+// other.
 pub type Km = Int where 1 <= it <= max_km
 
 pub data Sample {

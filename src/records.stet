@@ -44,7 +44,7 @@ fn record_of(times: [Seconds?]) -> Record? {
 pub fn Standings.of(members: [Member], km: Km) -> Standings {
   claim if succeeds {
     result.km == km and result.bests.size == members.size and every at, member in members {
-      is_personal_best(member.runs, km, result.bests[at].by_stretch)
+      is_personal_best(member.runs, km * 1_000_000, result.bests[at].by_stretch)
         and has_true_reason(member.runs, km, result.bests[at])
     }
   }

@@ -2,7 +2,7 @@
 part proofs/stretch
 
 import ./jumps { is_runnable }
-import ./recording { Km, Mm, Ms, Sample, mm_per_km }
+import ./recording { Length, Mm, Ms, Sample }
 
 // A point on a leg, given by the distance so far.
 pub data Point { leg: Size, mm: Mm }
@@ -141,15 +141,15 @@ fn fastest_on_legs(samples: [Sample], length: Mm, first: Size, last: Size) -> St
   if late.ms < early.ms { late } else { early }
 }
 
-// Returns the fastest stretch of exactly `km` that crosses no jump, or none if there isn't one. Of
-// equal times, it returns the first that it finds. The work is linear in the number of samples.
-pub fn fastest(samples: [Sample], km: Km) -> Stretch? {
+// Returns the fastest stretch of exactly `length` that crosses no jump, or none if there isn't one.
+// Of equal times, it returns the first that it finds. The work is linear in the number of samples.
+pub fn fastest(samples: [Sample], length: Length) -> Stretch? {
   // It covers exactly the distance, crosses no jump, and counts all the time that passed.
-  claim if result is some(best) { is_timed_effort(samples, km * 1_000_000, best) }
+  claim if result is some(best) { is_timed_effort(samples, length, best) }
 
   // No other stretch is faster, and there's an answer whenever there's a stretch.
   claim every start: Point, end: Point {
-    if is_effort(samples, km * 1_000_000, start, end) {
+    if is_effort(samples, length, start, end) {
       result is some(best) and best.ms <= elapsed_ms(samples, start, end)
     }
   }
@@ -158,7 +158,6 @@ pub fn fastest(samples: [Sample], km: Km) -> Stretch? {
   claim terminates
 
   if samples.is_empty() { return none }
-  length = km * mm_per_km
   is_jump = jumps.find(samples)
   var best: Stretch? = none
 
@@ -198,44 +197,44 @@ pub fn fastest(samples: [Sample], km: Km) -> Stretch? {
 
 // Adding more running to the end of a recording never makes its best effort slower, or takes it
 // away.
-pub proof fn more_running_is_never_slower(samples: [Sample], size: Size, km: Km) {
+pub proof fn more_running_is_never_slower(samples: [Sample], size: Size, length: Length) {
   require size <= samples.size
-  claim if fastest(samples[..size], km) is some(before) {
-    fastest(samples, km) is some(after) and after.ms <= before.ms
+  claim if fastest(samples[..size], length) is some(before) {
+    fastest(samples, length) is some(after) and after.ms <= before.ms
   }
 
-  if fastest(samples[..size], km) is some(before) {
+  if fastest(samples[..size], length) is some(before) {
     jumps.later_samples_change_no_jump(samples[..size], samples)
-    prove is_effort(samples, km * 1_000_000, before.start, before.end)
+    prove is_effort(samples, length, before.start, before.end)
   }
 }
 
 // The clock's time between any two samples inside a best effort is part of it, so no stop is lost.
-pub proof fn no_stop_is_left_out(samples: [Sample], km: Km, from: Size, to: Size) {
-  claim if fastest(samples, km) is some(best) and best.start.leg < from <= to <= best.end.leg {
+pub proof fn no_stop_is_left_out(samples: [Sample], length: Length, from: Size, to: Size) {
+  claim if fastest(samples, length) is some(best) and best.start.leg < from <= to <= best.end.leg {
     best.ms >= samples[to].ms - samples[from].ms
   }
 
-  if fastest(samples, km) is some(best) and best.start.leg < from <= to <= best.end.leg {
+  if fastest(samples, length) is some(best) and best.start.leg < from <= to <= best.end.leg {
     runs_forward(samples, best.start.leg + 1, from)
     runs_forward(samples, to, best.end.leg)
     ends_take_time(samples, best.start, best.end)
   }
 }
 
-// Whatever the watch recorded, nobody is credited with a kilometer in under 80 seconds.
-pub proof fn no_best_is_superhuman(samples: [Sample], km: Km) {
-  claim if fastest(samples, km) is some(best) { best.ms >= km * 80_000 }
+// Whatever the watch recorded, nobody is credited with a pace under 80 seconds a kilometer.
+pub proof fn no_best_is_superhuman(samples: [Sample], length: Length) {
+  claim if fastest(samples, length) is some(best) { best.ms * 1_000_000 >= length * 80_000 }
 
-  if fastest(samples, km) is some(best) {
-    speed_is_limited(samples, km * 1_000_000, best.start, best.end)
+  if fastest(samples, length) is some(best) {
+    speed_is_limited(samples, length, best.start, best.end)
   }
 }
 
 // Nobody is carried to a best: no pause in it moves the runner over 50 m, however it's sampled.
-pub proof fn no_ride_is_counted(samples: [Sample], km: Km, from: Size, to: Size) {
+pub proof fn no_ride_is_counted(samples: [Sample], length: Length, from: Size, to: Size) {
   require from <= to < samples.size, every leg in from..to { samples[leg].is_paused }
-  claim if fastest(samples, km) is some(best)
+  claim if fastest(samples, length) is some(best)
       and best.start.leg <= from
       and to <= best.end.leg + 1 {
     samples[to].mm - samples[from].mm <= 50_000
@@ -245,13 +244,14 @@ pub proof fn no_ride_is_counted(samples: [Sample], km: Km, from: Size, to: Size)
 }
 
 // Nobody gains a best by losing their signal: one that lies in a single silence of the watch is
-// slower than 2:08 a kilometer, however long the silence.
-pub proof fn no_silence_is_a_sprint(samples: [Sample], km: Km) {
-  claim if fastest(samples, km) is some(best) and best.start.leg == best.end.leg {
-    best.ms > km * 128_000
+// slower than 1:47 a kilometer, however long the silence, and than 2:08 if it's a kilometer or
+// more.
+pub proof fn no_silence_is_a_sprint(samples: [Sample], length: Length) {
+  claim if fastest(samples, length) is some(best) and best.start.leg == best.end.leg {
+    best.ms * 1_000_000 > length * if length >= 1_000_000 { 128_000 } else { 107_000 }
   }
 
-  if fastest(samples, km) is some(best) and best.start.leg == best.end.leg {
-    one_leg_takes_time(samples, km, best.start, best.end)
+  if fastest(samples, length) is some(best) and best.start.leg == best.end.leg {
+    one_leg_takes_time(samples, length, best.start, best.end)
   }
 }

@@ -1,9 +1,9 @@
-import ./helpers { Moves, ShortKm, recorded, recording_of }
-import ./recording { max_km, max_ms }
+import ./helpers { Fifties, Moves, recorded, recording_of }
+import ./recording { max_km, max_ms, mm_per_km }
 
 // The fastest kilometer's start, in meters, and its time.
 fn best_km(points: [(Int, Int)], paused: [Int] = []) -> (Int, Int)? {
-  best = try fastest(recorded(points, paused), 1)
+  best = try fastest(recorded(points, paused), mm_per_km)
   (best.start.mm / 1000, best.ms)
 }
 
@@ -19,9 +19,9 @@ test "either end is interpolated" {
 
 test "the start's time counts from the first sample, and comes after any wait" {
   run = recorded([(50, 0), (350, 1000), (470, 1600)])
-  expect fastest(run, 1)?.began_ms(run) == 180_000
+  expect fastest(run, mm_per_km)?.began_ms(run) == 180_000
   waited = recorded([(50, 0), (80, 0), (380, 1000)])
-  expect fastest(waited, 1)?.began_ms(waited) == 30_000
+  expect fastest(waited, mm_per_km)?.began_ms(waited) == 30_000
 }
 
 test "a run has to be long enough" {
@@ -29,6 +29,19 @@ test "a run has to be long enough" {
   expect best_km([(0, 0), (300, 999)]) is none
   expect best_km([(0, 0)]) is none
   expect best_km([]) is none
+}
+
+test "a distance is measured to the millimeter" {
+  run = [Sample { ms: 0, mm: 0 }, Sample { ms: 400_000, mm: 1_609_344 }]
+  expect fastest(run, 1_609_344)?.ms == 400_000
+  expect fastest(run, 1_609_345) is none
+  expect fastest(recorded([(0, 0), (300, 1000), (540, 2000)]), 1_609_344)?.start.mm == 390_656
+}
+
+test "one silence of the watch can give 400 m a pace that it can't give a kilometer" {
+  expect fastest(recorded([(0, 0), (43, 400)]), 400_000)?.ms == 43_000
+  expect fastest(recorded([(0, 0), (42, 400)]), 400_000) is none
+  expect best_km([(0, 0), (128, 1000)]) is none
 }
 
 test "a stop counts within a stretch, paused or not, but not at its ends" {
@@ -46,12 +59,12 @@ test "a stretch may touch a jump, but not cross it" {
 test "the largest times and distances don't overflow" {
   half = Sample { ms: max_ms / 2, mm: max_km * mm_per_km / 2 }
   end = Sample { ms: max_ms, mm: max_km * mm_per_km }
-  expect fastest([Sample { ms: 0, mm: 0 }, end], max_km)?.ms == max_ms
-  expect fastest([Sample { ms: 0, mm: 0 }, half, end], max_km)?.ms == max_ms
+  expect fastest([Sample { ms: 0, mm: 0 }, end], end.mm)?.ms == max_ms
+  expect fastest([Sample { ms: 0, mm: 0 }, half, end], end.mm)?.ms == max_ms
 }
 
 // The model sets off from every 50 m mark, and adds up the time for each 50 m that follows.
-fn slow_best_ms(samples: [Sample], km: Int) -> F64? {
+fn slow_best_ms(samples: [Sample], fifties: Int) -> F64? {
   var steps = List<F64?>()                 // none stands for a jump
   var waited = List<F64>(), waiting = 0.0  // the time spent standing before each step
   var ridden = 0                           // the meters gone forward in this pause
@@ -74,31 +87,31 @@ fn slow_best_ms(samples: [Sample], km: Int) -> F64? {
   }
 
   var times = List<F64>()
-  for first in 0..=steps.size - km * 20 {
-    end = first + km * 20
+  for first in 0..=steps.size - fifties {
+    end = first + fifties
     running = steps[first..end].filter_map(step => step)
-    if running.size == km * 20 { times.push(running.sum() + waited[first + 1..end].sum()) }
+    if running.size == fifties { times.push(running.sum() + waited[first + 1..end].sum()) }
   }
 
   times.min_by(time => time)
 }
 
-test "it agrees with trying every start" (moves: Moves, km: ShortKm) {
+test "it agrees with trying every start" (moves: Moves, fifties: Fifties) {
   samples = recording_of(moves)
-  match (fastest(samples, km), slow_best_ms(samples, km)) {
+  match (fastest(samples, fifties * 50_000), slow_best_ms(samples, fifties)) {
     (some(best), some(ms)) => {
       // The model's floats are a little inexact, and the real time is rounded up.
       expect F64(best.ms) == (ms - 0.0001).ceil()
-      expect best.end.mm - best.start.mm == km * 1_000_000
+      expect best.end.mm - best.start.mm == fifties * 50_000
     }
     (best, ms) => expect best is none and ms is none
   }
 }
 
-test "more running never makes the best slower" (moves: Moves, km: ShortKm) {
+test "more running never makes the best slower" (moves: Moves, fifties: Fifties) {
   samples = recording_of(moves)
   for size in 0..samples.size {
-    before = fastest(samples[..size], km) else continue
-    expect fastest(samples[..size + 1], km) is some(after) and after.ms <= before.ms
+    before = fastest(samples[..size], fifties * 50_000) else continue
+    expect fastest(samples[..size + 1], fifties * 50_000) is some(after) and after.ms <= before.ms
   }
 }

@@ -132,19 +132,19 @@ proof fn ends_within_its_legs(samples: [Sample], start: Point, end: Point) {
   rounds_to_at_most(shares(samples, start, end), d.ms - c.ms, divisor)
 }
 
-proof fn rounds_to_more_than(numerator: Int, least: Int, divisor: Int) {
-  require divisor > 0, numerator > least * divisor
-  claim numerator.ceil_div(divisor) > least
+proof fn cancel_leg(numerator: Int, divisor: Int, least: Int) {
+  require divisor > 0, 7 * numerator >= least * divisor
+  claim 7 * numerator.ceil_div(divisor) >= least
 }
 
-// The 100 m that any leg is allowed are at most a tenth of one that holds a whole kilometer.
-proof fn one_leg_takes_time(samples: [Sample], km: Int, start: Point, end: Point) {
-  require km >= 1, is_effort(samples, km * 1_000_000, start, end), start.leg == end.leg
-  claim elapsed_ms(samples, start, end) > km * 128_000
+// The 100 m that any leg is allowed are all that a stretch within it gains on 7 meters a second.
+proof fn one_leg_takes_time(samples: [Sample], length: Int, start: Point, end: Point) {
+  require length >= 0, is_effort(samples, length, start, end), start.leg == end.leg
+  claim 7 * elapsed_ms(samples, start, end) >= length - 100_000
 
   (a, b) = (samples[start.leg], samples[start.leg + 1])
   (mm, ms) = (b.mm - a.mm, b.ms - a.ms)
-  prove 1000 * ms > 128 * mm
-  prove shares(samples, start, end) == km * 1_000_000 * ms * mm
-  rounds_to_more_than(shares(samples, start, end), km * 128_000, mm * mm)
+  prove 7 * length * ms >= (length - 100_000) * mm
+  prove shares(samples, start, end) == length * ms * mm
+  cancel_leg(shares(samples, start, end), mm * mm, length - 100_000)
 }
