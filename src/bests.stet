@@ -63,7 +63,7 @@ spec fn beats(runs: [Run], at: Int, length: Int, best: StretchBest?) -> Bool {
   }
 }
 
-fn best_stretch(runs: [Run], length: Length) -> StretchBest? {
+pub fn best_stretch(runs: [Run], length: Length) -> StretchBest? {
   claim is_personal_best(runs, length, result)
 
   var best: StretchBest? = none

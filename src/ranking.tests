@@ -1,0 +1,32 @@
+import ./club { Run }
+import ./recording { Sample }
+
+// A member with an even run of 800 m for each time.
+fn member(times_ms: [Int]) -> Member {
+  runs = times_ms.map(ms => Run {
+    name: "Park",
+    samples: [Sample { ms: 0, mm: 0 }, Sample { ms, mm: 800_000 }],
+  })
+
+  Member { name: "Ann", runs }
+}
+
+// Each place, with the position of the member who took it.
+fn places(club: [List<Int>]) -> List<(Int, Int)> {
+  rank(club.map(times_ms => member(times_ms)), 800_000)
+    .map(placing => (placing.place, Int(placing.entrant.member)))
+}
+
+test "the same tenth shares a place, in the file's order, and the next place is skipped" {
+  expect places([[150_101], [150_100], [150_001], [170_000]]) == [(1, 1), (1, 2), (3, 0), (4, 3)]
+  expect places([[160_000], [150_000], [160_000], [160_000]]) == [(1, 1), (2, 0), (2, 2), (2, 3)]
+}
+
+test "a member is ranked once, by their best run" {
+  expect places([[170_000, 150_000, 150_000], [160_000]]) == [(1, 0), (2, 1)]
+}
+
+test "a member with no time takes no place" {
+  expect places([[], [1000], [160_000]]) == [(1, 2)]
+  expect places([]).is_empty()
+}
