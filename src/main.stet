@@ -1,9 +1,11 @@
-// Compares a running club's whole-lap bests with their fastest stretches.
+// Compares a running club's whole-lap bests with their fastest stretches, and ranks those.
 import cli
 import csv
 import glue
 import io
+import ./board
 import ./club { Member }
+import ./distances { Distance }
 import ./lap_audit
 import ./made_up
 import ./recording { Km }
@@ -12,16 +14,22 @@ import ./report
 
 // Finds each member's fastest stretch, and shows which club records change hands.
 type Command =
-  | compare(file: cli.FileOrDash, Distances)  // compare the runs in a CSV file
-  | demo(Distances)                           // compare the runs of a made-up club
-  | sample                                    // print the made-up club's runs as CSV
+  | compare(file: cli.FileOrDash, Distances)   // compare the runs in a CSV file
+  | board(file: cli.FileOrDash, BoardOptions)  // rank the members at race distances
+  | demo(Distances)                            // compare the runs of a made-up club
+  | sample                                     // print the made-up club's runs as CSV
 
 data Distances {
   km: List<Km>,  // a distance in whole kilometers, in place of 1, 5 and 10
 }
 
+data BoardOptions {
+  distance: List<cli.AnyText>,  // mile, half, marathon, or one such as 800m, 1.5km or 10mi
+}
+
 Command is cli.Cli
 Distances is cli.Cli { km as "--km N" }
+BoardOptions is cli.Cli { distance as "--distance D" }
 
 const usual_distances: List<Km> = [1, 5, 10]
 
@@ -64,9 +72,23 @@ fn comparison(members: [Member], distances: Distances) -> Text {
   sections.join("\n")
 }
 
+fn board_distances(given: [cli.AnyText]) -> List<Distance> {
+  if given.is_empty() { return distances.usual }
+  distances.in_order(given.map(text => {
+    distances.parse(text.text())
+      else fail Failure { exit_code: 2, message: "--distance has to be {distances.forms}" }
+  }))
+}
+
+fn record_board(file: cli.FileOrDash, options: BoardOptions) -> Text {
+  chosen = board_distances(options.distance)
+  board.to_text(read_club(file), chosen)
+}
+
 fn run(command: Command) {
   output = match command {
     :compare(file, distances) => comparison(read_club(file), distances)
+    :board(file, options) => record_board(file, options)
     :demo(distances) => comparison(made_up.members(), distances)
     :sample => club.to_csv(made_up.members())
   }

@@ -365,6 +365,170 @@ test "a restart that leaves no time doesn't say that nobody ran that far" with s
   })
 }
 
+fn expect_board(file: Str, options: Str, stdout: Str) {
+  with_tool(() => {
+    write_file("runs.csv", file)
+    expect run_command("board runs.csv {options}") == CommandResult { stdout }
+  })
+}
+
+test "the board has the usual race distances" with scenarios {
+  file = """
+    member,run,seconds,meters
+    Ann,City,0,0
+    Ann,City,3000,10000
+    Ann,City,3240,11000
+    Ann,City,6330,21300
+    Ben,Track,0,0
+    Ben,Track,150,500
+    Ben,Track,230,900
+    Ben,Track,600,2000
+    """
+  stdout = """
+    400 m
+    Place  Member    Time  Per km  Stretch began
+        1  Ben     1:20.0  3:20.0  0.500 km, 2:30.0 into Track
+        2  Ann     1:36.0  4:00.0  10.000 km, 50:00.0 into City
+
+    1 km
+    Place  Member    Time  Per km  Stretch began
+        1  Ann     4:00.0  4:00.0  10.000 km, 50:00.0 into City
+        2  Ben     4:23.7  4:23.7  0.000 km, 0:00.0 into Track
+
+    Mile
+    Place  Member    Time  Per km  Stretch began
+        1  Ann     7:02.9  4:22.8  9.390 km, 46:57.2 into City
+        2  Ben     7:48.6  4:51.2  0.000 km, 0:00.0 into Track
+
+    5 km
+    Place  Member     Time  Per km  Stretch began
+        1  Ann     24:00.0  4:48.0  6.000 km, 30:00.0 into City
+
+    10 km
+    Place  Member     Time  Per km  Stretch began
+        1  Ann     49:00.0  4:54.0  1.000 km, 5:00.0 into City
+
+    Half marathon
+    Place  Member       Time  Per km  Stretch began
+        1  Ann     1:44:29.3  4:57.2  0.000 km, 0:00.0 into City
+
+    Marathon
+    Nobody has a time at this distance.
+
+    """
+  expect_board(file, "", stdout)
+}
+
+test "the board shares a place at the same tenth" with scenarios {
+  file = """
+    member,run,seconds,meters
+    Cy,Park,0,0
+    Cy,Park,150.101,800
+    Ben,Park,0,0
+    Ben,Park,150.1,800
+    Di,Park,0,0
+    Di,Park,140,799.999
+    Ann,Park,0,0
+    Ann,Park,150.001,800
+    Eve,Park,0,0
+    Eve,Park,170,800
+    """
+  stdout = """
+    800 m
+    Place  Member    Time  Per km  Stretch began
+        1  Ben     2:30.1  3:07.7  0.000 km, 0:00.0 into Park
+        1  Ann     2:30.1  3:07.7  0.000 km, 0:00.0 into Park
+        3  Cy      2:30.2  3:07.8  0.000 km, 0:00.0 into Park
+        4  Eve     2:50.0  3:32.5  0.000 km, 0:00.0 into Park
+
+    """
+  expect_board(file, "--distance 800m", stdout)
+}
+
+test "the board has one section for equal distances, and is exact to the millimeter"
+    with scenarios {
+  file = """
+    member,run,seconds,meters
+    Ann,Road,0,0
+    Ann,Road,400,1609.344
+    Ben,Road,0,0
+    Ben,Road,380,1609.343
+    Cy,Road,0,0
+    Cy,Road,900,3218.688
+    """
+  stdout = """
+    1.5 km
+    Place  Member    Time  Per km  Stretch began
+        1  Ben     5:54.2  3:56.2  0.000 km, 0:00.0 into Road
+        2  Ann     6:12.9  4:08.6  0.000 km, 0:00.0 into Road
+        3  Cy      6:59.5  4:39.7  0.000 km, 0:00.0 into Road
+
+    Mile
+    Place  Member    Time  Per km  Stretch began
+        1  Ann     6:40.0  4:08.6  0.000 km, 0:00.0 into Road
+        2  Cy      7:30.0  4:39.7  0.000 km, 0:00.0 into Road
+
+    2 mi
+    Place  Member     Time  Per km  Stretch began
+        1  Cy      15:00.0  4:39.7  0.000 km, 0:00.0 into Road
+
+    """
+  expect_board(
+    file,
+    "--distance 2mi --distance mile --distance 01.50km --distance 1mi --distance 1500m --distance 1609.344m",
+    stdout,
+  )
+}
+
+test "a marathon keeps its pauses and survives a wobble" with scenarios {
+  input = """
+    member,run,seconds,meters,paused
+    Ann,Coast,0,0,no
+    Ann,Coast,6000,20000,yes
+    Ann,Coast,6090,20030,no
+    Ann,Coast,6091,20025,no
+    Ann,Coast,12750,42195,no
+    Ben,Coast,0,0,no
+    Ben,Coast,600,1000,no
+    Ben,Coast,12600,43195,no
+    """
+  stdout = """
+    Marathon
+    Place  Member       Time  Per km  Stretch began
+        1  Ben     3:20:00.0  4:44.4  1.000 km, 10:00.0 into Coast
+        2  Ann     3:32:30.0  5:02.2  0.000 km, 0:00.0 into Coast
+
+    """
+  with_tool(() => {
+    expect run_command("board - --distance marathon", input) == CommandResult { stdout }
+  })
+}
+
+test "a wrong distance is refused with the forms and limits, before the file is read"
+    with scenarios {
+  wrong = each("399.999m", "100000.001km", "1.5mi", "5k", "-5km", "-mile")
+  refused = refusal(
+    2,
+    "--distance has to be mile, half, marathon, or digits joined to m, km or mi, as in 800m or "
+      + "10mi. With m or km, a point and one to three more digits may follow, as in 1.5km. "
+      + "The limits are 400 m and 100,000 km",
+  )
+  with_tool(() => {
+    expect run_command("board runs.csv --distance {wrong}") == refused
+    expect run_command("board missing.csv --distance mile --distance {wrong}") == refused
+  })
+}
+
+test "the board refuses a file just as the comparison does" with scenarios {
+  bad_row = each("Ben,Hill,539,2100,", "Ben,Hill", "Ben,Hill,9000,0,", ",Hill,600,2100,")
+  input = "{runs}\n{bad_row}"
+  with_tool(() => {
+    refused = run_command("board -", input)
+    expect refused.exit_code == 1 and refused == run_command("compare -", input)
+    expect run_command("board x") == refusal(2, "\"x\": no such file or folder")
+  })
+}
+
 // Members pick their runs from a few routes, so that they often tie, and share a record.
 type Route = Int where 0 <= it <= 3
 type Routes = List<Route> where it.size <= 3

@@ -7,8 +7,10 @@ import ./club { Member, Run }
 import ./jumps { Jump }
 import ./recording { Mm, Thousandths, decimal_text }
 import ./records { Record, Standings }
-import ./stretch { Point, is_passed, passed_ms }
+import ./stretch { Point, Stretch, is_passed, passed_ms }
 import ./timing { Seconds, clock, official, signed }
+
+pub const no_time = "Nobody has a time at this distance."
 
 fn kilometers(mm: Mm) -> Text { "{Thousandths.units(mm / 1000)} km" }
 
@@ -26,6 +28,13 @@ spec fn is_place(text: Str, run: Run, point: Point) -> Bool {
   }
 }
 
+// Where in the run a stretch began.
+pub fn start_text(run: Run, found: Stretch) -> Text {
+  claim if is_passed(run.samples, found.start) { is_place(result, run, found.start) }
+
+  place(found.start.mm, official(found.began_ms(run.samples)), run.name)
+}
+
 // Where the member's fastest stretch began.
 fn beginning(member: Member, best: Bests) -> Text {
   claim if best.by_stretch is some(found)
@@ -34,8 +43,7 @@ fn beginning(member: Member, best: Bests) -> Text {
   }
 
   found = best.by_stretch else return "-"
-  run = member.runs[found.run]
-  place(found.stretch.start.mm, official(found.stretch.began_ms(run.samples)), run.name)
+  start_text(member.runs[found.run], found.stretch)
 }
 
 fn jump_text(jump: Jump) -> Text {
@@ -96,7 +104,7 @@ fn verdict(members: [Member], standings: Standings) -> Text {
     == (standings.by_laps is none and standings.by_stretch is none)
 
   match (standings.by_laps, standings.by_stretch) {
-    (none, none) => "Nobody has a time at this distance."
+    (none, none) => no_time
     (none, some(after)) => "The record is set for the first time, by {holders(members, after)}."
     (some(before), none) =>
       "The record is taken from {holders(members, before)}, and nobody holds it."
