@@ -1,0 +1,96 @@
+// The parts that jumps cut a run into, and whether they cost it a distance.
+import ./jumps { Jump, is_runnable }
+import ./recording { Length, Mm, Sample }
+import ./stretch { Point, is_effort }
+
+// The samples from `first` to `last`. A lone sample is a part of no length.
+pub data Part { first: Size, last: Size, mm: Mm }
+
+// Why a run has no stretch of a distance that it covers.
+pub data Break { longest: Part, jump: Jump }
+
+// No jump lies between these samples, and a jump or an end of the run lies on each side of them.
+spec fn is_part(samples: [Sample], first: Int, last: Int) -> Bool {
+  0 <= first <= last < samples.size
+    and is_runnable(samples, first, last)
+    and (first == 0 or not is_runnable(samples, first - 1, first))
+    and (last == samples.size - 1 or not is_runnable(samples, last, last + 1))
+}
+
+// It's a part of that length, none is longer, and no earlier one is as long.
+spec fn is_longest(samples: [Sample], longest: Part) -> Bool {
+  is_part(samples, longest.first, longest.last)
+    and longest.mm == samples[longest.last].mm - samples[longest.first].mm
+    and every first: Int, last: Int {
+      if is_part(samples, first, last) {
+        mm = samples[last].mm - samples[first].mm
+        mm < longest.mm or (mm == longest.mm and longest.first <= first)
+      }
+    }
+}
+
+// The part is the run's longest, and the jump is a real one that ends it, or that begins it if it's
+// the run's last.
+pub spec fn is_true_break(samples: [Sample], found: Break) -> Bool {
+  longest = found.longest
+  leg = if longest.last == samples.size - 1 { longest.first - 1 } else { longest.last }
+  is_longest(samples, longest)
+    and 0 <= leg < samples.size - 1
+    and not is_runnable(samples, leg, leg + 1)
+    and found.jump == Jump { from: samples[leg], to: samples[leg + 1] }
+}
+
+// How far the legs up to the sample `last` go forward, jumps included.
+spec fn covered_mm(samples: [Sample], last: Int) -> Int {
+  if not (0 < last < samples.size) { return 0 }
+  covered_mm(samples, last - 1) + max(samples[last].mm - samples[last - 1].mm, 0)
+}
+
+spec fn has_stretch(samples: [Sample], length: Int) -> Bool {
+  any start: Point, end: Point { is_effort(samples, length, start, end) }
+}
+
+// The run covers the distance, but has no stretch of it.
+pub spec fn is_broken(samples: [Sample], length: Int) -> Bool {
+  covered_mm(samples, samples.size - 1) >= length and not has_stretch(samples, length)
+}
+
+fn forward_mm(samples: [Sample]) -> i128 {
+  claim result == covered_mm(samples, samples.size - 1)
+
+  var total: i128 = 0
+  for leg in 0..samples.size - 1 { total += max(samples[leg + 1].mm - samples[leg].mm, 0) }
+
+  total
+}
+
+// Of equal parts, it returns the first.
+fn longest_part(samples: [Sample]) -> Part {
+  require not samples.is_empty()
+  claim is_longest(samples, result)
+
+  is_jump = jumps.find(samples)
+  var longest: Part? = none, first: Size = 0
+  for last in 0..samples.size {
+    if last < is_jump.size and not is_jump[last] { continue }
+
+    mm = Mm(samples[last].mm - samples[first].mm)
+    if longest is not some(leader) or mm > leader.mm { longest = Part { first, last, mm } }
+    first = last + 1
+  }
+
+  longest else panic("the last sample ends a part")
+}
+
+// Returns none unless the run's forward legs add up to `length`, and no part is that long.
+pub fn find_break(samples: [Sample], length: Length) -> Break? {
+  claim (result is not none) == is_broken(samples, length)
+  claim if result is some(found) { is_true_break(samples, found) and found.longest.mm < length }
+
+  if forward_mm(samples) < length { return none }
+  longest = longest_part(samples)
+  if longest.mm >= length { return none }
+
+  leg = if longest.last < samples.size - 1 { longest.last } else { longest.first - 1 }
+  Break { longest, jump: Jump { from: samples[leg], to: samples[leg + 1] } }
+}
