@@ -529,6 +529,68 @@ test "the board refuses a file just as the comparison does" with scenarios {
   })
 }
 
+test "a broken run is listed, even if its member has a time" with scenarios {
+  file = """
+    member,run,seconds,meters
+    Dev,Tunnel,0,0
+    Dev,Tunnel,600,2300
+    Dev,Tunnel,605,2720
+    Dev,Tunnel,2600,10300
+    Dev,Easy,0,0
+    Dev,Easy,3600,10000
+    Ann,Race,0,0
+    Ann,Race,1,30
+    Ann,Race,1500,6030.9
+    Ann,Race,1501,6045
+    Ann,Race,2500,10000
+    Ben,Short,0,0
+    Ben,Short,600,2000
+    Ben,Short,601,2100
+    Ben,Short,2400,9999.999
+    """
+  stdout = """
+    5 km
+    Place  Member     Time  Per km  Stretch began
+        1  Ben     18:58.7  3:47.8  2.100 km, 10:01.0 into Short
+        2  Ann     20:49.0  4:09.8  0.030 km, 0:01.0 into Race
+        3  Dev     21:56.0  4:23.2  2.720 km, 10:05.0 into Tunnel
+
+    10 km
+    Place  Member       Time  Per km  Stretch began
+        1  Dev     1:00:00.0  6:00.0  0.000 km, 0:00.0 into Easy
+    Broken runs:
+      Dev: Tunnel has a jump of 420 m in 5 s at 2.300 km, and its longest part is 7.580 km.
+      Ann: Race has a jump of 14.1 m in 1 s at 6.030 km, and its longest part is 6.000 km.
+
+    """
+  expect_board(file, "--distance 10km --distance 5km", stdout)
+}
+
+test "a restart or a paused ride breaks a run" with scenarios {
+  file = """
+    member,run,seconds,meters,paused
+    Ann,Restart,0,0,no
+    Ann,Restart,180,600,no
+    Ann,Restart,190,0,no
+    Ann,Restart,370,600,no
+    Ben,Bus,0,0,no
+    Ben,Bus,90,300,yes
+    Ben,Bus,190,800,no
+    Ben,Bus,310,1200,no
+    Ann,Stroll,0,0,no
+    Ann,Stroll,400,900,no
+    """
+  stdout = """
+    1 km
+    Nobody has a time at this distance.
+    Broken runs:
+      Ann: Restart has a jump of 600 m backward at 0.600 km, and its longest part is 0.600 km.
+      Ben: Bus has a jump of 500 m in 100 s at 0.300 km, and its longest part is 0.400 km.
+
+    """
+  expect_board(file, "--distance 1km", stdout)
+}
+
 // Members pick their runs from a few routes, so that they often tie, and share a record.
 type Route = Int where 0 <= it <= 3
 type Routes = List<Route> where it.size <= 3

@@ -12,7 +12,7 @@ import ./timing { Seconds, clock, official, signed }
 
 pub const no_time = "Nobody has a time at this distance."
 
-fn kilometers(mm: Mm) -> Text { "{Thousandths.units(mm / 1000)} km" }
+pub fn kilometers(mm: Mm) -> Text { "{Thousandths.units(mm / 1000)} km" }
 
 fn time_or_dash(time: Seconds?) -> Text {
   if time is some(known) { clock(known) } else { "-" }
@@ -46,7 +46,7 @@ fn beginning(member: Member, best: Bests) -> Text {
   start_text(member.runs[found.run], found.stretch)
 }
 
-fn jump_text(jump: Jump) -> Text {
+pub fn jump_text(jump: Jump) -> Text {
   Jump { from, to } = jump
   manner = if to.mm < from.mm { "backward" } else { "in {decimal_text(to.ms - from.ms)} s" }
   "a jump of {decimal_text((to.mm - from.mm).abs())} m {manner} at {kilometers(from.mm)}"

@@ -1,0 +1,23 @@
+import ./club { Run }
+import ./helpers { recorded }
+
+const one_km = Distance { length: 1_000_000, heading: "1 km" }
+
+fn even_run(name: Str) -> Run { Run { name, samples: recorded([(0, 0), (300, 1000)]) } }
+fn leap(name: Str) -> Run { Run { name, samples: recorded([(0, 0), (1, 1000)]) } }
+
+test "broken runs come by member and then by run, whatever the ranking" {
+  members = [
+    Member { name: "Cy", runs: [leap("Track"), leap("Hill")] },
+    Member { name: "Ann", runs: [even_run("Park"), leap("Coast")] },
+  ]
+  fault = "has a jump of 1000 m in 1 s at 0.000 km, and its longest part is 0.000 km."
+  expect section(members, one_km).lines()[3..]
+    == ["Broken runs:", "  Cy: Track {fault}", "  Cy: Hill {fault}", "  Ann: Coast {fault}"]
+}
+
+test "a name can't start a line of the board, or steer the terminal" {
+  name = "a\nb\u{1b}[2J"
+  text = section([Member { name, runs: [even_run(name), leap(name)] }], one_km)
+  expect text.lines().size == 5 and text.count("a\u{fffd}b\u{fffd}[2J") == 4
+}
