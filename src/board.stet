@@ -1,4 +1,5 @@
-// Writes the record board.
+// Writes the record board, for reading or for a spreadsheet.
+import csv
 import printf
 import unicode
 import ./club { Member }
@@ -7,7 +8,7 @@ import ./parts { Break, find_break, is_broken, is_true_break }
 import ./ranking { Placing, rank }
 import ./recording { Length, mm_per_km }
 import ./report { jump_text, kilometers, no_time, start_text }
-import ./timing { Seconds, clock }
+import ./timing { Seconds, clock, official }
 
 // The time for each kilometer, rounded up so that nobody is credited with a pace they didn't run.
 fn per_km(time: Seconds, length: Length) -> Seconds {
@@ -115,6 +116,38 @@ fn section(members: [Member], distance: Distance) -> Text {
 
 pub fn to_text(members: [Member], distances: [Distance]) -> Text {
   distances.map(distance => section(members, distance)).join("\n")
+}
+
+const formula_signs: List<Text> = ["=", "+", "-", "@", "＝", "＋", "－", "＠"]
+
+// Keeps a spreadsheet from running a name as a formula. Names are trimmed as they're read, so no
+// space or tab can come before the sign.
+fn name_cell(name: Str) -> Text {
+  if formula_signs.any(sign => name.starts_with(sign)) { "'{name}" } else { name }
+}
+
+pub fn to_csv(members: [Member], distances: [Distance]) -> Text {
+  // `for_people` would quote all of a row that needs no quotes, as it does for "5K - park".
+  var rows = csv.Writer.for_programs(',', line_ending: :lf)
+  rows.write_row(["distance", "place", "member", "seconds", "run", "start_meters", "start_seconds"])
+  for distance in distances {
+    for placing in rank(members, distance.length) {
+      member = members[placing.entrant.member]
+      best = placing.entrant.best
+      run = member.runs[best.run]
+      rows.write_row([
+        distance.heading,
+        "{placing.place}",
+        name_cell(member.name),
+        "{best.time()}",
+        name_cell(run.name),
+        "{best.stretch.start.mm / 1000}",
+        "{official(best.stretch.began_ms(run.samples))}",
+      ])
+    }
+  }
+
+  rows.take_text()
 }
 
 expect per_km(150.1, 800_000) == 187.7 and per_km(240.0, 1_000_000) == 240.0

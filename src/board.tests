@@ -21,3 +21,26 @@ test "a name can't start a line of the board, or steer the terminal" {
   text = section([Member { name, runs: [even_run(name), leap(name)] }], one_km)
   expect text.lines().size == 5 and text.count("a\u{fffd}b\u{fffd}[2J") == 4
 }
+
+const csv_header = "distance,place,member,seconds,run,start_meters,start_seconds\n"
+
+test "a name gets an apostrophe or quotes only where it needs them" {
+  (name, cell) = each(
+    ("=1+1", "'=1+1"),
+    ("+A1", "'+A1"),
+    ("-A1", "'-A1"),
+    ("@A1", "'@A1"),
+    ("＝A1", "'＝A1"),
+    (`=IF(A1,"x")`, `"'=IF(A1,""x"")"`),
+    ("a\nb", "\"a\nb\""),
+    ("5K - park", "5K - park"),
+    ("ann@club", "ann@club"),
+    ("'t Hooft", "'t Hooft"),
+  )
+  expect to_csv([Member { name, runs: [even_run(name)] }], [one_km])
+    == "{csv_header}1 km,1,{cell},300.0,{cell},0,0.0\n"
+}
+
+test "with no times, the CSV is only its header" {
+  expect to_csv([Member { name: "Cy", runs: [leap("Track")] }], [one_km]) == csv_header
+}

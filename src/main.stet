@@ -25,6 +25,7 @@ data Distances {
 
 data BoardOptions {
   distance: List<cli.AnyText>,  // mile, half, marathon, or one such as 800m, 1.5km or 10mi
+  csv: Bool,                    // print only the rankings, for a spreadsheet
 }
 
 Command is cli.Cli
@@ -82,7 +83,8 @@ fn board_distances(given: [cli.AnyText]) -> List<Distance> {
 
 fn record_board(file: cli.FileOrDash, options: BoardOptions) -> Text {
   chosen = board_distances(options.distance)
-  board.to_text(read_club(file), chosen)
+  members = read_club(file)
+  if options.csv { board.to_csv(members, chosen) } else { board.to_text(members, chosen) }
 }
 
 fn run(command: Command) {

@@ -591,6 +591,43 @@ test "a restart or a paused ride breaks a run" with scenarios {
   expect_board(file, "--distance 1km", stdout)
 }
 
+test "the board's CSV has only the rankings" with scenarios {
+  file = """
+    member,run,seconds,meters
+    "Lee, Ann",Hill,0,0
+    "Lee, Ann",Hill,100.25,250.75
+    "Lee, Ann",Hill,4100.25,16344.19
+    Ben,Park,0,0
+    Ben,Park,400,1609.344
+    Cy,Lost,0,0
+    Cy,Lost,200,800
+    Cy,Lost,201,900
+    Cy,Lost,400,1700
+    """
+  stdout = """
+    distance,place,member,seconds,run,start_meters,start_seconds
+    Mile,1,"Lee, Ann",400.0,Hill,250,100.3
+    Mile,1,Ben,400.0,Park,0,0.0
+    10 mi,1,"Lee, Ann",4000.0,Hill,250,100.3
+
+    """
+  expect_board(file, "--distance half --distance 10mi --distance mile --csv", stdout)
+}
+
+test "a name in the board's CSV can't run as a formula" with scenarios {
+  file = """
+    member,run,seconds,meters
+    \t =1+1,@Park,0,0
+    =1+1,@Park,300,1000
+    """
+  stdout = """
+    distance,place,member,seconds,run,start_meters,start_seconds
+    1 km,1,'=1+1,300.0,'@Park,0,0.0
+
+    """
+  expect_board(file, "--distance 1km --csv", stdout)
+}
+
 // Members pick their runs from a few routes, so that they often tie, and share a record.
 type Route = Int where 0 <= it <= 3
 type Routes = List<Route> where it.size <= 3
