@@ -1,7 +1,7 @@
 // These tests run the real main, and the real Python, on a simulated machine.
 import server/scenarios { CommandResult, run_command, start_command, write_file }
 import ./club { Run }
-import ./helpers { Move, Moves, ShortKm, Wobbles, recording_of, with_wobbles }
+import ./helpers { Fifties, Move, Moves, ShortKm, Wobbles, recording_of, with_wobbles }
 import ./laps { FastestLaps, Laps }
 import ./model
 
@@ -633,18 +633,24 @@ type Route = Int where 0 <= it <= 3
 type Routes = List<Route> where it.size <= 3
 type Club = List<Routes> where it.size <= 5
 
-fn expect_as_modeled(routes: [Moves], picks: Club, km: ShortKm, wobbles: Wobbles = []) {
-  members = List.filled_by(picks.size, member => Member {
+fn club_of(routes: [Moves], picks: Club, wobbles: Wobbles) -> List<Member> {
+  List.filled_by(picks.size, member => Member {
     name: "Member {member}",
     runs: List.filled_by(picks[member].size, at => Run {
       name: "Run {member}.{at}",
       samples: with_wobbles(recording_of(routes[picks[member][at]]), wobbles),
     }),
   })
+}
 
+fn unpadded_lines(printed: Str) -> List<Text> {
+  printed.lines().map(line => line.words().list().join(" "))
+}
+
+fn expect_as_modeled(routes: [Moves], picks: Club, km: ShortKm, wobbles: Wobbles = []) {
+  members = club_of(routes, picks, wobbles)
   printed = comparison(club.parse(club.to_csv(members)), Distances { km: [km] })
-  expect printed.lines().map(line => line.words().list().join(" "))
-    == model.expected_lines(members, km)
+  expect unpadded_lines(printed) == model.expected_lines(members, km)
 }
 
 test "the whole report agrees with a slow model" (routes: [Moves; 4], picks: Club, km: ShortKm) {
@@ -664,6 +670,49 @@ test "the model also agrees where watches wobble" (
 test "the model also agrees where no run jumps" (routes: [Moves; 4], picks: Club, km: ShortKm) {
   possible = routes.map(moves => without_jumps(moves))
   expect_as_modeled(possible, picks, km)
+}
+
+test "the board and its CSV agree with a slow model" (
+  routes: [Moves; 4],
+  picks: Club,
+  fifties: Fifties,
+  wobbles: Wobbles,
+  has_jumps: Bool,
+) {
+  members = club_of(
+    routes.map(moves => if has_jumps { moves } else { without_jumps(moves) }),
+    picks,
+    wobbles,
+  )
+  meters = fifties * 50
+  parsed = club.parse(club.to_csv(members))
+  distance = distances.parse("{meters}m") else panic("it's within the limits")
+  expect unpadded_lines(board.to_text(parsed, [distance]))
+    == model.expected_board_lines(members, meters)
+  expect board.to_csv(parsed, [distance]).lines()[1..].map(row => "{row}")
+    == model.expected_board_rows(members, meters)
+}
+
+// The name, time and start in each row of a table, whose columns are `at` those positions.
+fn times_and_starts(printed: Str, at: [Int]) -> List<List<Text>> {
+  var rows = List<List<Text>>()
+  for line in printed.lines().filter(line => line.contains(" into ") and not line.ends_with(".")) {
+    cells = line.split_text("  ").filter(cell => not cell.is_empty())
+    rows.push(at.map(column => "{cells[column].trim()}"))
+  }
+
+  rows.sorted()
+}
+
+test "the board and the comparison give the same times and starts" with scenarios {
+  with_tool(() => {
+    input = run_command("sample").stdout
+    for km in [1, 5, 10] {
+      compared = times_and_starts(run_command("compare - --km {km}", input).stdout, [0, 2, 4])
+      ranked = times_and_starts(run_command("board - --distance {km}km", input).stdout, [1, 2, 4])
+      expect ranked == compared and not ranked.is_empty()
+    }
+  })
 }
 
 // A leg is given the least time that its length allows, and more. A pause may only go 50 m.

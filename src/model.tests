@@ -1,5 +1,6 @@
-// A slow model of the whole comparison, old laps included. It cuts each run into steps of 50 m and
-// adds them up, so it never interpolates. It mustn't call the code that it's compared with.
+// A slow model of the board and of the whole comparison, old laps included. It cuts each run into
+// steps of 50 m and adds them up, so it never interpolates. It mustn't call the code that it's
+// compared with.
 import ./club { Member, Run }
 import ./recording { Sample }
 
@@ -11,12 +12,14 @@ const step_mm = 50_000
 data Step { from_mm: Int, to_mm: Int, ticks: Int, is_paused: Bool, jump: Text? }
 
 data OldBest { run: Text, ticks: Int, paused_ms: Int, jump: Text? }
-data NewBest { run: Text, ticks: Int, start: Text }
+data NewBest { run: Text, ticks: Int, start: Text, start_cells: Text }
 data Row { name: Text, before: OldBest?, after: NewBest? }
 
 fn ms(ticks: Int) -> Int { ticks.ceil_div(ticks_per_ms) }
 fn tenths(ticks: Int) -> Int { ticks.ceil_div(100 * ticks_per_ms) }
 fn km_text(mm: Int) -> Text { "{mm / 1_000_000}.{(mm / 1000 % 1000).zero_pad(3)} km" }
+
+fn seconds_text(time: Int) -> Text { "{time / 10}.{time % 10}" }
 
 fn time_text(time: Int) -> Text {
   (hours, minutes) = (time / 36_000, time % 36_000 / 600)
@@ -125,7 +128,7 @@ fn all_laps(run: Run, km: Int) -> List<OldBest> {
 }
 
 // Every stretch that sets off from a step, earliest first.
-fn all_stretches(run: Run, km: Int) -> List<NewBest> {
+fn all_stretches(run: Run, mm: Int) -> List<NewBest> {
   steps = steps_of(run)
   var stretches = List<NewBest>(), began = 0
   for first, start in steps {
@@ -133,9 +136,10 @@ fn all_stretches(run: Run, km: Int) -> List<NewBest> {
     for step in steps[first..] {
       if start.to_mm == start.from_mm or step.jump is not none { break }
       ticks += step.ticks
-      if step.to_mm == start.from_mm + km * 1_000_000 {
+      if step.to_mm == start.from_mm + mm {
         place = "{km_text(start.from_mm)}, {time_text(tenths(began))} into {run.name}"
-        stretches.push(NewBest { run: run.name, ticks, start: place })
+        start_cells = "{run.name},{start.from_mm / 1000},{seconds_text(tenths(began))}"
+        stretches.push(NewBest { run: run.name, ticks, start: place, start_cells })
         break
       }
     }
@@ -146,13 +150,17 @@ fn all_stretches(run: Run, km: Int) -> List<NewBest> {
   stretches
 }
 
+fn new_best(member: Member, mm: Int) -> NewBest? {
+  member.runs.flat_map(run => all_stretches(run, mm)).min_by(found => ms(found.ticks))
+}
+
 fn row_of(member: Member, km: Int) -> Row {
   // The older function compares the laps of one run exactly.
   each_run = member.runs.filter_map(run => all_laps(run, km).min_by(laps => laps.ticks))
   Row {
     name: member.name,
     before: each_run.min_by(laps => ms(laps.ticks)),
-    after: member.runs.flat_map(run => all_stretches(run, km)).min_by(found => ms(found.ticks)),
+    after: new_best(member, km * 1_000_000),
   }
 }
 
@@ -243,4 +251,74 @@ pub fn expected_lines(members: [Member], km: Int) -> List<Text> {
 
   if not others.is_empty() { lines.push("Other changes:") }
   lines + others
+}
+
+data Ranked { place: Int, name: Text, time: Int, best: NewBest }
+
+fn ranked(members: [Member], mm: Int) -> List<Ranked> {
+  times = members.filter_map(member => new_best(member, mm)).map(best => tenths(best.ticks))
+  var rows = List<Ranked>()
+  for place in 1..=members.size {
+    for member in members {
+      best = new_best(member, mm) else continue
+      time = tenths(best.ticks)
+      if place == 1 + times.count(other => other < time) {
+        rows.push(Ranked { place, name: member.name, time, best })
+      }
+    }
+  }
+
+  rows
+}
+
+fn broken_text(run: Run, mm: Int) -> Text? {
+  samples = as_taken(run.samples)
+  var lengths: List<Int> = [0], jumps = List<Text>(), covered = 0
+  for leg in 0..samples.size - 1 {
+    ahead = samples[leg + 1].mm - samples[leg].mm
+    if ahead > 0 { covered += ahead }
+    if jump_text(samples, leg) is some(jump) {
+      jumps.push(jump)
+      lengths.push(0)
+    } else {
+      lengths[jumps.size] += ahead
+    }
+  }
+
+  if covered < mm or lengths.any(length => length >= mm) { return none }
+  longest = lengths.find_where(length => length == lengths.max()) else panic("there's a part")
+  jump = if longest == jumps.size { jumps[longest - 1] } else { jumps[longest] }
+  "{run.name} has a jump of {jump}, and its longest part is {km_text(lengths[longest])}."
+}
+
+// A section of the board, without its padding.
+pub fn expected_board_lines(members: [Member], meters: Int) -> List<Text> {
+  rows = ranked(members, meters * 1000)
+  var lines: List<Text> = ["{meters} m"], broken = List<Text>()
+  lines.push(
+    if rows.is_empty() {
+      "Nobody has a time at this distance."
+    } else {
+      "Place Member Time Per km Stretch began"
+    }
+  )
+  for row in rows {
+    pace = time_text((row.time * 1000).ceil_div(meters))
+    lines.push("{row.place} {row.name} {time_text(row.time)} {pace} {row.best.start}")
+  }
+
+  for member in members {
+    for text in member.runs.filter_map(run => broken_text(run, meters * 1000)) {
+      broken.push("{member.name}: {text}")
+    }
+  }
+
+  if not broken.is_empty() { lines.push("Broken runs:") }
+  lines + broken
+}
+
+// The rows of the board's CSV, after its header. Names have to be plain.
+pub fn expected_board_rows(members: [Member], meters: Int) -> List<Text> {
+  ranked(members, meters * 1000)
+    .map(row => "{meters} m,{row.place},{row.name},{seconds_text(row.time)},{row.best.start_cells}")
 }
