@@ -1,5 +1,5 @@
 #!/bin/sh
-# Compares a million samples, and the largest time and distance that a file may have.
+# Compares and ranks a million samples, and the largest time and distance that a file may have.
 set -eu
 
 # One run at 4 m/s, with two long waits exactly a kilometer apart. A search that paired every sample
@@ -14,8 +14,28 @@ awk 'BEGIN {
 "$PROGRAM" compare long.csv > compared
 grep -qxF 'The record stays with Ann (4:10.0).' compared
 grep -qxF 'The record stays with Ann (41:40.0).' compared
+"$PROGRAM" board long.csv --csv > ranked
+grep -qxF '400 m,1,Ann,100.0,Long,0,300000.0' ranked
+grep -qxF 'Marathon,1,Ann,10548.8,Long,1000,600000.0' ranked
 
 printf 'member,run,seconds,meters\nAnn,Far,0,0\nAnn,Far,10000000000,100000000\n' > far.csv
 "$PROGRAM" compare far.csv --km 1 --km 100000 > compared
 grep -qxF 'The record stays with Ann (27:46:40.0).' compared
 grep -qxF 'The record stays with Ann (2777777:46:40.0).' compared
+"$PROGRAM" board far.csv --distance 400m --distance 100000km > ranked
+grep -qxF '    1  Ann     11:06:40.0  27:46:40.0  0.000 km, 0:00.0 into Far' ranked
+grep -qxF '    1  Ann     2777777:46:40.0  27:46:40.0  0.000 km, 0:00.0 into Far' ranked
+
+# A quarter of a million members, slowest first and in tied pairs, each with a broken run too.
+# Counting those who were faster anew for each member wouldn't finish.
+awk 'BEGIN {
+  print "member,run,seconds,meters"
+  for (member = 0; member < 250000; member++) {
+    print "M" member ",Park,0,0\nM" member ",Park," 200000 - int(member / 2) ",1000"
+    print "M" member ",Leap,0,0\nM" member ",Leap,1,1000"
+  }
+}' > crowd.csv
+timeout 60 "$PROGRAM" board crowd.csv --distance 1km > ranked
+test "$(grep -c ' into Park$' ranked)" = 250000
+test "$(grep -c '^249999  M[01] ' ranked)" = 2
+test "$(grep -c ': Leap has a jump of 1000 m ' ranked)" = 250000
