@@ -1,4 +1,6 @@
 // The parts that jumps cut a run into, and whether they cost it a distance.
+part proofs/parts
+
 import ./jumps { Jump, is_runnable }
 import ./recording { Length, Mm, Sample }
 import ./stretch { Point, is_effort }
@@ -17,16 +19,21 @@ spec fn is_part(samples: [Sample], first: Int, last: Int) -> Bool {
     and (last == samples.size - 1 or not is_runnable(samples, last, last + 1))
 }
 
-// It's a part of that length, none is longer, and no earlier one is as long.
-spec fn is_longest(samples: [Sample], longest: Part) -> Bool {
+// It's a part of that length. Of those before the sample `end`, none is longer, and no earlier one
+// is as long.
+spec fn is_longest_before(samples: [Sample], longest: Part, end: Int) -> Bool {
   is_part(samples, longest.first, longest.last)
     and longest.mm == samples[longest.last].mm - samples[longest.first].mm
     and every first: Int, last: Int {
-      if is_part(samples, first, last) {
+      if is_part(samples, first, last) and last < end {
         mm = samples[last].mm - samples[first].mm
         mm < longest.mm or (mm == longest.mm and longest.first <= first)
       }
     }
+}
+
+spec fn is_longest(samples: [Sample], longest: Part) -> Bool {
+  is_longest_before(samples, longest, samples.size)
 }
 
 // The part is the run's longest, and the jump is a real one that ends it, or that begins it if it's
@@ -68,12 +75,27 @@ fn forward_mm(samples: [Sample]) -> i128 {
 fn longest_part(samples: [Sample]) -> Part {
   require not samples.is_empty()
   claim is_longest(samples, result)
+  claim never panics
 
   is_jump = jumps.find(samples)
   var longest: Part? = none, first: Size = 0
   for last in 0..samples.size {
+    invariant first <= last
+    invariant if last == samples.size {
+      first == last
+    } else {
+      is_runnable(samples, first, last)
+        and (first == 0 or not is_runnable(samples, first - 1, first))
+    }
+
+    invariant match longest {
+      none => first == 0
+      some(leader) => leader.first < first and is_longest_before(samples, leader, last)
+    }
+
     if last < is_jump.size and not is_jump[last] { continue }
 
+    proof stretch.runs_forward(samples, first, last)
     mm = Mm(samples[last].mm - samples[first].mm)
     if longest is not some(leader) or mm > leader.mm { longest = Part { first, last, mm } }
     first = last + 1
@@ -86,11 +108,14 @@ fn longest_part(samples: [Sample]) -> Part {
 pub fn find_break(samples: [Sample], length: Length) -> Break? {
   claim (result is not none) == is_broken(samples, length)
   claim if result is some(found) { is_true_break(samples, found) and found.longest.mm < length }
+  claim never panics
 
   if forward_mm(samples) < length { return none }
   longest = longest_part(samples)
+  proof longest_part_decides(samples, longest, length)
   if longest.mm >= length { return none }
 
+  proof if longest.first == 0 { covers_its_length(samples, longest.last) }
   leg = if longest.last < samples.size - 1 { longest.last } else { longest.first - 1 }
   Break { longest, jump: Jump { from: samples[leg], to: samples[leg + 1] } }
 }
