@@ -114,6 +114,7 @@ pub spec fn has_true_reason(runs: [Run], km: Int, bests: Bests) -> Bool {
 
 pub fn compare(runs: [Run], km: Km) -> Bests {
   claim if succeeds { is_personal_best(runs, km * 1_000_000, result.by_stretch) }
+  claim if succeeds { result.by_stretch == best_stretch(runs, km * 1_000_000) }
   claim if succeeds { has_true_reason(runs, km, result) }
 
   by_stretch = best_stretch(runs, km * mm_per_km)

@@ -35,6 +35,10 @@ spec fn has_true_place(placings: [Placing], placing: Placing) -> Bool {
 // The members who have a time, in the file's order.
 fn find_entrants(members: [Member], length: Length) -> List<Entrant> {
   claim every entrant in result { is_own_best(members, length, entrant) }
+  claim every entrant in result {
+    best_stretch(members[entrant.member].runs, length) == entrant.best
+  }
+
   claim every at, member in members {
     has_no_stretch(member, length) or any entrant in result { entrant.member == at }
   }
@@ -46,7 +50,9 @@ fn find_entrants(members: [Member], length: Length) -> List<Entrant> {
   var found = List<Entrant>()
   for at, member in members {
     invariant every entrant in found {
-      entrant.member < at and is_own_best(members, length, entrant)
+      entrant.member < at
+        and is_own_best(members, length, entrant)
+        and best_stretch(members[entrant.member].runs, length) == entrant.best
     }
 
     invariant every done in 0..at {
@@ -108,6 +114,11 @@ pub fn rank(members: [Member], length: Length) -> List<Placing> {
   claim every placing in result { is_own_best(members, length, placing.entrant) }
   claim every at, member in members {
     has_no_stretch(member, length) or any placing in result { placing.entrant.member == at }
+  }
+
+  // It's the very stretch that the comparison shows, so it has the same time and start.
+  claim every placing in result {
+    best_stretch(members[placing.entrant.member].runs, length) == placing.entrant.best
   }
 
   // Nobody is ranked twice. The faster come first, and equals come in the file's order.

@@ -1,5 +1,5 @@
 // The club's record at one distance, by whole laps and by the fastest stretch.
-import ./bests { Bests, has_true_reason, is_personal_best }
+import ./bests { Bests, best_stretch, has_true_reason, is_personal_best }
 import ./club { Member }
 import ./recording { Km }
 import ./timing { Seconds }
@@ -46,6 +46,13 @@ pub fn Standings.of(members: [Member], km: Km) -> Standings {
     result.km == km and result.bests.size == members.size and every at, member in members {
       is_personal_best(member.runs, km * 1_000_000, result.bests[at].by_stretch)
         and has_true_reason(member.runs, km, result.bests[at])
+    }
+  }
+
+  // Each is the very stretch that the board ranks, so it has the same time and start.
+  claim if succeeds {
+    every at, member in members {
+      result.bests[at].by_stretch == best_stretch(member.runs, km * 1_000_000)
     }
   }
 
