@@ -1,7 +1,7 @@
 # Fastest Stretch of a Run
 
 Replaces a running group's whole-lap personal bests with the fastest stretch starting anywhere, and
-shows which club records change hands.
+shows which club records change hands. It also prints a record board at real race distances.
 
 ## Running it
 Build it with `stet build`, which needs Python 3.11 and a C compiler. Keep `tmp/main.foreign`
@@ -10,6 +10,7 @@ beside `tmp/main`, since it has the group's older function (legacy/whole_laps.py
     tmp/main demo --km 5          # compare a made-up club
     tmp/main sample > runs.csv    # write that club's runs
     tmp/main compare runs.csv     # compare a file (- is standard input), at 1, 5 and 10 km
+    tmp/main board runs.csv       # rank a file's members at race distances
 
 The first of those prints:
 
@@ -46,6 +47,51 @@ The exit code is 1 for a mistake in the file, 2 for a wrong option, a file that 
 missing `main.foreign`, and 3 if the Python raises an error or gives a wrong answer, or output is
 lost. If Python's process dies, as it may when memory runs out, the command panics with 101.
 
+## The record board
+`board` reads and refuses files just as `compare` does, and ranks the same fastest stretches. The old
+laps play no part. For the made-up club, `tmp/main board runs.csv --distance mile --distance 10km`
+prints:
+
+    Mile
+    Place  Member    Time  Per km  Stretch began
+        1  Amara   6:12.0  3:51.2  3.643 km, 15:43.1 into Town loop
+        2  Ben     6:19.0  3:55.5  2.754 km, 13:11.1 into River tempo
+        3  Elif    6:29.0  4:01.8  7.739 km, 32:16.1 into Harbor 10K
+        4  Chloe   6:50.6  4:15.2  0.824 km, 4:44.5 into Track night
+        5  Dev     7:09.6  4:27.0  1.099 km, 4:55.5 into Park 5K
+
+    10 km
+    Place  Member     Time  Per km  Stretch began
+        1  Elif    40:59.4  4:06.0  0.483 km, 2:20.7 into Harbor 10K
+        2  Amara   46:58.6  4:41.9  1.473 km, 6:56.5 into Sunday long
+        3  Ben     47:19.8  4:44.0  0.000 km, 0:00.0 into River tempo
+    Broken runs:
+      Dev: Tunnel route has a jump of 420 m in 5 s at 2.304 km, and its longest part is 7.702 km.
+
+**A GPS error weighs most at short distances.** An error of 20 m is too small to be a jump if it's
+spread over a few seconds, but it's 5% of 400 m and only 0.2% of 10 km. The fastest stretch also
+tends to be the one with the error in it. So check a short record before you publish it.
+
+`--distance` can be repeated. It takes `mile`, `half`, `marathon`, or digits joined to `m`, `km` or
+`mi`, as in `800m` or `10mi`. With `m` or `km` there may be up to three decimal places, as in `1.5km`.
+The limits are 400 m and 100,000 km. The default is 400m, 1km, mile, 5km, 10km, half and marathon.
+The shortest comes first, and equal distances get one section, named by the first given.
+
+Members with the same tenth of a second share a place, as in 1, 1, 3, and come in the file's order.
+`Per km` is the time as shown, divided by the distance and rounded up to a tenth.
+
+Jumps cut a run into *parts*. A run is *broken* at a distance if its forward steps, jumps included,
+add up to at least that distance, but no part is that long. It's listed even if its member has a
+time from another run. The jump that's named ends the longest part, or begins it if that's the run's
+last. Of equal parts, the first is taken.
+
+`--csv` prints only the rankings, for a spreadsheet. Open it with commas as the separator. A name
+that would run as a formula gets an apostrophe in front.
+
+    distance,place,member,seconds,run,start_meters,start_seconds
+    Mile,1,Amara,372.0,Town loop,3643,943.1
+    Mile,2,Ben,379.0,River tempo,2754,791.1
+
 ## What counts as running
 A sample is a *wobble* if it's at most 10 m behind the previous one, or has the same time and is at
 most 10 m ahead. It keeps its time and its `paused`, but is taken to be at the previous sample's
@@ -64,7 +110,8 @@ There are two limits to what the samples can tell:
 - A runner who forgot to resume looks like a paused ride, so no stretch crosses that part.
 
 ## What's proved
-For any samples, taking the pace as steady from each to the next:
+For any samples and any distance, to the millimeter, taking the pace as steady from each sample to
+the next:
 - A best effort covers exactly the named distance, and crosses no jump. No pause in it moves the
   runner more than 50 m.
 - Its time is all the time that passed in it, stopped, paused or not, rounded up.
@@ -76,9 +123,9 @@ For any samples, taking the pace as steady from each to the next:
   and more than an hour later.
 - Adding more running to the end of a recording, or another run, never makes a best slower, or takes
   it away.
-- No best effort is faster than 80 seconds a kilometer, or than 2:08 a kilometer if it lies within
-  one step. That's still faster than anyone runs, so it doesn't keep out an unpaused ride or every
-  GPS error.
+- No best effort is faster than 80 seconds a kilometer. One that lies within one step is slower than
+  1:47 a kilometer, or than 2:08 if it's a kilometer or more. That's still faster than anyone runs,
+  so it doesn't keep out an unpaused ride or every GPS error.
 - Where a stretch began is worked out from its own run: the distance, the time since that run's
   first sample, rounded up to a tenth of a second, and the run's name.
 - Each record, old and new, is held by just the members with the lowest time, to a tenth of a second.
@@ -92,11 +139,21 @@ For any samples, taking the pace as steady from each to the next:
 - Every holder of the new record gets a line for where their stretch began. Every holder, old or new,
   and everyone whose time changed, gets a line for the reason.
 
+And for the board:
+- At whole kilometers, it ranks the very stretch that the comparison finds for each member.
+- Everyone with a time is ranked once, fastest first and then in the file's order. A place is one
+  more than the number who were faster, to a tenth of a second.
+- A pace per kilometer is the time divided by the distance, rounded up to a tenth.
+- A run is listed as broken just when it covers the distance and has no stretch of it. Each is listed
+  once, by member and then by run.
+- A broken run's part is its longest, or the first of equals, and is shorter than the distance. Its
+  jump is a real one that ends that part, or begins it if it's the last.
+
 The proofs begin once a row has been read and its run found. They end at those values and at which
-lines are chosen, so they don't cover how a line is worded or printed, the table, or the other
-sentences on who holds the record. Those about members and records only cover a comparison that
-finishes. They take each member's old best as given: both Python's choice of laps, and the choice
-among the member's runs.
+lines are chosen, so they don't cover how a line is worded or printed, the tables, the board's CSV,
+or the other sentences on who holds the record. Those about members and records only cover a command
+that finishes. They take each member's old best as given: both Python's choice of laps, and the
+choice among the member's runs.
 
 ## What's checked as it runs
 Nothing is proved about the Python. The laps that it picks as a member's best are checked on every
@@ -107,9 +164,12 @@ timer's, to the millisecond. If not, the command prints no comparison and exits 
 - That the old best is the member's fastest laps, that its time is right where it crosses a jump,
   and that a right answer from Python is never refused.
 - Reading the CSV, including which run a row goes to and a refusal's line and message.
-- The options and the exit codes.
-- The report's wording and layout, including how a time or a distance is written.
+- The options and the exit codes, including how a distance is read and headed, and the order of the
+  board's sections.
+- The wording and layout of the report and the board, including how a time or a distance is written,
+  and which value goes in which cell.
+- The board's CSV, with its quotes and apostrophes.
 
 The way from the CSV to the whole report, Python included, is compared with a slow model on generated
-clubs (src/model.tests). The built program is also run on a million samples, and on runs with wild
-distances.
+clubs (src/model.tests), and so are the board and its CSV. The built program is also run on a million
+samples, on runs with wild distances, and on a board of a quarter of a million members.
