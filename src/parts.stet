@@ -95,7 +95,6 @@ fn longest_part(samples: [Sample]) -> Part {
 
     if last < is_jump.size and not is_jump[last] { continue }
 
-    proof stretch.runs_forward(samples, first, last)
     mm = Mm(samples[last].mm - samples[first].mm)
     if longest is not some(leader) or mm > leader.mm { longest = Part { first, last, mm } }
     first = last + 1

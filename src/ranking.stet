@@ -55,10 +55,6 @@ fn find_entrants(members: [Member], length: Length) -> List<Entrant> {
         and best_stretch(members[entrant.member].runs, length) == entrant.best
     }
 
-    invariant every done in 0..at {
-      has_no_stretch(members[done], length) or any entrant in found { entrant.member == done }
-    }
-
     best = best_stretch(member.runs, length) else continue
     found.push(Entrant { member: at, best })
   }

@@ -204,6 +204,7 @@ pub proof fn more_running_is_never_slower(samples: [Sample], size: Size, length:
   }
 
   if fastest(samples[..size], length) is some(before) {
+    // The old best is still an effort, since none of its legs has become a jump.
     jumps.later_samples_change_no_jump(samples[..size], samples)
     prove is_effort(samples, length, before.start, before.end)
   }

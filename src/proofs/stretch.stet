@@ -52,7 +52,7 @@ proof fn an_extreme_is_fastest(
 }
 
 // Where there's no jump, neither the distance nor the time goes back, and the speed is limited.
-pub proof fn runs_forward(samples: [Sample], from: Int, to: Int) {
+proof fn runs_forward(samples: [Sample], from: Int, to: Int) {
   require from <= to, is_runnable(samples, from, to)
   claim 0 <= 2 * (samples[to].mm - samples[from].mm) <= 25 * (samples[to].ms - samples[from].ms)
   decreases to - from
