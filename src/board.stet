@@ -6,7 +6,7 @@ import ./club { Member }
 import ./distances { Distance }
 import ./parts { Break, find_break, is_broken, is_true_break }
 import ./ranking { Placing, rank }
-import ./recording { Length, mm_per_km }
+import ./recording { Length, mm_per_km, whole_meters }
 import ./report { jump_text, kilometers, no_time, start_text }
 import ./timing { Seconds, clock, official }
 
@@ -141,7 +141,7 @@ pub fn to_csv(members: [Member], distances: [Distance]) -> Text {
         name_cell(member.name),
         "{best.time()}",
         name_cell(run.name),
-        "{best.stretch.start.mm / 1000}",
+        "{whole_meters(best.stretch.start.mm)}",
         "{official(best.stretch.began_ms(run.samples))}",
       ])
     }

@@ -61,6 +61,7 @@ test "the limits are as the messages say" {
   expect problem_in("Ann,Park,10000000000,100000000,") is none
   expect problem_in("Ann,Park,10000000000.001,60,") == :bad_seconds
   expect problem_in("Ann,Park,20,100000000.001,") == :bad_meters
+  expect problem_in("Ann,Park,20,-0.001,") == :bad_meters
 }
 
 test "another outing is over 10 m behind the sample as taken, and over an hour after it" {
@@ -81,9 +82,12 @@ fn club_of(samples: [Sample]) -> List<Member> {
   [Member { name: "Lee, \"Ann\"", runs: [Run { name: "Park", samples }] }]
 }
 
+// Any sample that a file may have. One that's below zero is refused.
+type Reading = Sample where it.mm >= 0
+
 test "what's written reads back as it's taken, unless it's two outings" (
-  first: Sample,
-  second: Sample,
+  first: Reading,
+  second: Reading,
 ) {
   samples = [first, second].sorted_by(sample => sample.ms)
   written = to_csv(club_of(samples))
@@ -144,7 +148,7 @@ test "another row changes no earlier one, and costs no best" (
 }
 
 type Name = ann | ben | cy
-data Row { member: Name, run: Name, is_shouted: Bool, sample: Sample }
+data Row { member: Name, run: Name, is_shouted: Bool, sample: Reading }
 
 test "mixed rows all reach their own run, in order" (unsorted: List<Row>) {
   var text: Text = header, rows = List<Row>()

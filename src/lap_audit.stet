@@ -3,7 +3,7 @@
 import ./jumps { Jump, is_runnable }
 import ./laps { FastestLaps }
 import ./pauses { paused_ms, timer_between, timer_over_legs }
-import ./recording { Km, Mm, Sample, mm_per_km }
+import ./recording { Km, Sample, TakenMm, mm_per_km }
 import ./stretch { Point }
 
 pub data Audit {
@@ -102,8 +102,8 @@ pub fn audit(samples: [Sample], km: Km, found: FastestLaps) -> Audit {
 
   // A wait at the first mark is part of the laps only while the timer runs. A pause there is no
   // part of the effort, so it isn't put back.
-  start = Point { leg: departure, mm: Mm(start_mm) }
-  end = Point { leg: last, mm: Mm(end_mm) }
+  start = Point { leg: departure, mm: TakenMm(start_mm) }
+  end = Point { leg: last, mm: TakenMm(end_mm) }
   timer_ms = timer_between(samples, start, end)
   if jump is none {
     prove stretch.is_effort(samples, km * 1_000_000, start, end)

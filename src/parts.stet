@@ -2,11 +2,11 @@
 part proofs/parts
 
 import ./jumps { Jump, is_runnable }
-import ./recording { Length, Mm, Sample }
+import ./recording { Length, Sample }
 import ./stretch { Point, is_effort }
 
 // The samples from `first` to `last`. A lone sample is a part of no length.
-pub data Part { first: Size, last: Size, mm: Mm }
+pub data Part { first: Size, last: Size, mm: Int }
 
 // Why a run has no stretch of a distance that it covers.
 pub data Break { longest: Part, jump: Jump }
@@ -95,7 +95,7 @@ fn longest_part(samples: [Sample]) -> Part {
 
     if last < is_jump.size and not is_jump[last] { continue }
 
-    mm = Mm(samples[last].mm - samples[first].mm)
+    mm = samples[last].mm - samples[first].mm
     if longest is not some(leader) or mm > leader.mm { longest = Part { first, last, mm } }
     first = last + 1
   }

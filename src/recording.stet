@@ -11,6 +11,11 @@ pub const max_km = 100_000
 pub type Ms = Int where 0 <= it <= max_ms
 pub type Mm = Int where 0 <= it <= max_km * mm_per_km
 
+// Mending a hop moves the rest of its run back by up to this much. So if the watch then starts
+// again from 0, the distance as taken is below zero.
+pub const max_hop_mm = 25_000
+pub type TakenMm = Int where -max_hop_mm <= it <= max_km * mm_per_km
+
 // The length of a named distance, in millimeters.
 pub type Length = Int where 400_000 <= it <= max_km * mm_per_km
 
@@ -20,12 +25,15 @@ pub type Km = Int where 1 <= it <= max_km
 
 pub data Sample {
   ms: Ms,                   // the time on a clock that never pauses
-  mm: Mm,                   // the distance so far
+  mm: TakenMm,              // the distance so far
   is_paused: Bool = false,  // whether the watch's timer is stopped from here to the next sample
 }
 
 // Milliseconds and millimeters are read and written as seconds and meters.
 pub type Thousandths = Decimal(3)
+
+// Rounds down, even below zero.
+pub fn whole_meters(mm: Int) -> Int { mm.floor_div(1000) }
 
 pub fn decimal_text(thousandths: Int) -> Text {
   "{Thousandths.units(thousandths).text().without_trailing_zeros()}"

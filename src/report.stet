@@ -5,20 +5,22 @@ import unicode
 import ./bests { Bests }
 import ./club { Member, Run }
 import ./jumps { Jump }
-import ./recording { Mm, Thousandths, decimal_text }
+import ./recording { TakenMm, Thousandths, decimal_text, whole_meters }
 import ./records { Record, Standings }
 import ./stretch { Point, Stretch, is_passed, passed_ms }
 import ./timing { Seconds, clock, official, signed }
 
 pub const no_time = "Nobody has a time at this distance."
 
-pub fn kilometers(mm: Mm) -> Text { "{Thousandths.units(mm / 1000)} km" }
+pub fn kilometers(mm: Int) -> Text { "{Thousandths.units(whole_meters(mm))} km" }
 
 fn time_or_dash(time: Seconds?) -> Text {
   if time is some(known) { clock(known) } else { "-" }
 }
 
-fn place(mm: Mm, time: Seconds, run: Str) -> Text { "{kilometers(mm)}, {clock(time)} into {run}" }
+fn place(mm: TakenMm, time: Seconds, run: Str) -> Text {
+  "{kilometers(mm)}, {clock(time)} into {run}"
+}
 
 // `text` gives the point's distance, the time at which it was passed, and the run's name.
 spec fn is_place(text: Str, run: Run, point: Point) -> Bool {

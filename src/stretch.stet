@@ -2,10 +2,10 @@
 part proofs/stretch
 
 import ./jumps { is_runnable }
-import ./recording { Length, Mm, Ms, Sample }
+import ./recording { Length, Mm, Ms, Sample, TakenMm }
 
 // A point on a leg, given by the distance so far.
-pub data Point { leg: Size, mm: Mm }
+pub data Point { leg: Size, mm: TakenMm }
 
 // Part of a recording, with all the time that passed in it, rounded up to a millisecond.
 pub data Stretch { start: Point, end: Point, ms: Ms }
