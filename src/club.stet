@@ -1,6 +1,7 @@
 // The club's members and their runs, and the CSV that they're kept in, with a row for each sample.
 import csv
 import unicode
+import ./hops
 import ./jumps { is_runnable }
 import ./recording { Mm, Ms, Sample, Thousandths, decimal_text }
 
@@ -64,7 +65,7 @@ spec fn wobbles(samples: [Sample], reading: Sample) -> Bool {
   last.mm - 10_000 <= reading.mm <= last.mm + if reading.ms == last.ms { 10_000 } else { 0 }
 }
 
-// Adds a row's reading to the end of the run. All that comes after uses the samples as taken here.
+// Adds a row's reading to the end of the run, and holds it if it's a wobble.
 fn Run.add(edit self, reading: Sample) {
   spec before = old @samples
 
@@ -115,7 +116,8 @@ fn decode(bytes: [u8]) -> Str {
   fail BadLine { line: bytes[..at].count(byte => byte == '\n') + 1, problem: :not_utf8 }
 }
 
-// Members and their runs come in the order that the file first names them.
+// Members and their runs come in the order that the file first names them. All that comes after
+// uses the samples as taken here, with wobbles held and hops mended.
 pub fn parse(bytes: [u8]) -> List<Member> {
   var rows = csv.named_reader(decode(bytes), ',')
   rows.rename_columns(name => name.trim().lower_ascii())
@@ -133,7 +135,10 @@ pub fn parse(bytes: [u8]) -> List<Member> {
     add_row(edit entries, rows) catch problem { fail BadLine { line: rows.line, problem } }
   }
 
-  entries.map((_, entry) => Member { name: entry.name, runs: entry.runs.values() })
+  entries.map((_, entry) => Member {
+    name: entry.name,
+    runs: entry.runs.map((_, run) => Run { name: run.name, samples: hops.mended(run.samples) }),
+  })
 }
 
 pub fn to_csv(members: [Member]) -> Text {

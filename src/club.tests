@@ -114,8 +114,9 @@ test "a wobble is the same as standing still for its time" (moves: Moves, wobble
 }
 
 test "the step after a wobble is measured from the distance as taken" {
-  expect jumps.find(taken(recorded([(0, 500), (0, 510), (1, 514)]))) == [false, true]
-  expect jumps.find(taken(recorded([(0, 500), (1, 490), (2, 512)]))) == [false, false]
+  expect taken(recorded([(0, 500), (0, 510), (1, 514)])) == recorded([(0, 500), (0, 500), (1, 500)])
+  expect jumps.find(taken(recorded([(0, 500), (0, 510), (1, 526)]))) == [false, true]
+  expect taken(recorded([(0, 500), (1, 490), (2, 512)])) == recorded([(0, 500), (1, 500), (2, 512)])
 }
 
 test "another outing is refused at its first row, however the two went" (

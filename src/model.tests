@@ -28,13 +28,29 @@ fn time_text(time: Int) -> Text {
 }
 
 // Puts each wobble at the distance of the sample before it.
-pub fn as_taken(readings: [Sample]) -> List<Sample> {
+fn held(readings: [Sample]) -> List<Sample> {
   var samples = copy readings
   for at in 1..samples.size {
     ahead = samples[at].mm - samples[at - 1].mm
     is_behind = -10_000 <= ahead < 0
     is_instant = samples[at].ms == samples[at - 1].ms and 0 < ahead <= 10_000
     if is_behind or is_instant { samples[at].mm = samples[at - 1].mm }
+  }
+
+  samples
+}
+
+// A hop is mended if it's the run's only jump, or was before more rows were added.
+pub fn as_taken(readings: [Sample]) -> List<Sample> {
+  samples = held(readings)
+  for size in 1..=samples.size {
+    legs = List.filled_by(size - 1, leg => leg).filter(leg => is_jump(samples[..size], leg))
+    [only] = legs else continue
+    ahead = samples[only + 1].mm - samples[only].mm
+    if ahead > 0 and ahead <= 25_000 and not samples[only].is_paused {
+      return samples[..only + 1]
+        + samples[only + 1..].map(later => Sample { ..later, mm: later.mm - ahead })
+    }
   }
 
   samples
@@ -62,14 +78,20 @@ fn ridden_mm(samples: [Sample], leg: Int) -> Int {
   mm
 }
 
+fn is_jump(samples: [Sample], leg: Int) -> Bool {
+  (from, to) = (samples[leg], samples[leg + 1])
+  (ahead, lasted) = (to.mm - from.mm, to.ms - from.ms)
+  is_too_fast = F64(ahead) > 12.5 * F64(lasted) or ahead > 100_000 + 7 * lasted
+  is_ridden = ahead > 0 and ridden_mm(samples, leg) > 50_000
+  ahead < 0 or is_too_fast or is_ridden
+}
+
 fn jump_text(samples: [Sample], leg: Int) -> Text? {
+  if not is_jump(samples, leg) { return none }
   (from, to) = (samples[leg], samples[leg + 1])
   (meters, seconds) = ((to.mm - from.mm) / 1000, (to.ms - from.ms) / 1000)
   if meters < 0 { return "{-meters} m backward at {km_text(from.mm)}" }
-  is_too_fast = F64(meters) > 12.5 * F64(seconds) or meters > 100 + 7 * seconds
-  is_ridden = meters > 0 and ridden_mm(samples, leg) > 50_000
-  if is_too_fast or is_ridden { return "{meters} m in {seconds} s at {km_text(from.mm)}" }
-  none
+  "{meters} m in {seconds} s at {km_text(from.mm)}"
 }
 
 pub fn has_jump(samples: [Sample], from: Sample, to: Sample) -> Bool {
