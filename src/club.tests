@@ -1,4 +1,6 @@
-import ./helpers { Moves, ShortKm, Wobble, Wobbles, recorded, recording_of, with_wobbles }
+import ./helpers {
+  Hops, Moves, ShortKm, Wobble, Wobbles, recorded, recording_of, with_hops, with_wobbles,
+}
 import ./model
 import ./stretch
 
@@ -137,15 +139,34 @@ test "another outing is refused at its first row, however the two went" (
 test "another row changes no earlier one, and costs no best" (
   moves: Moves,
   wobbles: Wobbles,
+  hops: Hops,
   km: ShortKm,
 ) {
-  readings = with_wobbles(recording_of(moves), wobbles)
+  readings = with_wobbles(with_hops(recording_of(moves), hops), wobbles)
   for size in 1..readings.size {
     (before, after) = (taken(readings[..size]), taken(readings[..size + 1]))
     expect after[..size] == before
     best = stretch.fastest(before, km * 1_000_000) else continue
     expect stretch.fastest(after, km * 1_000_000) is some(later) and later.ms <= best.ms
   }
+}
+
+// A step so short that it's often a wobble, a hop or a jump, or just beside being one.
+data Twitch { ms: TwitchMs, mm: TwitchMm, is_paused: Bool }
+type TwitchMs = Int where 0 <= it <= 3000
+type TwitchMm = Int where -15_000 <= it <= 30_000
+type Twitches = List<Twitch> where it.size <= 12
+
+test "short steps are taken as the model takes them" (twitches: Twitches) {
+  var readings = List<Sample>(), ms = 0, mm = 0
+  for twitch in twitches {
+    readings.push(Sample { ms, mm, is_paused: twitch.is_paused })
+    ms += twitch.ms
+    mm = max(mm + twitch.mm, 0)
+  }
+
+  readings.push(Sample { ms, mm })
+  expect taken(readings) == model.as_taken(readings)
 }
 
 type Name = ann | ben | cy

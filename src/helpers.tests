@@ -59,3 +59,22 @@ pub fn with_wobbles(samples: [Sample], wobbles: [Wobble]) -> List<Sample> {
 
   readings
 }
+
+// An extra step after one of a recording's samples. It's too fast to be running, and no wobble.
+pub data Hop { after: u8, meters: HopMeters, takes_a_second: Bool }
+pub type HopMeters = Int where 13 <= it <= 25
+pub type Hops = List<Hop> where it.size <= 3
+
+pub fn with_hops(samples: [Sample], hops: [Hop]) -> List<Sample> {
+  var readings = copy samples
+  for hop in hops {
+    at = Int(hop.after) % readings.size
+    readings.insert(at, Sample { ..readings[at], is_paused: false })
+    for edit later in readings[at + 1..] {
+      later.mm += hop.meters * 1000
+      if hop.takes_a_second { later.ms += 1000 }
+    }
+  }
+
+  readings
+}

@@ -1,7 +1,9 @@
 // These tests run the real main, and the real Python, on a simulated machine.
 import server/scenarios { CommandResult, run_command, start_command, write_file }
 import ./club { Run }
-import ./helpers { Fifties, Move, Moves, ShortKm, Wobbles, recording_of, with_wobbles }
+import ./helpers {
+  Fifties, Hop, Hops, Move, Moves, ShortKm, Wobbles, recording_of, with_hops, with_wobbles,
+}
 import ./laps { FastestLaps, Laps }
 import ./model
 
@@ -845,12 +847,12 @@ type Route = Int where 0 <= it <= 3
 type Routes = List<Route> where it.size <= 3
 type Club = List<Routes> where it.size <= 5
 
-fn club_of(routes: [Moves], picks: Club, wobbles: Wobbles) -> List<Member> {
+fn club_of(routes: [Moves], picks: Club, wobbles: Wobbles, hops: [Hop]) -> List<Member> {
   List.filled_by(picks.size, member => Member {
     name: "Member {member}",
     runs: List.filled_by(picks[member].size, at => Run {
       name: "Run {member}.{at}",
-      samples: with_wobbles(recording_of(routes[picks[member][at]]), wobbles),
+      samples: with_wobbles(with_hops(recording_of(routes[picks[member][at]]), hops), wobbles),
     }),
   })
 }
@@ -859,8 +861,14 @@ fn unpadded_lines(printed: Str) -> List<Text> {
   printed.lines().map(line => line.words().list().join(" "))
 }
 
-fn expect_as_modeled(routes: [Moves], picks: Club, km: ShortKm, wobbles: Wobbles = []) {
-  members = club_of(routes, picks, wobbles)
+fn expect_as_modeled(
+  routes: [Moves],
+  picks: Club,
+  km: ShortKm,
+  wobbles: Wobbles = [],
+  hops: [Hop] = [],
+) {
+  members = club_of(routes, picks, wobbles, hops)
   printed = comparison(club.parse(club.to_csv(members)), Distances { km: [km] })
   expect unpadded_lines(printed) == model.expected_lines(members, km)
 }
@@ -884,17 +892,30 @@ test "the model also agrees where no run jumps" (routes: [Moves; 4], picks: Club
   expect_as_modeled(possible, picks, km)
 }
 
+// A hop that isn't mended would leave the laps' marks between the model's steps.
+test "the model also agrees where a hop is mended" (
+  routes: [Moves; 4],
+  picks: Club,
+  km: ShortKm,
+  hop: Hop,
+) {
+  possible = routes.map(moves => without_jumps(moves))
+  expect_as_modeled(possible, picks, km, hops: [hop])
+}
+
 test "the board and its CSV agree with a slow model" (
   routes: [Moves; 4],
   picks: Club,
   fifties: Fifties,
   wobbles: Wobbles,
+  hops: Hops,
   has_jumps: Bool,
 ) {
   members = club_of(
     routes.map(moves => if has_jumps { moves } else { without_jumps(moves) }),
     picks,
     wobbles,
+    hops,
   )
   meters = fifties * 50
   parsed = club.parse(club.to_csv(members))
