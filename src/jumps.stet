@@ -75,3 +75,19 @@ pub proof fn a_pause_is_short(samples: [Sample], from: Int, to: Int) {
 
   if from < to { a_pause_is_short(samples, from, to - 1) }
 }
+
+// A pause's total only depends on how far its own legs go.
+pub proof fn same_pauses_drift_alike(samples: [Sample], other: [Sample], last: Int) {
+  require samples.size == other.size
+  require every leg in 0..samples.size - 1 {
+    samples[leg].is_paused == other[leg].is_paused
+      and if samples[leg].is_paused {
+        samples[leg + 1].mm - samples[leg].mm == other[leg + 1].mm - other[leg].mm
+      }
+  }
+
+  claim every leg in 0..last + 1 { drifted_mm(samples, leg) == drifted_mm(other, leg) }
+  decreases last + 1
+
+  if last >= 0 { same_pauses_drift_alike(samples, other, last - 1) }
+}
