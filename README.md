@@ -105,6 +105,17 @@ A *step* runs from one sample to the next. No stretch crosses a *jump*, which is
   steps in a row, and its total is the meters that they go forward. Up to 50 m counts, with its
   time, so drifting at a red light costs nobody a run.
 
+A *hop* is a jump that goes forward by at most 25 m on a step that isn't paused, as when a watch
+catches up after a bridge. It may take no time at all, and it's found once wobbles have been held.
+If a run's first jump is a hop, it's *mended*: the step keeps its time but covers no distance, and
+every later sample of that run is taken to be that many meters further back. So readings of 500 m,
+520 m a second later, and then 1,020 m are taken as 500 m, 500 m and 1,000 m. The step is then no
+jump, and a stretch may cross it. Nothing is printed about it, but the old laps, where a stretch
+began and whether a run covers a distance all use the distances as taken.
+
+A later jump doesn't undo the mending, so a glitch on the way home can't cost you the race. But it
+still cuts the run, even if it's another hop.
+
 There are two limits to what the samples can tell:
 - A ride with the watch running looks like fast running, so it can still take a record.
 - A runner who forgot to resume looks like a paused ride, so no stretch crosses that part.
@@ -117,8 +128,13 @@ the next:
 - Its time is all the time that passed in it, stopped, paused or not, rounded up.
 - No stretch of any of the member's runs is faster, whichever millimeter it sets off from, and none
   in an earlier run is as fast. A member who has such a stretch always gets a best.
-- A wobble is taken as above, so it keeps its time, and the step to it is never a jump. Any other
-  row is taken as it's written, and no row changes how an earlier one was taken, or its jumps.
+- A wobble is held as above, so it keeps its time, and the step to it is never a jump. Holding
+  wobbles changes no other row.
+- A hop is mended as above just when it's the run's first jump, and any other run is left as it is.
+  The step keeps its time, covers no distance and is no longer a jump. Every other step keeps its
+  time and its length, and is a jump just if it was one. Mending never makes a run's best slower, or
+  takes it away.
+- No row changes how an earlier one was held or mended, or its jumps.
 - A run refuses a sample just when it's earlier than the previous one, or more than 10 m behind it
   and more than an hour later.
 - Adding more running to the end of a recording, or another run, never makes a best slower, or takes
@@ -164,6 +180,7 @@ timer's, to the millisecond. If not, the command prints no comparison and exits 
 - That the old best is the member's fastest laps, that its time is right where it crosses a jump,
   and that a right answer from Python is never refused.
 - Reading the CSV, including which run a row goes to and a refusal's line and message.
+- That each run is handed over for mending once, after its wobbles have been held.
 - The options and the exit codes, including how a distance is read and headed, and the order of the
   board's sections.
 - The wording and layout of the report and the board, including how a time or a distance is written,
@@ -172,4 +189,5 @@ timer's, to the millisecond. If not, the command prints no comparison and exits 
 
 The way from the CSV to the whole report, Python included, is compared with a slow model on generated
 clubs (src/model.tests), and so are the board and its CSV. The built program is also run on a million
-samples, on runs with wild distances, and on a board of a quarter of a million members.
+samples, with and without hops, on runs with wild distances, and on a board of a quarter of a million
+members.
