@@ -99,7 +99,6 @@ pub proof fn later_samples_undo_no_mending(samples: [Sample], longer: [Sample], 
     is_to_be_mended(samples, leg) == is_to_be_mended(longer, leg)
   }
 
-  prove mended(samples) == mended(longer)[..samples.size]
   stretch.more_running_is_never_slower(mended(longer), samples.size, length)
 }
 

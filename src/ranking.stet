@@ -49,6 +49,7 @@ fn find_entrants(members: [Member], length: Length) -> List<Entrant> {
 
   var found = List<Entrant>()
   for at, member in members {
+    // Everyone found so far is an earlier member, with their own best.
     invariant every entrant in found {
       entrant.member < at
         and is_own_best(members, length, entrant)

@@ -29,6 +29,7 @@ proof fn fits_in_longest(samples: [Sample], longest: Part, first: Int, last: Int
   } else if is_runnable(samples, last, last + 1) {
     fits_in_longest(samples, longest, first, last + 1)
   } else {
+    // It can grow no further, so it's one of the parts.
     prove is_part(samples, first, last)
   }
 }

@@ -112,6 +112,7 @@ proof fn speed_is_limited(samples: [Sample], length: Int, start: Point, end: Poi
   claim 25 * elapsed_ms(samples, start, end) >= 2 * length
 
   if start.leg < end.leg {
+    // The limit holds on the whole legs between, and on the shares at either end.
     runs_forward(samples, start.leg + 1, end.leg)
     ends_take_time(samples, start, end)
   } else {
