@@ -121,41 +121,50 @@ There are two limits to what the samples can tell:
 - A runner who forgot to resume looks like a paused ride, so no stretch crosses that part.
 
 ## What's proved
-For any samples and any distance, to the millimeter, taking the pace as steady from each sample to
-the next:
-- A best effort covers exactly the named distance, and crosses no jump. No pause in it moves the
-  runner more than 50 m.
+These hold for any samples and any distance, to the millimeter, taking the pace as steady from each
+sample to the next. Distances are as taken, with wobbles held and a hop mended. A *best effort* is a
+fastest stretch, and an *old best* is a time by whole laps.
+
+For a best effort:
+- It covers exactly the named distance, and crosses no jump. No pause in it moves the runner more
+  than 50 m.
 - Its time is all the time that passed in it, stopped, paused or not, rounded up.
 - No stretch of any of the member's runs is faster, whichever millimeter it sets off from, and none
-  in an earlier run is as fast. A member who has such a stretch always gets a best.
+  in an earlier run is as fast. A member who has any stretch of the distance gets a best effort.
+- Adding more running to the end of a recording, or another run, never makes it slower, or takes it
+  away.
+- It's never faster than 80 seconds a kilometer. If it lies within one step, it's slower than 1:47 a
+  kilometer, or than 2:08 if it's a kilometer or more. That's still faster than anyone runs, so it
+  doesn't keep out an unpaused ride or every GPS error.
+- Where it began is worked out from its own run: the distance, the time since that run's first
+  sample, rounded up to a tenth of a second, and the run's name.
+
+For the way that samples are taken:
+- A sample is refused for its place in a run just when it's earlier than the previous one, or more
+  than 10 m behind it and more than an hour later.
 - A wobble is held as above, so it keeps its time, and the step to it is never a jump. Holding
   wobbles changes no other row.
 - A hop is mended as above just when it's the run's first jump, and any other run is left as it is.
   The step keeps its time, covers no distance and is no longer a jump. Every other step keeps its
-  time and its length, and is a jump just if it was one. Mending never makes a run's best slower, or
-  takes it away.
-- No row changes how an earlier one was held or mended, or its jumps.
-- A run refuses a sample just when it's earlier than the previous one, or more than 10 m behind it
-  and more than an hour later.
-- Adding more running to the end of a recording, or another run, never makes a best slower, or takes
-  it away.
-- No best effort is faster than 80 seconds a kilometer. One that lies within one step is slower than
-  1:47 a kilometer, or than 2:08 if it's a kilometer or more. That's still faster than anyone runs,
-  so it doesn't keep out an unpaused ride or every GPS error.
-- Where a stretch began is worked out from its own run: the distance, the time since that run's
-  first sample, rounded up to a tenth of a second, and the run's name.
+  time and its length, and is a jump just if it was one.
+- Mending never makes a best effort slower than if the hop had cut the run, or takes it away. But it
+  does shorten the run, so it can cost an old best. A run that then falls short of a distance has no
+  time there, old or new, and isn't listed as broken.
+- A later row never changes how an earlier one was held or mended, or which steps are jumps.
+
+For the comparison:
 - Each record, old and new, is held by just the members with the lowest time, to a tenth of a second.
 - The verdict is "Nobody has a time at this distance." just when no member has one, old or new.
-- A jump is blamed just when the old laps crossed one, and it's the first that they crossed.
-- The pauses that are blamed are the time that the watch was really paused in those laps, from
+- Every holder of the new record gets a line for where their stretch began. Every holder, old or new,
+  and everyone whose time changed, gets a line for the reason.
+- A reason blames a jump just when the old laps crossed one, and it's the first that they crossed.
+- The pauses that it blames are the time that the watch was really paused in those laps, from
   setting off past their first mark, to within a tenth of a second.
 - Those pauses and what another start or run saves add up to the change. The one exception is laps
   that crossed a jump, where the new time may be slower still, or gone. Then no saving is given.
 - A jump or a pause is put down to the run that the old laps were in.
-- Every holder of the new record gets a line for where their stretch began. Every holder, old or new,
-  and everyone whose time changed, gets a line for the reason.
 
-And for the board:
+For the board:
 - At whole kilometers, it ranks the very stretch that the comparison finds for each member.
 - Everyone with a time is ranked once, fastest first and then in the file's order. A place is one
   more than the number who were faster, to a tenth of a second.
@@ -165,9 +174,9 @@ And for the board:
 - A broken run's part is its longest, or the first of equals, and is shorter than the distance. Its
   jump is a real one that ends that part, or begins it if it's the last.
 
-The proofs begin once a row has been read and its run found. They end at those values and at which
-lines are chosen, so they don't cover how a line is worded or printed, the tables, the board's CSV,
-or the other sentences on who holds the record. Those about members and records only cover a command
+The proofs begin once a row has been read and its run found, and end once the answers are worked
+out. That the printed tables, sentences and CSV show those answers is only tested, down to whether a
+reason's line gives each of its causes. The proofs about members and records only cover a command
 that finishes. They take each member's old best as given: both Python's choice of laps, and the
 choice among the member's runs.
 
