@@ -11,10 +11,12 @@ pub const max_km = 100_000
 pub type Ms = Int where 0 <= it <= max_ms
 pub type Mm = Int where 0 <= it <= max_km * mm_per_km
 
-// Mending a hop moves the rest of its run back by up to this much. So if the watch then starts
-// again from 0, the distance as taken is below zero.
+// Mending a hop moves the rest of its run back by up to 25 m, which may happen once a minute. So if
+// the watch then starts again from 0, the distance as taken is below zero.
 pub const max_hop_mm = 25_000
-pub type TakenMm = Int where -max_hop_mm <= it <= max_km * mm_per_km
+pub const min_hop_gap_ms = 60_000
+pub const max_dropped_mm = (max_ms / min_hop_gap_ms + 1) * max_hop_mm
+pub type TakenMm = Int where -max_dropped_mm <= it <= max_km * mm_per_km
 
 // The length of a named distance, in millimeters.
 pub type Length = Int where 400_000 <= it <= max_km * mm_per_km

@@ -49,16 +49,29 @@ pub spec fn is_timed_effort(samples: [Sample], length: Int, stretch: Stretch) ->
     and stretch.ms == elapsed_ms(samples, stretch.start, stretch.end)
 }
 
-// An exact time, in milliseconds.
-data Fraction { numerator: i128, denominator: i128 }
+// An exact time, as whole milliseconds and a fraction of one. Keeping the two apart lets any two
+// times be compared in an i128.
+data ExactTime { ms: i128, numerator: i128, denominator: i128 }
 
 // Interpolates the time at which the runner passed a point.
-fn time_at(samples: [Sample], point: Point) -> Fraction {
+fn time_at(samples: [Sample], point: Point) -> ExactTime {
   from = samples[point.leg]
   to = samples[point.leg + 1]
   length = i128(to.mm - from.mm)
-  Fraction {
-    numerator: length * from.ms + i128(point.mm - from.mm) * (to.ms - from.ms),
+
+  // One end of each stretch that's tried is at a sample, which saves a division.
+  if point.mm == from.mm {
+    return ExactTime { ms: from.ms, numerator: 0, denominator: length }
+  }
+
+  if point.mm == to.mm {
+    return ExactTime { ms: to.ms, numerator: 0, denominator: length }
+  }
+
+  share = i128(point.mm - from.mm) * (to.ms - from.ms)
+  ExactTime {
+    ms: from.ms + share.floor_div(length),
+    numerator: share.floor_mod(length),
     denominator: length,
   }
 }
@@ -73,7 +86,13 @@ pub fn Stretch.began_ms(self, samples: [Sample]) -> Int {
   }
 
   began = time_at(samples, @start)
-  Int((began.numerator + began.denominator - 1).floor_div(began.denominator)) - samples[0].ms
+  proof if is_passed(samples, @start) {
+    (a, b) = (samples[@start.leg], samples[@start.leg + 1])
+    share = (@start.mm - a.mm) * (b.ms - a.ms)
+    rounds_past_the_whole(share, began.ms - a.ms, began.numerator, began.denominator)
+  }
+
+  Int(began.ms) + Int(began.numerator > 0) - samples[0].ms
 }
 
 // The clock's time between two points. It's only rounded up once, at the end.
@@ -84,9 +103,9 @@ pub fn ms_between(samples: [Sample], start: Point, end: Point) -> i128 {
 
   began = time_at(samples, start)
   ended = time_at(samples, end)
-  numerator = ended.numerator * began.denominator - began.numerator * ended.denominator
-  denominator = began.denominator * ended.denominator
-  (numerator + denominator - 1).floor_div(denominator)
+  proof fractions_decide_the_rounding(samples, start, end, began, ended)
+  is_over = ended.numerator * began.denominator > began.numerator * ended.denominator
+  ended.ms - began.ms + Int(is_over)
 }
 
 // Times the way between two points with no jump between them.

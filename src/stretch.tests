@@ -1,5 +1,5 @@
 import ./helpers { Fifties, Moves, recorded, recording_of }
-import ./recording { max_km, max_ms, mm_per_km }
+import ./recording { max_dropped_mm, max_km, max_ms, mm_per_km }
 
 // The fastest kilometer's start, in meters, and its time.
 fn best_km(points: [(Int, Int)], paused: [Int] = []) -> (Int, Int)? {
@@ -61,6 +61,9 @@ test "the largest times and distances don't overflow" {
   end = Sample { ms: max_ms, mm: max_km * mm_per_km }
   expect fastest([Sample { ms: 0, mm: 0 }, end], end.mm)?.ms == max_ms
   expect fastest([Sample { ms: 0, mm: 0 }, half, end], end.mm)?.ms == max_ms
+
+  // A leg may also begin far below zero.
+  expect fastest([Sample { ms: 0, mm: -max_dropped_mm }, end], end.mm)?.ms == 234_374_999_543
 }
 
 // The model sets off from every 50 m mark, and adds up the time for each 50 m that follows.

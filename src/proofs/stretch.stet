@@ -20,6 +20,37 @@ spec fn shares(samples: [Sample], start: Point, end: Point) -> Int {
     - (start.mm - a.mm) * (b.ms - a.ms) * (d.mm - c.mm)
 }
 
+spec fn is_time_at(samples: [Sample], point: Point, time: ExactTime) -> Bool {
+  if not is_passed(samples, point) { return false }
+  (a, b) = (samples[point.leg], samples[point.leg + 1])
+  0 <= time.numerator < time.denominator
+    and time.denominator == b.mm - a.mm
+    and (time.ms - a.ms) * time.denominator + time.numerator == (point.mm - a.mm) * (b.ms - a.ms)
+}
+
+proof fn rounds_past_the_whole(numerator: Int, whole: Int, rest: Int, divisor: Int) {
+  require -divisor < rest < divisor, numerator == whole * divisor + rest
+  claim numerator.ceil_div(divisor) == whole + Int(rest > 0)
+}
+
+// Two fractions differ by less than a millisecond, so one is added just if the end's is larger.
+proof fn fractions_decide_the_rounding(
+  samples: [Sample],
+  start: Point,
+  end: Point,
+  began: ExactTime,
+  ended: ExactTime,
+) {
+  require is_time_at(samples, start, began), is_time_at(samples, end, ended)
+
+  spec rest = ended.numerator * began.denominator - began.numerator * ended.denominator
+  claim elapsed_ms(samples, start, end) == ended.ms - began.ms + Int(rest > 0)
+
+  whole = (ended.ms - samples[end.leg].ms) - (began.ms - samples[start.leg].ms)
+  divisor = began.denominator * ended.denominator
+  rounds_past_the_whole(shares(samples, start, end), whole, rest, divisor)
+}
+
 // A stretch that lies between two others on the same legs is no faster than both of them.
 proof fn an_extreme_is_fastest(
   samples: [Sample],
