@@ -842,6 +842,34 @@ test "a second hop cuts a run, and a restart after a mended hop is below zero" w
   })
 }
 
+test "a second hop, or one long after a jump, doesn't cost a race" with scenarios {
+  file = """
+    member,run,seconds,meters
+    Ann,Race,0,0
+    Ann,Race,1000,4000
+    Ann,Race,1001,4014
+    Ann,Race,2001,8014
+    Ann,Race,2002,8028
+    Ann,Race,2502,10028
+    Ben,Race,0,0
+    Ben,Race,1,40
+    Ben,Race,1001,4040
+    Ben,Race,1002,4054
+    Ben,Race,2562,10054
+    Cy,Race,0,0
+    Cy,Race,2600,10000
+    """
+  stdout = """
+    10 km
+    Place  Member     Time  Per km  Stretch began
+        1  Ann     41:42.0  4:10.2  0.000 km, 0:00.0 into Race
+        2  Ben     42:41.0  4:16.1  0.040 km, 0:01.0 into Race
+        3  Cy      43:20.0  4:20.0  0.000 km, 0:00.0 into Race
+
+    """
+  expect_board(file, "--distance 10km", stdout)
+}
+
 // Members pick their runs from a few routes, so that they often tie, and share a record.
 type Route = Int where 0 <= it <= 3
 type Routes = List<Route> where it.size <= 3
