@@ -1,5 +1,6 @@
 import ./helpers {
-  Hops, Moves, ShortKm, Wobble, Wobbles, recorded, recording_of, with_hops, with_wobbles,
+  HopMeters, Hops, Moves, Seconds, ShortKm, Wobble, Wobbles, recorded, recording_of, with_hops,
+  with_wobbles,
 }
 import ./model
 import ./stretch
@@ -151,8 +152,9 @@ test "another row changes no earlier one, and costs no best" (
   }
 }
 
-// A step so short that it's often a wobble, a hop or a jump, or just beside being one.
-data Twitch { ms: TwitchMs, mm: TwitchMm, is_paused: Bool }
+// A step so short that it's often a wobble, a hop or a jump, or just beside being one. One that
+// waits takes 58 s longer, so that jumps are often about a minute apart.
+data Twitch { ms: TwitchMs, mm: TwitchMm, is_paused: Bool, waits: Bool }
 type TwitchMs = Int where 0 <= it <= 3000
 type TwitchMm = Int where -15_000 <= it <= 30_000
 type Twitches = List<Twitch> where it.size <= 12
@@ -161,12 +163,37 @@ test "short steps are taken as the model takes them" (twitches: Twitches) {
   var readings = List<Sample>(), ms = 0, mm = 0
   for twitch in twitches {
     readings.push(Sample { ms, mm, is_paused: twitch.is_paused })
-    ms += twitch.ms
+    ms += twitch.ms + if twitch.waits { 58_000 } else { 0 }
     mm = max(mm + twitch.mm, 0)
   }
 
   readings.push(Sample { ms, mm })
   expect taken(readings) == model.as_taken(readings)
+}
+
+// A hop of a second, after a minute or more at 4 m/s.
+data Bridge { extra_seconds: Seconds, meters: HopMeters }
+type Bridges = List<Bridge> where it.size <= 20
+
+test "whatever came before, bridges a minute apart cost a race only their own time" (
+  warm_up: Moves,
+  bridges: Bridges,
+) {
+  var readings = recording_of(warm_up), race_mm = 0
+  start = readings[readings.size - 1]
+  var ms = start.ms, mm = start.mm
+  for bridge in bridges {
+    running_ms = (60 + bridge.extra_seconds) * 1000
+    readings.push(Sample { ms: ms + running_ms, mm: mm + 4 * running_ms })
+    ms += running_ms + 1000
+    mm += 4 * running_ms + bridge.meters * 1000
+    readings.push(Sample { ms, mm })
+    race_mm += 4 * running_ms
+  }
+
+  readings.push(Sample { ms: ms + 100_000, mm: mm + 400_000 })
+  race = taken(readings)[warm_up.size..]
+  expect stretch.fastest(race, race_mm + 400_000)?.ms == ms + 100_000 - start.ms
 }
 
 type Name = ann | ben | cy

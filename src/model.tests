@@ -40,20 +40,22 @@ fn held(readings: [Sample]) -> List<Sample> {
   samples
 }
 
-// A hop is mended if it's the run's only jump, or was before more rows were added.
+// A hop is mended unless an earlier jump, mended or not, ended less than 60 s before it began.
 pub fn as_taken(readings: [Sample]) -> List<Sample> {
   samples = held(readings)
-  for size in 1..=samples.size {
-    legs = List.filled_by(size - 1, leg => leg).filter(leg => is_jump(samples[..size], leg))
-    [only] = legs else continue
-    ahead = samples[only + 1].mm - samples[only].mm
-    if ahead > 0 and ahead <= 25_000 and not samples[only].is_paused {
-      return samples[..only + 1]
-        + samples[only + 1..].map(later => Sample { ..later, mm: later.mm - ahead })
+  jumps = List.filled_by(max(samples.size - 1, 0), leg => leg).filter(leg => is_jump(samples, leg))
+  var taken = copy samples
+  for leg in jumps {
+    ahead = samples[leg + 1].mm - samples[leg].mm
+    if ahead <= 0 or ahead > 25_000 or samples[leg].is_paused { continue }
+    if jumps.any(other => other < leg and samples[leg].ms - samples[other + 1].ms < 60_000) {
+      continue
     }
+
+    for edit later in taken[leg + 1..] { later.mm -= ahead }
   }
 
-  samples
+  taken
 }
 
 // The position of the first reading that belongs to another outing.
