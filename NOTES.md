@@ -1,7 +1,7 @@
 # Notes
 
 ## Open questions
-- **Should a hop stay mended when another jump comes later in the run?** It does. The ticket mends a hop that's a run's *only* jump, but then a jump on the jog home would undo the mending and take away the race's time, which SPEC.md and rule 5 forbid. So a hop is mended when it's the run's *first* jump. Any later jump still cuts the run, even a second hop. The alternatives are to give up rule 5, or to mend every hop, which would keep it.
+None.
 
 ## Rules that must always hold
 1. My best effort covers exactly the named distance.
@@ -16,14 +16,14 @@
 10. Everyone with a time is ranked once, and my place is one more than the number who were faster.
 11. A run that covers the distance either has a stretch of it or is listed as broken, never both, and its line is true.
 12. A mended hop takes no time out of my run, and none of its meters count toward my best.
-13. Mending changes nothing in a run with no hop.
+13. Mending changes nothing in a run with no hop, and never makes my best effort slower.
 
 ## Other rules
 - The older function in legacy/whole_laps.py stands as the group's. Its splits are whole kilometers, and it knows nothing of jumps.
 - Times are rounded up to a tenth of a second, and members with the same tenth share a record. A record changes hands whenever its holders differ, even if one only joins another.
 - A pause's total includes its steps that are jumps for another reason, and any that come before the stretch or the laps. Going backward takes nothing off it.
 - The step after a wobble may be a jump, since it's measured from the distance as taken. Readings of 500 m and 510 m in one second, and 514 m in the next, are a hop of 14 m in 1 s.
-- A mended hop moves every later sample back, even past another jump, so that jump keeps its true size. If the distance then starts again from 0, it's taken to be up to 25 m below zero, and a stretch may begin at `-0.020 km`.
+- A mended hop moves every later sample back, even past another jump, so that jump keeps its true size. If the distance then starts again from 0, it's taken to be below zero, and a stretch may begin at `-0.020 km`.
 - A distance that starts again within the hour is one run with a jump in it. The old laps stop counting until the distance passes its earlier high.
 - Standing still just before or after a stretch isn't part of it. A stretch may begin or end at the edge of a jump.
 - If a member's stretches are equal to the millisecond, the one that's shown is from the run that's first in the file. Of exactly equal ones in a run, it's the earliest. The same goes for the old laps.

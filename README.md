@@ -107,14 +107,15 @@ A *step* runs from one sample to the next. No stretch crosses a *jump*, which is
 
 A *hop* is a jump that goes forward by at most 25 m on a step that isn't paused, as when a watch
 catches up after a bridge. It may take no time at all, and it's found once wobbles have been held.
-If a run's first jump is a hop, it's *mended*: the step keeps its time but covers no distance, and
-every later sample of that run is taken to be that many meters further back. So readings of 500 m,
-520 m a second later, and then 1,020 m are taken as 500 m, 500 m and 1,000 m. The step is then no
-jump, and a stretch may cross it. Nothing is printed about it, but the old laps, where a stretch
-began and whether a run covers a distance all use the distances as taken.
+A hop is *mended* unless an earlier jump of that run, mended or not, ended less than 60 s before the
+hop began. The step keeps its time but covers no distance, and every later sample of that run is
+taken to be that many meters further back, so the dropped meters add up. Readings of 500 m, 520 m a
+second later, and then 1,020 m are taken as 500 m, 500 m and 1,000 m. The step is then no jump, and
+a stretch may cross it. Nothing is printed about it, but the old laps, where a stretch began and
+whether a run covers a distance all use the distances as taken.
 
-A later jump doesn't undo the mending, so a glitch on the way home can't cost you the race. But it
-still cuts the run, even if it's another hop.
+Any other hop still cuts the run, since hops in a row look like a car. But a hop stays mended
+whatever follows it, so a glitch on the way home can't cost you the race.
 
 There are two limits to what the samples can tell:
 - A ride with the watch running looks like fast running, so it can still take a record.
@@ -122,7 +123,7 @@ There are two limits to what the samples can tell:
 
 ## What's proved
 These hold for any samples and any distance, to the millimeter, taking the pace as steady from each
-sample to the next. Distances are as taken, with wobbles held and a hop mended. A *best effort* is a
+sample to the next. Distances are as taken, with wobbles held and hops mended. A *best effort* is a
 fastest stretch, and an *old best* is a time by whole laps.
 
 For a best effort:
@@ -144,10 +145,10 @@ For the way that samples are taken:
   than 10 m behind it and more than an hour later.
 - A wobble is held as above, so it keeps its time, and the step to it is never a jump. Holding
   wobbles changes no other row.
-- A hop is mended as above just when it's the run's first jump, and any other run is left as it is.
-  The step keeps its time, covers no distance and is no longer a jump. Every other step keeps its
-  time and its length, and is a jump just if it was one.
-- Mending never makes a best effort slower than if the hop had cut the run, or takes it away. But it
+- A hop is mended as above just when no jump ended in the 60 s before it. The step keeps its time,
+  covers no distance and is no longer a jump. Every other step keeps its time and its length, and is
+  a jump just if it was one. A run with no such hop is left as it is.
+- Mending never makes a best effort slower than if the hops had cut the run, or takes it away. But it
   does shorten the run, so it can cost an old best. A run that then falls short of a distance has no
   time there, old or new, and isn't listed as broken.
 - A later row never changes how an earlier one was held or mended, or which steps are jumps.

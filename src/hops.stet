@@ -2,7 +2,7 @@
 part proofs/hops
 
 import ./jumps { is_runnable }
-import ./recording { Length, Sample, max_hop_mm }
+import ./recording { Length, Sample, max_hop_mm, min_hop_gap_ms }
 import ./stretch { Point, Stretch, elapsed_ms, fastest, is_effort, is_passed }
 
 spec fn leg_mm(samples: [Sample], leg: Int) -> Int {
@@ -16,39 +16,44 @@ spec fn is_hop(samples: [Sample], leg: Int) -> Bool {
     and not is_runnable(samples, leg, leg + 1)
 }
 
+// No earlier jump, mended or not, ended less than 60 s before the hop began.
 spec fn is_to_be_mended(samples: [Sample], leg: Int) -> Bool {
-  is_hop(samples, leg) and is_runnable(samples, 0, leg)
-}
-
-// The samples after the leg are its length further back, and nothing else has changed.
-spec fn is_moved_back(samples: [Sample], leg: Int, taken: [Sample]) -> Bool {
-  taken.size == samples.size and every at, sample in samples {
-    taken[at].mm == sample.mm - (if at > leg { leg_mm(samples, leg) } else { 0 })
-      and taken[at].ms == sample.ms
-      and taken[at].is_paused == sample.is_paused
+  is_hop(samples, leg) and every earlier in 0..leg {
+    is_runnable(samples, earlier, earlier + 1)
+      or samples[leg].ms - samples[earlier + 1].ms >= 60_000
   }
 }
 
-// Only a run's first jump is mended. That can't depend on whether another jump follows, or adding
-// rows to a run could take its best away.
-fn leg_to_mend(samples: [Sample]) -> Size? {
-  claim every leg in 0..samples.size { is_to_be_mended(samples, leg) == (result == leg) }
-  claim if result is some(leg) { is_to_be_mended(samples, leg) }
-
-  leg = try jumps.find(samples).find(true)
-  (from, to) = (samples[leg], samples[leg + 1])
-  if 0 < to.mm - from.mm <= max_hop_mm and not from.is_paused { leg } else { none }
+// The lengths of the hops that are mended before the sample `at`.
+spec fn dropped_before(samples: [Sample], at: Int) -> Int {
+  if at <= 0 { return 0 }
+  hop_mm = if is_to_be_mended(samples, at - 1) { leg_mm(samples, at - 1) } else { 0 }
+  dropped_before(samples, at - 1) + hop_mm
 }
 
-// Takes the hop's meters off every sample after it. Give it a whole run, with its wobbles held.
+// The sample is further back by the hops before it, and nothing else about it has changed.
+spec fn is_moved_back(samples: [Sample], taken: [Sample], at: Int) -> Bool {
+  0 <= at < samples.size
+    and taken.size == samples.size
+    and taken[at].mm == samples[at].mm - dropped_before(samples, at)
+    and taken[at].ms == samples[at].ms
+    and taken[at].is_paused == samples[at].is_paused
+}
+
+// These are samples that a file may have, in the order that it has to have them.
+fn is_as_recorded(samples: [Sample]) -> Bool {
+  samples.all(sample => sample.mm >= 0)
+    and every at in 1..samples.size { samples[at - 1].ms <= samples[at].ms }
+}
+
+// Takes each mended hop's meters off every sample after it. Give it a whole run, with its wobbles
+// held. Whether a hop is mended can't depend on what follows it, or adding rows to a run could take
+// its best away.
 pub fn mended(samples: [Sample]) -> List<Sample> {
-  require samples.all(sample => sample.mm >= 0)
+  require is_as_recorded(samples)
 
-  // A hop is mended if it's the first jump. Any other run is left just as it is.
-  claim every leg in 0..samples.size {
-    if is_to_be_mended(samples, leg) { is_moved_back(samples, leg, result) }
-  }
-
+  // The dropped meters add up. A run with no hop to mend is left just as it is.
+  claim every at in 0..samples.size { is_moved_back(samples, result, at) }
   claim result == samples or any leg in 0..samples.size { is_to_be_mended(samples, leg) }
 
   // No time is taken out of the run.
@@ -64,22 +69,36 @@ pub fn mended(samples: [Sample]) -> List<Sample> {
 
   claim never panics
 
-  var taken = copy samples
-  leg = leg_to_mend(samples) else return taken
-  hop_mm = samples[leg + 1].mm - samples[leg].mm
-  for at in leg + 1..taken.size { taken[at].mm -= hop_mm }
+  is_jump = jumps.find(samples)
+  var taken = copy samples, dropped_mm = 0
+  var calm_ms = 0  // A hop is mended if it begins at this time or later.
+  for leg in 0..is_jump.size {
+    invariant dropped_mm == dropped_before(samples, leg)
+    invariant is_calm_from(samples, leg, calm_ms)
+    invariant 0 <= dropped_mm <= calm_ms / min_hop_gap_ms * max_hop_mm
+    invariant every at in 0..samples.size {
+      if at <= leg { is_moved_back(samples, taken, at) } else { taken[at] == samples[at] }
+    }
+
+    (from, to) = (samples[leg], samples[leg + 1])
+    if is_jump[leg] {
+      is_small = 0 < to.mm - from.mm <= max_hop_mm and not from.is_paused
+      if is_small and from.ms >= calm_ms { dropped_mm += to.mm - from.mm }
+      calm_ms = to.ms + min_hop_gap_ms
+    }
+
+    taken[leg + 1].mm -= dropped_mm
+  }
 
   taken
 }
 
-// The mended leg is no longer a jump, unless its time goes back, which no file may have. Every
-// other jump still cuts the run, and there's no new one.
-pub proof fn only_the_hop_stops_being_a_jump(samples: [Sample]) {
-  require samples.all(sample => sample.mm >= 0)
+// A mended leg is no longer a jump. Every other jump still cuts the run, and there's no new one.
+pub proof fn only_mended_hops_stop_being_jumps(samples: [Sample]) {
+  require is_as_recorded(samples)
   claim every leg in 0..samples.size - 1 {
     is_runnable(mended(samples), leg, leg + 1)
-      == (is_runnable(samples, leg, leg + 1)
-        or (is_to_be_mended(samples, leg) and samples[leg].ms <= samples[leg + 1].ms))
+      == (is_runnable(samples, leg, leg + 1) or is_to_be_mended(samples, leg))
   }
 
   jumps.same_pauses_drift_alike(samples, mended(samples), samples.size - 2)
@@ -88,7 +107,7 @@ pub proof fn only_the_hop_stops_being_a_jump(samples: [Sample]) {
 // Adding samples to the end of a run never changes how the earlier ones are taken, so it never
 // makes the best slower or takes it away.
 pub proof fn later_samples_undo_no_mending(samples: [Sample], longer: [Sample], length: Length) {
-  require samples.is_prefix_of(longer), longer.all(sample => sample.mm >= 0)
+  require samples.is_prefix_of(longer), is_as_recorded(longer)
   claim mended(samples).is_prefix_of(mended(longer))
   claim if fastest(mended(samples), length) is some(before) {
     fastest(mended(longer), length) is some(after) and after.ms <= before.ms
@@ -99,23 +118,27 @@ pub proof fn later_samples_undo_no_mending(samples: [Sample], longer: [Sample], 
     is_to_be_mended(samples, leg) == is_to_be_mended(longer, leg)
   }
 
+  same_hops_drop_alike(samples, longer, samples.size - 1)
   stretch.more_running_is_never_slower(mended(longer), samples.size, length)
 }
 
 // Nobody is worse off for a mended hop: it never makes a best slower, or takes it away.
 pub proof fn mending_never_costs_a_best(samples: [Sample], length: Length) {
-  require samples.all(sample => sample.mm >= 0)
+  require is_as_recorded(samples)
   claim if fastest(samples, length) is some(before) {
     fastest(mended(samples), length) is some(after) and after.ms <= before.ms
   }
 
-  if fastest(samples, length) is some(before) and leg_to_mend(samples) is some(leg) {
-    // The old best lies on one side of the hop, so both of its ends move alike.
-    back = if before.start.leg > leg { leg_mm(samples, leg) } else { 0 }
+  if fastest(samples, length) is some(before) {
+    // No hop lies within the old best, so both of its ends move alike.
+    running_drops_nothing(samples, before.start.leg, before.end.leg + 1)
+    back = dropped_before(samples, before.start.leg)
+    prove is_moved_leg(samples, mended(samples), before.start.leg, back)
+    prove is_moved_leg(samples, mended(samples), before.end.leg, back)
     start = Point { leg: before.start.leg, mm: before.start.mm - back }
     end = Point { leg: before.end.leg, mm: before.end.mm - back }
-    only_the_hop_stops_being_a_jump(samples)
+    only_mended_hops_stop_being_jumps(samples)
     prove is_effort(mended(samples), length, start, end)
-    moving_back_keeps_the_time(samples, leg, mended(samples), before, start, end)
+    moving_back_keeps_the_time(samples, mended(samples), back, before, start, end)
   }
 }

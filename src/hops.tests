@@ -18,14 +18,32 @@ test "a step that's no jump, or is longer, backward or paused, isn't a hop" {
   expect mended(run) == run
 }
 
-test "a hop after another jump isn't mended" {
-  run = recorded([(0, 500), (1, each(526, 485)), (100, 800), (101, 820)])
+test "a hop is mended from 60 s after another jump ended, and no sooner" {
+  meters = each(526, 485)
+  var run = recorded([(0, 500), (1, meters), (61, 800), (62, 820)])
+  expect mended(run) == recorded([(0, 500), (1, meters), (61, 800), (62, 800)])
+  run[2].ms -= 1
   expect mended(run) == run
 }
 
+test "the dropped meters add up" {
+  expect mended(recorded([(0, 0), (1, 20), (61, 220), (62, 235), (100, 335)]))
+    == recorded([(0, 0), (1, 0), (61, 200), (62, 200), (100, 300)])
+}
+
+test "hops in a row cut the run, whether or not the one before was mended" {
+  run = recorded([(0, 0), (1, 20), (41, 180), (42, 200), (82, 360), (83, 380)])
+  expect jumps.find(mended(run)) == [false, false, true, false, true]
+}
+
 test "a later jump keeps its size, and doesn't undo the mending" {
-  meters = each(1040, 1500, 1005, 0)
+  meters = each(1046, 1500, 1005, 0)
   taken = mended(recorded([(0, 500), (1, 520), (150, 1020), (151, meters)]))
   expect taken == recorded([(0, 500), (1, 500), (150, 1000), (151, meters - 20)])
   expect jumps.find(taken) == [false, false, true]
+}
+
+test "a hop stays mended when another follows at once" {
+  expect mended(recorded([(0, 500), (1, 520), (2, 540)]))
+    == recorded([(0, 500), (1, 500), (2, 520)])
 }

@@ -560,7 +560,6 @@ test "a broken run is listed, even if its member has a time" with scenarios {
         1  Dev     1:00:00.0  6:00.0  0.000 km, 0:00.0 into Easy
     Broken runs:
       Dev: Tunnel has a jump of 420 m in 5 s at 2.300 km, and its longest part is 7.580 km.
-      Ann: Race has a jump of 14.1 m in 1 s at 6.030 km, and its longest part is 6.000 km.
 
     """
   expect_board(file, "--distance 10km --distance 5km", stdout)
@@ -729,7 +728,7 @@ test "a mended hop's meters don't count toward a start or a distance" with scena
   expect_board(file, "--distance 400m --distance 1km", stdout)
 }
 
-test "a paused or backward jump isn't mended, nor is a hop after a jump" with scenarios {
+test "a paused or backward jump isn't mended, but a hop long after a jump is" with scenarios {
   file = """
     member,run,seconds,meters,paused
     Ann,Lights,0,0,no
@@ -749,11 +748,11 @@ test "a paused or backward jump isn't mended, nor is a hop after a jump" with sc
     """
   stdout = """
     1 km
-    Nobody has a time at this distance.
+    Place  Member    Time  Per km  Stretch began
+        1  Cy      5:01.0  5:01.0  0.400 km, 0:35.0 into Tunnel
     Broken runs:
       Ann: Lights has a jump of 20 m in 1 s at 0.500 km, and its longest part is 0.600 km.
       Ben: Back has a jump of 15 m backward at 0.500 km, and its longest part is 0.600 km.
-      Cy: Tunnel has a jump of 15 m in 1 s at 1.000 km, and its longest part is 0.600 km.
 
     """
   expect_board(file, "--distance 1km", stdout)
@@ -801,15 +800,15 @@ test "a jump on the way home doesn't cost a race with a hop in it" with scenario
   expect_board(file, "--distance 10km", stdout)
 }
 
-test "a second hop cuts a run, and a restart after a mended hop is below zero" with scenarios {
+test "a second hop within 60 s cuts a run, and a restart after a hop is below zero" with scenarios {
   input = """
     member,run,seconds,meters
     Ann,Twice,0,0
     Ann,Twice,90,300
     Ann,Twice,91,320
-    Ann,Twice,181,620
-    Ann,Twice,182,635
-    Ann,Twice,332,1135
+    Ann,Twice,150,620
+    Ann,Twice,151,635
+    Ann,Twice,301,1135
     Ben,Restart,0,0
     Ben,Restart,0,25
     Ben,Restart,150,525
@@ -827,10 +826,10 @@ test "a second hop cuts a run, and a restart after a mended hop is below zero" w
   compared = """
     1 km
     Member    Laps  Stretch   Change  Stretch began
-    Ann     4:57.5        -        -  -
+    Ann     4:26.5        -        -  -
     Ben     7:40.0   4:52.7  -2:47.3  -0.025 km, 2:40.0 into Restart
 
-    The record changes hands, from Ann (4:57.5) to Ben (4:52.7).
+    The record changes hands, from Ann (4:26.5) to Ben (4:52.7).
       Ann: the laps in Twice crossed a jump of 15 m in 1 s at 0.600 km.
       Ben: the laps in Restart crossed a jump of 525 m backward at 0.500 km, but another start saves 2:47.3.
         The winning stretch began at -0.025 km, 2:40.0 into Restart.

@@ -18,8 +18,7 @@ grep -qxF 'The record stays with Ann (41:40.0).' compared
 grep -qxF '400 m,1,Ann,100.0,Long,0,300000.0' ranked
 grep -qxF 'Marathon,1,Ann,10548.8,Long,1000,600000.0' ranked
 
-# A hop of 14 m on the first step, and every 1,000 seconds after it. Only the first is mended, so the
-# run is cut every 3,996 m.
+# A hop of 14 m on the first step, and every 1,000 seconds after it. All 1,000 of them are mended.
 awk 'BEGIN {
   print "member,run,seconds,meters"
   for (second = 0; second <= 1000000; second++) {
@@ -27,10 +26,19 @@ awk 'BEGIN {
     meters += second % 1000 == 0 ? 14 : 4
   }
 }' > hops.csv
-timeout 60 "$PROGRAM" board hops.csv --distance 5km > ranked
-grep -qF 'a jump of 14 m in 1 s at 3.996 km, and its longest part is 3.996 km.' ranked
+timeout 60 "$PROGRAM" board hops.csv --distance 3996km --csv > ranked
+grep -qxF '3996 km,1,Ann,999999.0,Bridges,0,1.0' ranked
 timeout 60 "$PROGRAM" compare hops.csv --km 1 > compared
 grep -qxF '    The winning stretch began at 0.000 km, 0:01.0 into Bridges.' compared
+
+# A million hops in a row, of which only the first is mended. Looking back over every earlier jump
+# for each of them wouldn't finish.
+awk 'BEGIN {
+  print "member,run,seconds,meters"
+  for (second = 0; second <= 1000000; second++) print "Ann,Car," second "," second * 14
+}' > car.csv
+timeout 60 "$PROGRAM" board car.csv --distance 5km > ranked
+grep -qF 'a jump of 14 m in 1 s at 0.000 km, and its longest part is 0.000 km.' ranked
 
 printf 'member,run,seconds,meters\nAnn,Far,0,0\nAnn,Far,10000000000,100000000\n' > far.csv
 "$PROGRAM" compare far.csv --km 1 --km 100000 > compared

@@ -1,24 +1,59 @@
 part of hops
 
-// `moved` is where the point is once the leg `hop` has been mended.
-spec fn is_moved_point(samples: [Sample], hop: Int, point: Point, moved: Point) -> Bool {
-  is_passed(samples, point)
-    and moved.leg == point.leg
-    and point.leg != hop
-    and moved.mm == point.mm - (if point.leg > hop { leg_mm(samples, hop) } else { 0 })
+// `calm_ms` is 60 s after the end of the latest jump before the leg, or 0 if there's none.
+spec fn is_calm_from(samples: [Sample], leg: Int, calm_ms: Int) -> Bool {
+  sample = samples.get(leg) else return samples.size == 0
+  0 <= calm_ms <= sample.ms + 60_000
+    and (every earlier in 0..leg {
+      is_runnable(samples, earlier, earlier + 1) or samples[earlier + 1].ms + 60_000 <= calm_ms
+    })
+    and (calm_ms == 0 or any earlier in 0..leg {
+      not is_runnable(samples, earlier, earlier + 1) and samples[earlier + 1].ms + 60_000 == calm_ms
+    })
+}
+
+proof fn same_hops_drop_alike(samples: [Sample], longer: [Sample], last: Int) {
+  require samples.is_prefix_of(longer), last < samples.size
+  require every leg in 0..last {
+    is_to_be_mended(samples, leg) == is_to_be_mended(longer, leg)
+  }
+
+  claim every at in 0..last + 1 { dropped_before(samples, at) == dropped_before(longer, at) }
+  decreases last + 1
+
+  if last >= 0 { same_hops_drop_alike(samples, longer, last - 1) }
+}
+
+proof fn running_drops_nothing(samples: [Sample], from: Int, to: Int) {
+  require from <= to, is_runnable(samples, from, to)
+  claim every at in from..to + 1 { dropped_before(samples, at) == dropped_before(samples, from) }
+  decreases to - from
+
+  if from < to { running_drops_nothing(samples, from, to - 1) }
+}
+
+// Both ends of the leg are `back` further back in `taken`, at the same times.
+spec fn is_moved_leg(samples: [Sample], taken: [Sample], leg: Int, back: Int) -> Bool {
+  0 <= leg < samples.size - 1
+    and taken.size == samples.size
+    and taken[leg].mm == samples[leg].mm - back
+    and taken[leg + 1].mm == samples[leg + 1].mm - back
+    and taken[leg].ms == samples[leg].ms
+    and taken[leg + 1].ms == samples[leg + 1].ms
 }
 
 proof fn moving_back_keeps_the_time(
   samples: [Sample],
-  hop: Int,
   taken: [Sample],
+  back: Int,
   found: Stretch,
   start: Point,
   end: Point,
 ) {
-  require is_moved_back(samples, hop, taken)
-  require is_moved_point(samples, hop, found.start, start),
-    is_moved_point(samples, hop, found.end, end)
+  require is_passed(samples, found.start), is_passed(samples, found.end)
+  require start.leg == found.start.leg, start.mm == found.start.mm - back
+  require end.leg == found.end.leg, end.mm == found.end.mm - back
+  require is_moved_leg(samples, taken, start.leg, back), is_moved_leg(samples, taken, end.leg, back)
   claim elapsed_ms(taken, start, end) == elapsed_ms(samples, found.start, found.end)
 
   prove taken[start.leg + 1].mm - taken[start.leg].mm
