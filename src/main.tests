@@ -869,6 +869,69 @@ test "a second hop, or one long after a jump, doesn't cost a race" with scenario
   expect_board(file, "--distance 10km", stdout)
 }
 
+test "a race that a hop leaves short is listed in the comparison" with scenarios {
+  input = """
+    member,run,seconds,meters
+    Ann,Race,0,0
+    Ann,Race,1000,4000
+    Ann,Race,1001,4014
+    Ann,Race,2500,10010
+    Ben,Race,0,0
+    Ben,Race,2600,10000
+    """
+  stdout = """
+    10 km
+    Member     Laps  Stretch  Change  Stretch began
+    Ben     43:20.0  43:20.0  0:00.0  0.000 km, 0:00.0 into Race
+
+    The record stays with Ben (43:20.0).
+      Ben: no change.
+        The winning stretch began at 0.000 km, 0:00.0 into Race.
+    Short runs:
+      Ann: Race reads 10.010 km, but is 9.996 km without its hops and wobbles.
+
+    """
+  with_tool(() => {
+    expect run_command("compare - --km 10", input) == CommandResult { stdout }
+  })
+}
+
+test "a short run is listed on the board, even if its member has a time" with scenarios {
+  file = """
+    member,run,seconds,meters
+    Ann,Race,0,0
+    Ann,Race,1200,4997
+    Ann,Race,1200,5001
+    Ann,Easy,0,0
+    Ann,Easy,1800,5000
+    Ben,Race,0,0
+    Ben,Race,600,2500
+    Ben,Race,601,2600
+    Ben,Race,1300,5100
+    Cy,Race,0,250
+    Cy,Race,600,2750
+    Cy,Race,601,2770
+    Cy,Race,1250,5250
+    Cy,Race,1251,5246
+    Di,Race,0,0
+    Di,Race,600,2500
+    Di,Race,601,2520
+    Di,Race,1250,4999.999
+    """
+  stdout = """
+    5 km
+    Place  Member     Time  Per km  Stretch began
+        1  Ann     30:00.0  6:00.0  0.000 km, 0:00.0 into Easy
+    Broken runs:
+      Ben: Race has a jump of 100 m in 1 s at 2.500 km, and its longest part is 2.500 km.
+    Short runs:
+      Ann: Race reads 5.001 km, but is 4.997 km without its hops and wobbles.
+      Cy: Race reads 5.000 km, but is 4.980 km without its hops and wobbles.
+
+    """
+  expect_board(file, "--distance 5km", stdout)
+}
+
 // Members pick their runs from a few routes, so that they often tie, and share a record.
 type Route = Int where 0 <= it <= 3
 type Routes = List<Route> where it.size <= 3
