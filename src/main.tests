@@ -6,6 +6,7 @@ import ./helpers {
 }
 import ./laps { FastestLaps, Laps }
 import ./model
+import ./recording { Length }
 
 const runs = """
   member,run,seconds,meters,paused
@@ -1014,6 +1015,25 @@ test "the board and its CSV agree with a slow model" (
     == model.expected_board_lines(members, meters)
   expect board.to_csv(parsed, [distance]).lines()[1..].map(row => "{row}")
     == model.expected_board_rows(members, meters)
+}
+
+// A race is stopped just past the line, where its hops and wobbles matter.
+type PastTheLineMm = Int where 0 <= it <= 80_000
+
+test "a run whose readings reach the distance is ranked, broken or short, and only one" (
+  moves: Moves,
+  wobbles: Wobbles,
+  hops: Hops,
+  has_jumps: Bool,
+  past_mm: PastTheLineMm,
+) {
+  route = if has_jumps { moves } else { without_jumps(moves) }
+  members = club_of([route], [[0]], wobbles, hops)
+  length = Length.of(model.reach_mm(members[0].runs[0].samples) - past_mm) else return
+  printed = board.to_text(club.parse(club.to_csv(members)), [Distance { length, heading: "Race" }])
+  lines = unpadded_lines(printed)
+  expect lines.count(line => line.contains("Member 0")) == 1
+  expect lines[(lines.find("Short runs:") else lines.size)..] == model.short_lines(members, length)
 }
 
 // The name, time and start in each row of a table, whose columns are `at` those positions.

@@ -245,12 +245,38 @@ fn verdict(rows: [Row], before: [Text], after: [Text]) -> Text {
   "The record changes hands, from {from} to {to}."
 }
 
+// How far the highest reading is past the first.
+pub fn reach_mm(readings: [Sample]) -> Int {
+  readings.map(reading => reading.mm - readings[0].mm).max() else 0
+}
+
+// The lines that end a section of either command, without their padding.
+pub fn short_lines(members: [Member], mm: Int) -> List<Text> {
+  var lines = List<Text>()
+  for member in members {
+    for run in member.runs {
+      (read, samples) = (reach_mm(run.samples), as_taken(run.samples))
+      steps = List.filled_by(samples.size - 1, leg => samples[leg + 1].mm - samples[leg].mm)
+      covered = steps.filter(step => step > 0).sum()
+      if read < mm or covered >= mm { continue }
+      lengths = "reads {km_text(read)}, but is {km_text(covered)}"
+      lines.push("{member.name}: {run.name} {lengths} without its hops and wobbles.")
+    }
+  }
+
+  if not lines.is_empty() { lines.insert(0, "Short runs:") }
+  lines
+}
+
 // The lines that should be printed, without their padding. Names have to be different.
 pub fn expected_lines(members: [Member], km: Int) -> List<Text> {
   rows = members
     .map(member => row_of(member, km))
     .filter(row => row.before is not none or row.after is not none)
-  if rows.is_empty() { return ["{km} km", "Nobody has a time at this distance."] }
+  short = short_lines(members, km * 1_000_000)
+  if rows.is_empty() {
+    return ["{km} km", "Nobody has a time at this distance."] + short
+  }
 
   before = holders(rows, row => row.old_time())
   after = holders(rows, row => row.new_time())
@@ -274,7 +300,7 @@ pub fn expected_lines(members: [Member], km: Int) -> List<Text> {
   }
 
   if not others.is_empty() { lines.push("Other changes:") }
-  lines + others
+  lines + others + short
 }
 
 data Ranked { place: Int, name: Text, time: Int, best: NewBest }
@@ -338,7 +364,7 @@ pub fn expected_board_lines(members: [Member], meters: Int) -> List<Text> {
   }
 
   if not broken.is_empty() { lines.push("Broken runs:") }
-  lines + broken
+  lines + broken + short_lines(members, meters * 1000)
 }
 
 // The rows of the board's CSV, after its header. Names have to be plain.
