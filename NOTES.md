@@ -1,7 +1,7 @@
 # Notes
 
 ## Open questions
-None.
+- **Should `compare` list broken runs too?** It doesn't. Rule 14 says that a run is listed as broken, and only the board has ever done that. The ticket's own cases for `compare` have a broken run and no such list. There it's only mentioned if the old best crossed its jump.
 
 ## Rules that must always hold
 1. My best effort covers exactly the named distance.
@@ -17,6 +17,7 @@ None.
 11. A run that covers the distance either has a stretch of it or is listed as broken, never both, and its line is true.
 12. A mended hop takes no time out of my run, and none of its meters count toward my best.
 13. Mending changes nothing in a run with no hop, and never makes my best effort slower.
+14. If my run's readings reach the distance, it has a stretch, is listed as broken or is listed as short, and only one of those.
 
 ## Other rules
 - The older function in legacy/whole_laps.py stands as the group's. Its splits are whole kilometers, and it knows nothing of jumps.
@@ -35,5 +36,6 @@ None.
 - A mistake anywhere in the file refuses all of it, with the line. That includes an unknown column, and a time that goes back within a run.
 - Seconds run from 0 to 10,000,000,000 and meters from 0 to 100,000,000, so that interpolation is exact. Both are rounded to three places as they're read.
 - The board's distances are written in lower case, with no sign or space, and are checked before the file is read. `1mi` is headed `1 mi`, and `1000m` is headed `1000 m`.
+- Whether a run is short is decided to the millimeter, so at a distance that isn't whole meters, its two lengths may be printed alike.
 - A run's parts are compared to the millimeter. A lone sample between two jumps, or between a jump and either end of the run, is a part of no length.
 - In the board's CSV, a member's or a run's name counts as a formula if it begins with `=`, `+`, `-` or `@`, or a full-width form of one, even if it's only a number such as `-5`.

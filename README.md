@@ -117,6 +117,14 @@ whether a run covers a distance all use the distances as taken.
 Any other hop still cuts the run, since hops in a row look like a car. But a hop stays mended
 whatever follows it, so a glitch on the way home can't cost you the race.
 
+A run is *short* at a distance if its highest reading in the file is at least that far past its
+first, but its forward steps as taken, jumps included, add up to less. `compare` and `board` end that
+distance's section with a line for each, even if its member has a time from another run. Both lengths
+are rounded down to a meter. Members, and then their runs, come in the file's order.
+
+    Short runs:
+      Ann: Race reads 10.010 km, but is 9.996 km without its hops and wobbles.
+
 There are two limits to what the samples can tell:
 - A ride with the watch running looks like fast running, so it can still take a record.
 - A runner who forgot to resume looks like a paused ride, so no stretch crosses that part.
@@ -150,7 +158,7 @@ For the way that samples are taken:
   a jump just if it was one. A run with no such hop is left as it is.
 - Mending never makes a best effort slower than if the hops had cut the run, or takes it away. But it
   does shorten the run, so it can cost an old best. A run that then falls short of a distance has no
-  time there, old or new, and isn't listed as broken.
+  time there, old or new.
 - A later row never changes how an earlier one was held or mended, or which steps are jumps.
 
 For the comparison:
@@ -174,6 +182,13 @@ For the board:
   once, by member and then by run.
 - A broken run's part is its longest, or the first of equals, and is shorter than the distance. Its
   jump is a real one that ends that part, or begins it if it's the last.
+
+For short runs:
+- A run is listed as short just when it is, with the length of its forward steps. Each is listed
+  once, by member and then by run.
+- A run whose readings reach the distance has a stretch, is broken or is short, and only one of
+  those. Each row is proved to update how far they reach, but that this figure is kept with its run
+  is only tested.
 
 The proofs begin once a row has been read and its run found, and end once the answers are worked
 out. That the printed tables, sentences and CSV show those answers is only tested, down to whether a

@@ -1,13 +1,12 @@
 // Writes the record board, for reading or for a spreadsheet.
 import csv
-import printf
 import unicode
 import ./club { Member }
 import ./distances { Distance }
 import ./parts { Break, find_break, is_broken, is_true_break }
 import ./ranking { Placing, rank }
 import ./recording { Length, mm_per_km, whole_meters }
-import ./report { jump_text, kilometers, no_time, start_text }
+import ./report { jump_text, kilometers, no_time, safe_text, short_lines, start_text }
 import ./timing { Seconds, clock, official }
 
 // The time for each kilometer, rounded up so that nobody is credited with a pace they didn't run.
@@ -103,15 +102,9 @@ fn section(members: [Member], distance: Distance) -> Text {
     }
   )
 
-  broken = broken_runs(members, distance.length)
-  if not broken.is_empty() { text.add("Broken runs:\n") }
-
-  // Names come from the file, so they mustn't be able to start a line or steer the terminal.
-  for run in broken {
-    text.add("{printf.replace_control_chars(broken_line(members, run))}\n")
-  }
-
-  text
+  var broken = broken_runs(members, distance.length).map(run => broken_line(members, run))
+  if not broken.is_empty() { broken.insert(0, "Broken runs:") }
+  text + safe_text(broken + short_lines(members, distance.length))
 }
 
 pub fn to_text(members: [Member], distances: [Distance]) -> Text {

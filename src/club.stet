@@ -5,7 +5,12 @@ import ./hops
 import ./jumps { is_runnable }
 import ./recording { Mm, Ms, Sample, Thousandths, decimal_text }
 
-pub data Run { name: Text, samples: List<Sample> = [] }
+pub data Run {
+  name: Text,
+  samples: List<Sample> = [],
+  reach_mm: Int = 0,  // how far the file's highest reading is past the first, even if it's a wobble
+}
+
 pub data Member { name: Text, runs: List<Run> = [] }
 
 pub table Problem | message: LogLine {
@@ -81,6 +86,9 @@ fn Run.add(edit self, reading: Sample) {
     @samples == before + [Sample { ..reading, mm }]
   }
 
+  // The reach takes in the reading as it's written.
+  claim if succeeds { @reach_mm == max(old @reach_mm, reading.mm - @samples[0].mm) }
+
   // A wobble never breaks a run.
   claim if succeeds and wobbles(before, reading) {
     is_runnable(@samples, before.size - 1, before.size)
@@ -94,6 +102,7 @@ fn Run.add(edit self, reading: Sample) {
   }
 
   @samples.push(sample)
+  @reach_mm = max(@reach_mm, reading.mm - @samples[0].mm)
 }
 
 // A member as the file is read. Members and runs are both found by `unicode.name_key`.
@@ -137,7 +146,7 @@ pub fn parse(bytes: [u8]) -> List<Member> {
 
   entries.map((_, entry) => Member {
     name: entry.name,
-    runs: entry.runs.map((_, run) => Run { name: run.name, samples: hops.mended(run.samples) }),
+    runs: entry.runs.map((_, run) => Run { ..run, samples: hops.mended(run.samples) }),
   })
 }
 

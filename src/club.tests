@@ -13,7 +13,11 @@ test "rows are grouped by member and run, however the names are typed" {
     Member {
       name: "Ann",
       runs: [
-        Run { name: "Park", samples: recorded([(0, 0), (60, 200)], paused: [1]) },
+        Run {
+          name: "Park",
+          samples: recorded([(0, 0), (60, 200)], paused: [1]),
+          reach_mm: 200_000,
+        },
         Run { name: "Hill", samples: recorded([(5, 10)]) },
       ],
     },
@@ -81,8 +85,8 @@ test "a jump is kept, for the search to reject" {
   expect problem_in(each("Ann,Park,10,9000,", "Ann,Park,11,0,")) is none
 }
 
-fn club_of(samples: [Sample]) -> List<Member> {
-  [Member { name: "Lee, \"Ann\"", runs: [Run { name: "Park", samples }] }]
+fn club_of(samples: [Sample], reach_mm: Int = 0) -> List<Member> {
+  [Member { name: "Lee, \"Ann\"", runs: [Run { name: "Park", samples, reach_mm }] }]
 }
 
 // Any sample that a file may have. One that's below zero is refused.
@@ -95,7 +99,7 @@ test "what's written reads back as it's taken, unless it's two outings" (
   samples = [first, second].sorted_by(sample => sample.ms)
   written = to_csv(club_of(samples))
   if model.second_outing(samples) is none {
-    expect parse(written) == club_of(model.as_taken(samples))
+    expect parse(written) == club_of(model.as_taken(samples), model.reach_mm(samples))
   } else {
     expect parse(written) fails BadLine { line: 3, problem: :another_outing }
   }
@@ -225,6 +229,7 @@ test "mixed rows all reach their own run, in order" (unsorted: List<Row>) {
           and row.run.name == run.name.lower_ascii()
       )
       expect run.samples == model.as_taken(own.map(row => row.sample))
+      expect run.reach_mm == model.reach_mm(own.map(row => row.sample))
       count += run.samples.size
     }
   }

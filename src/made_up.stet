@@ -35,7 +35,7 @@ fn record(name: Str, seed: Int, parts: [Part]) -> Run {
     }
   }
 
-  Run { name, samples }
+  Run { name, reach_mm: samples[samples.size - 1].mm, samples }
 }
 
 pub fn members() -> List<Member> {

@@ -271,6 +271,8 @@ test "a wobble is within 10 m of the previous sample, as that was taken" with sc
         The winning stretch began at 0.000 km, 0:00.0 into Park.
     Other changes:
       Bea: the laps in Park crossed a jump of 12 m backward at 0.500 km.
+    Short runs:
+      Dee: Park reads 1.000 km, but is 0.989 km without its hops and wobbles.
 
     """
   with_tool(() => {
@@ -561,6 +563,8 @@ test "a broken run is listed, even if its member has a time" with scenarios {
         1  Dev     1:00:00.0  6:00.0  0.000 km, 0:00.0 into Easy
     Broken runs:
       Dev: Tunnel has a jump of 420 m in 5 s at 2.300 km, and its longest part is 7.580 km.
+    Short runs:
+      Ann: Race reads 10.000 km, but is 9.985 km without its hops and wobbles.
 
     """
   expect_board(file, "--distance 10km --distance 5km", stdout)
@@ -724,6 +728,8 @@ test "a mended hop's meters don't count toward a start or a distance" with scena
 
     1 km
     Nobody has a time at this distance.
+    Short runs:
+      Ann: Track reads 1.010 km, but is 0.990 km without its hops and wobbles.
 
     """
   expect_board(file, "--distance 400m --distance 1km", stdout)
@@ -931,6 +937,36 @@ test "a short run is listed on the board, even if its member has a time" with sc
 
     """
   expect_board(file, "--distance 5km", stdout)
+}
+
+test "short runs come by member and then by run, even with no times, but not in the CSV"
+    with scenarios {
+  input = """
+    member,run,seconds,meters
+    Cy,Track,0,0
+    Ann,Coast,0,0
+    Cy,Hill,0,0
+    Cy,Hill,300,999.999
+    Cy,Hill,300,1000.999
+    Ann,Coast,300,990
+    Ann,Coast,300,1000
+    Cy,Track,300,980
+    Cy,Track,301,1005
+    """
+  stdout = """
+    1 km
+    Nobody has a time at this distance.
+    Short runs:
+      Cy: Track reads 1.005 km, but is 0.980 km without its hops and wobbles.
+      Cy: Hill reads 1.000 km, but is 0.999 km without its hops and wobbles.
+      Ann: Coast reads 1.000 km, but is 0.990 km without its hops and wobbles.
+
+    """
+  with_tool(() => {
+    expect run_command("compare - --km 1", input) == CommandResult { stdout }
+    expect run_command("board - --distance 1km", input) == CommandResult { stdout }
+    expect run_command("board - --distance 1km --csv", input).stdout.lines().size == 1
+  })
 }
 
 // Members pick their runs from a few routes, so that they often tie, and share a record.

@@ -48,12 +48,12 @@ pub spec fn is_true_break(samples: [Sample], found: Break) -> Bool {
 }
 
 // How far the legs up to the sample `last` go forward, jumps included.
-spec fn covered_mm(samples: [Sample], last: Int) -> Int {
+pub spec fn covered_mm(samples: [Sample], last: Int) -> Int {
   if not (0 < last < samples.size) { return 0 }
   covered_mm(samples, last - 1) + max(samples[last].mm - samples[last - 1].mm, 0)
 }
 
-spec fn has_stretch(samples: [Sample], length: Int) -> Bool {
+pub spec fn has_stretch(samples: [Sample], length: Int) -> Bool {
   any start: Point, end: Point { is_effort(samples, length, start, end) }
 }
 
@@ -62,7 +62,7 @@ pub spec fn is_broken(samples: [Sample], length: Int) -> Bool {
   covered_mm(samples, samples.size - 1) >= length and not has_stretch(samples, length)
 }
 
-fn forward_mm(samples: [Sample]) -> i128 {
+pub fn forward_mm(samples: [Sample]) -> i128 {
   claim result == covered_mm(samples, samples.size - 1)
 
   var total: i128 = 0
@@ -117,4 +117,15 @@ pub fn find_break(samples: [Sample], length: Length) -> Break? {
   proof if longest.first == 0 { covers_its_length(samples, longest.last) }
   leg = if longest.last < samples.size - 1 { longest.last } else { longest.first - 1 }
   Break { longest, jump: Jump { from: samples[leg], to: samples[leg + 1] } }
+}
+
+// A run that has a stretch of a distance covers that distance.
+pub proof fn a_stretch_is_covered(samples: [Sample], length: Int) {
+  claim if has_stretch(samples, length) { covered_mm(samples, samples.size - 1) >= length }
+
+  prove every start: Point, end: Point {
+    if is_effort(samples, length, start, end) { covered_mm(samples, samples.size - 1) >= length }
+  } by {
+    covers_any_gain(samples, start.leg, end.leg + 1, samples.size - 1)
+  }
 }

@@ -5,8 +5,9 @@ import unicode
 import ./bests { Bests }
 import ./club { Member, Run }
 import ./jumps { Jump }
-import ./recording { TakenMm, Thousandths, decimal_text, whole_meters }
+import ./recording { Length, TakenMm, Thousandths, decimal_text, mm_per_km, whole_meters }
 import ./records { Record, Standings }
+import ./short_runs { ShortRun }
 import ./stretch { Point, Stretch, is_passed, passed_ms }
 import ./timing { Seconds, clock, official, signed }
 
@@ -184,14 +185,30 @@ fn story(members: [Member], standings: Standings) -> List<Text> {
   lines + others
 }
 
+fn short_line(members: [Member], short: ShortRun) -> Text {
+  member = members[short.member]
+  run = member.runs[short.run]
+  lengths = "reads {kilometers(run.reach_mm)}, but is {kilometers(short.mm)}"
+  "  {member.name}: {run.name} {lengths} without its hops and wobbles."
+}
+
+// The lines that end a section of the comparison or the board.
+pub fn short_lines(members: [Member], length: Length) -> List<Text> {
+  var lines = short_runs.find(members, length).map(short => short_line(members, short))
+  if not lines.is_empty() { lines.insert(0, "Short runs:") }
+  lines
+}
+
+// Names come from the file, so they mustn't be able to start a line or steer the terminal.
+pub fn safe_text(lines: [Text]) -> Text {
+  lines.map(line => "{printf.replace_control_chars(line)}\n").join("")
+}
+
 pub fn section(members: [Member], standings: Standings) -> Text {
   var text = "{standings.km} km\n"
   if standings.by_laps is not none or standings.by_stretch is not none {
     text.add("{bests_table(members, standings)}\n")
   }
 
-  // Names come from the file, so they mustn't be able to start a line or steer the terminal.
-  for line in story(members, standings) { text.add("{printf.replace_control_chars(line)}\n") }
-
-  text
+  text + safe_text(story(members, standings) + short_lines(members, standings.km * mm_per_km))
 }

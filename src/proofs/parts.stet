@@ -57,3 +57,14 @@ proof fn covers_its_length(samples: [Sample], last: Int) {
 
   if last > 0 { covers_its_length(samples, last - 1) }
 }
+
+// The legs up to the sample `last` cover at least the gain between any two samples among them.
+proof fn covers_any_gain(samples: [Sample], from: Int, to: Int, last: Int) {
+  require 0 <= from <= to <= last < samples.size
+  claim covered_mm(samples, last) >= samples[to].mm - samples[from].mm
+  decreases last
+
+  if last > 0 {
+    covers_any_gain(samples, min(from, last - 1), min(to, last - 1), last - 1)
+  }
+}
