@@ -969,6 +969,32 @@ test "short runs come by member and then by run, even with no times, but not in 
   })
 }
 
+test "a member is ranked once, however their name was pasted" with scenarios {
+  file = """
+    member,run,seconds,meters
+    Ann\u{a0}Lee,Park,0,0
+    Ann\u{a0}Lee,Park,300,1000
+    Ann  Lee,Road,0,0
+    Ann  Lee,Road,280,1000
+    Ann Lee\u{200b},Hill,0,0
+    Ann Lee\u{200b},Hill,290,1000
+    O’Neil\u{200e},Town loop,0,0
+    O’Neil\u{200e},Town loop,140,500
+    O'Neil,Town\u{a0}loop,285,1000
+    AnnLee,Park,0,0
+    AnnLee,Park,310,1000
+    """
+  stdout = """
+    1 km
+    Place  Member     Time  Per km  Stretch began
+        1  Ann Lee  4:40.0  4:40.0  0.000 km, 0:00.0 into Road
+        2  O’Neil   4:45.0  4:45.0  0.000 km, 0:00.0 into Town loop
+        3  AnnLee   5:10.0  5:10.0  0.000 km, 0:00.0 into Park
+
+    """
+  expect_board(file, "--distance 1km", stdout)
+}
+
 // Members pick their runs from a few routes, so that they often tie, and share a record.
 type Route = Int where 0 <= it <= 3
 type Routes = List<Route> where it.size <= 3
