@@ -32,7 +32,8 @@
 - A pause while standing at the old laps' first mark isn't among the pauses that they left out, since it's no part of the effort. A wait there with the timer running is part of the laps.
 - If the old laps crossed jumps, only the first is named. Their pauses are given too, and so is any time that the stretch saves on the laps with those put back.
 - A member with no time either way is left out of that distance's table.
-- Names of members and runs ignore case and surrounding spaces, and are shown as first written. Rows of different runs may be mixed.
+- A tab or a line break in a name is white space, so it becomes a plain space. An accented letter matches whether it's written as one character or two.
+- Rows of different runs may be mixed.
 - A mistake anywhere in the file refuses all of it, with the line. That includes an unknown column, and a time that goes back within a run.
 - Seconds run from 0 to 10,000,000,000 and meters from 0 to 100,000,000, so that interpolation is exact. Both are rounded to three places as they're read.
 - The board's distances are written in lower case, with no sign or space, and are checked before the file is read. `1mi` is headed `1 mi`, and `1000m` is headed `1000 m`.

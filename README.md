@@ -43,6 +43,12 @@ and `yes` means that the watch was paused until the next sample. Give each outin
 since all of a member's rows with one name are one run. A file is refused, with the line, if a
 sample is more than 10 m behind its run's previous one and more than an hour after it.
 
+As a member's or a run's name is read, the invisible U+200B, U+200E, U+200F and U+FEFF are dropped.
+Then each run of white space, no-break spaces included, becomes one plain space, and the name is
+trimmed. If nothing is left, it's refused as blank. In matching names, case is ignored and `’` equals
+`'`. The first spelling is shown, cleaned. Ignoring case has a limit: it makes `Weiß` and `Weiss` one
+member, but leaves `Yılmaz` and `YILMAZ` two.
+
 The exit code is 1 for a mistake in the file, 2 for a wrong option, a file that can't be read or a
 missing `main.foreign`, and 3 if the Python raises an error or gives a wrong answer, or output is
 lost. If Python's process dies, as it may when memory runs out, the command panics with 101.
@@ -204,7 +210,8 @@ timer's, to the millisecond. If not, the command prints no comparison and exits 
 ## What's only tested
 - That the old best is the member's fastest laps, that its time is right where it crosses a jump,
   and that a right answer from Python is never refused.
-- Reading the CSV, including which run a row goes to and a refusal's line and message.
+- Reading the CSV, including how names are cleaned and matched, which run a row goes to, and a
+  refusal's line and message.
 - That each run is handed over for mending once, after its wobbles have been held.
 - The options and the exit codes, including how a distance is read and headed, and the order of the
   board's sections.

@@ -105,17 +105,44 @@ fn Run.add(edit self, reading: Sample) {
   @reach_mm = max(@reach_mm, reading.mm - @samples[0].mm)
 }
 
-// A member as the file is read. Members and runs are both found by `unicode.name_key`.
+// Drops the invisible marks that come with a pasted name, and leaves one plain space between words.
+fn clean_name(written: Str) -> Text {
+  var name = "", needs_space = false
+  for character in written.chars {
+    if character is '\u{200b}' | '\u{200e}' | '\u{200f}' | '\u{feff}' { continue }
+    if character.is_space() {
+      needs_space = not name.is_empty()
+      continue
+    }
+
+    if replace(edit needs_space, false) { name.push(' ') }
+    name.push_char(character)
+  }
+
+  name
+}
+
+// Two clean names are the same if their keys are.
+fn key_of(name: Str) -> Text { unicode.name_key(name.replace("’", "'")) }
+
+// The name in one column of the latest row. Most rows repeat it, and then it isn't cleaned again.
+type Name { written: Text = "", clean: Text = "", key: Text = "" }
+
+fn Name.read(edit self, written: Str) {
+  if written != @written {
+    clean = clean_name(written)
+    self = Name { written, key: key_of(clean), clean }
+  }
+
+  if @clean.is_empty() { fail Problem.blank_name }
+}
+
+// A member as the file is read. Members and runs are both found by their keys.
 type Entry { name: Text, runs: Map<Text, Run> = Map() }
 
-fn add_row(edit entries: Map<Text, Entry>, rows: csv.Reader) {
-  member_name = unicode.trim(cell(rows, "member"))
-  run_name = unicode.trim(cell(rows, "run"))
-  if member_name.is_empty() or run_name.is_empty() { fail Problem.blank_name }
-  sample = parse_sample(rows)
-
-  edit entry = entries.get_or_insert(unicode.name_key(member_name), Entry { name: member_name })
-  edit run = entry.runs.get_or_insert(unicode.name_key(run_name), Run { name: run_name })
+fn add_row(edit entries: Map<Text, Entry>, member_name: Name, run_name: Name, sample: Sample) {
+  edit entry = entries.get_or_insert_by(member_name.key, () => Entry { name: member_name.clean })
+  edit run = entry.runs.get_or_insert_by(run_name.key, () => Run { name: run_name.clean })
   run.add(sample)
 }
 
@@ -139,9 +166,15 @@ pub fn parse(bytes: [u8]) -> List<Member> {
     fail BadLine { line: rows.line, problem: :unknown_column }
   }
 
-  var entries = Map<Text, Entry>()
+  var entries = Map<Text, Entry>(), member_name = Name {}, run_name = Name {}
   while rows.next() {
-    add_row(edit entries, rows) catch problem { fail BadLine { line: rows.line, problem } }
+    {
+      member_name.read(cell(rows, "member"))
+      run_name.read(cell(rows, "run"))
+      add_row(edit entries, member_name, run_name, parse_sample(rows))
+    } catch problem {
+      fail BadLine { line: rows.line, problem }
+    }
   }
 
   entries.map((_, entry) => Member {

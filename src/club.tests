@@ -200,8 +200,8 @@ test "whatever came before, bridges a minute apart cost a race only their own ti
   expect stretch.fastest(race, race_mm + 400_000)?.ms == ms + 100_000 - start.ms
 }
 
-type Name = ann | ben | cy
-data Row { member: Name, run: Name, is_shouted: Bool, sample: Reading }
+type Who = ann | ben | cy
+data Row { member: Who, run: Who, is_shouted: Bool, sample: Reading }
 
 test "mixed rows all reach their own run, in order" (unsorted: List<Row>) {
   var text: Text = header, rows = List<Row>()
@@ -296,4 +296,8 @@ test "names are one just if they read alike, and the first is shown cleanly" (
   names = if is_run { members[0].runs.map(run => run.name) } else { members.map(one => one.name) }
   is_same = first.plain() == second.plain()
   expect names == if is_same { [first.shown()] } else { [first.shown(), second.shown()] }
+}
+
+test "ignoring case joins ß and ss, but not ı and I" {
+  expect key_of("Weiß") == key_of("Weiss") and key_of("Yılmaz") != key_of("YILMAZ")
 }
