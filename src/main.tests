@@ -995,6 +995,94 @@ test "a member is ranked once, however their name was pasted" with scenarios {
   expect_board(file, "--distance 1km", stdout)
 }
 
+test "a start is the watch's own distance, even after a hop and a restart" with scenarios {
+  file = """
+    member,run,seconds,meters
+    Ann,Park,0,0
+    Ann,Park,120,500
+    Ann,Park,121,520
+    Ann,Park,241,1020
+    Ann,Park,250,0
+    Ann,Park,450,1000
+    Ben,Park,0,0
+    Ben,Park,100,300
+    Ben,Park,101,320
+    Ben,Park,201,620
+    Ben,Park,202,635
+    Ben,Park,232,700
+    Ben,Park,452,1700
+    """
+  stdout = """
+    distance,place,member,seconds,run,start_meters,start_seconds
+    1 km,1,Ann,200.0,Park,0,250.0
+    1 km,2,Ben,220.0,Park,700,232.0
+
+    """
+  expect_board(file, "--distance 1km --csv", stdout)
+}
+
+test "the comparison places a jump and a start at the watch's own distance" with scenarios {
+  input = """
+    member,run,seconds,meters
+    Ann,Park,0,0
+    Ann,Park,100,400
+    Ann,Park,101,420
+    Ann,Park,151,620
+    Ann,Park,156,920
+    Ann,Park,186,1020
+    Ann,Park,426,1920
+    """
+  stdout = """
+    1 km
+    Member    Laps  Stretch   Change  Stretch began
+    Ann     3:06.0   4:30.0  +1:24.0  0.920 km, 2:36.0 into Park
+
+    The record stays with Ann (4:30.0).
+      Ann: the laps in Park crossed a jump of 300 m in 5 s at 0.620 km.
+        The winning stretch began at 0.920 km, 2:36.0 into Park.
+
+    """
+  with_tool(() => {
+    expect run_command("compare - --km 1", input) == CommandResult { stdout }
+  })
+}
+
+test "a hop within 60 s of a jump cuts the run, at the watch's own distance" with scenarios {
+  file = """
+    member,run,seconds,meters
+    Ann,Park,0,0
+    Ann,Park,100,400
+    Ann,Park,101,420
+    Ann,Park,161,660
+    Ann,Park,162,680
+    Ann,Park,252,1040
+    Ben,Park,0,0
+    Ben,Park,100,400
+    Ben,Park,101,420
+    Ben,Park,160.999,660
+    Ben,Park,162,680
+    Ben,Park,252,1040
+    Cy,Park,0,0
+    Cy,Park,100,400
+    Cy,Park,101,420
+    Cy,Park,141,580
+    Cy,Park,142,600
+    Cy,Park,182,760
+    Cy,Park,183,780
+    Cy,Park,273,1140
+    """
+  stdout = """
+    1 km
+    Place  Member    Time  Per km  Stretch began
+        1  Ann     4:12.0  4:12.0  0.000 km, 0:00.0 into Park
+    Broken runs:
+      Ben: Park has a jump of 20 m in 1.001 s at 0.660 km, and its longest part is 0.640 km.
+      Cy: Park has a jump of 20 m in 1 s at 0.580 km, and its longest part is 0.560 km.
+
+    """
+  expect_board(file, "--distance 1km", stdout)
+}
+
 // Members pick their runs from a few routes, so that they often tie, and share a record.
 type Route = Int where 0 <= it <= 3
 type Routes = List<Route> where it.size <= 3
