@@ -8,8 +8,9 @@ import ./recording { Sample }
 const ticks_per_ms = 23_290_895_628
 const step_mm = 50_000
 
-// `jump` describes the leg that the step is part of, if nobody could have run it.
-data Step { from_mm: Int, to_mm: Int, ticks: Int, is_paused: Bool, jump: Text? }
+// `watch_mm` is what the watch showed as the step began. `jump` describes the leg that the step is
+// part of, if nobody could have run it.
+data Step { from_mm: Int, to_mm: Int, watch_mm: Int, ticks: Int, is_paused: Bool, jump: Text? }
 
 data OldBest { run: Text, ticks: Int, paused_ms: Int, jump: Text? }
 data NewBest { run: Text, ticks: Int, start: Text, start_cells: Text }
@@ -88,9 +89,10 @@ fn is_jump(samples: [Sample], leg: Int) -> Bool {
   ahead < 0 or is_too_fast or is_ridden
 }
 
-fn jump_text(samples: [Sample], leg: Int) -> Text? {
+// Describes the leg as the watch showed it, if it's a jump in the samples as taken.
+fn jump_text(samples: [Sample], watch: [Sample], leg: Int) -> Text? {
   if not is_jump(samples, leg) { return none }
-  (from, to) = (samples[leg], samples[leg + 1])
+  (from, to) = (watch[leg], watch[leg + 1])
   (meters, seconds) = ((to.mm - from.mm) / 1000, (to.ms - from.ms) / 1000)
   if meters < 0 { return "{-meters} m backward at {km_text(from.mm)}" }
   "{meters} m in {seconds} s at {km_text(from.mm)}"
@@ -98,7 +100,7 @@ fn jump_text(samples: [Sample], leg: Int) -> Text? {
 
 pub fn has_jump(samples: [Sample], from: Sample, to: Sample) -> Bool {
   for leg in 0..samples.size - 1 {
-    if samples[leg..leg + 2] == [from, to] and jump_text(samples, leg) is not none { return true }
+    if samples[leg..leg + 2] == [from, to] and is_jump(samples, leg) { return true }
   }
 
   false
@@ -106,7 +108,7 @@ pub fn has_jump(samples: [Sample], from: Sample, to: Sample) -> Bool {
 
 // Standing still and slipping back are one step each.
 fn steps_of(run: Run) -> List<Step> {
-  samples = as_taken(run.samples)
+  (samples, watch) = (as_taken(run.samples), held(run.samples))
   var steps = List<Step>()
   for at in 1..samples.size {
     (from, to) = (samples[at - 1], samples[at])
@@ -116,9 +118,10 @@ fn steps_of(run: Run) -> List<Step> {
       steps.push(Step {
         from_mm: from.mm + done * length,
         to_mm: from.mm + (done + 1) * length,
+        watch_mm: watch[at - 1].mm + done * length,
         ticks: (to.ms - from.ms) * ticks_per_ms / count,
         is_paused: from.is_paused,
-        jump: jump_text(samples, at - 1),
+        jump: jump_text(samples, watch, at - 1),
       })
     }
   }
@@ -161,8 +164,8 @@ fn all_stretches(run: Run, mm: Int) -> List<NewBest> {
       if start.to_mm == start.from_mm or step.jump is not none { break }
       ticks += step.ticks
       if step.to_mm == start.from_mm + mm {
-        place = "{km_text(start.from_mm)}, {time_text(tenths(began))} into {run.name}"
-        start_cells = "{run.name},{start.from_mm / 1000},{seconds_text(tenths(began))}"
+        place = "{km_text(start.watch_mm)}, {time_text(tenths(began))} into {run.name}"
+        start_cells = "{run.name},{start.watch_mm / 1000},{seconds_text(tenths(began))}"
         stretches.push(NewBest { run: run.name, ticks, start: place, start_cells })
         break
       }
@@ -322,12 +325,12 @@ fn ranked(members: [Member], mm: Int) -> List<Ranked> {
 }
 
 fn broken_text(run: Run, mm: Int) -> Text? {
-  samples = as_taken(run.samples)
+  (samples, watch) = (as_taken(run.samples), held(run.samples))
   var lengths: List<Int> = [0], jumps = List<Text>(), covered = 0
   for leg in 0..samples.size - 1 {
     ahead = samples[leg + 1].mm - samples[leg].mm
     if ahead > 0 { covered += ahead }
-    if jump_text(samples, leg) is some(jump) {
+    if jump_text(samples, watch, leg) is some(jump) {
       jumps.push(jump)
       lengths.push(0)
     } else {
