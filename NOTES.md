@@ -24,11 +24,11 @@
 - Times are rounded up to a tenth of a second, and members with the same tenth share a record. A record changes hands whenever its holders differ, even if one only joins another.
 - A pause's total includes its steps that are jumps for another reason, and any that come before the stretch or the laps. Going backward takes nothing off it.
 - The step after a wobble may be a jump, since it's measured from the distance as taken. Readings of 500 m and 510 m in one second, and 514 m in the next, are a hop of 14 m in 1 s.
-- A mended hop moves every later sample back, even past another jump, so that jump keeps its true size. If the distance then starts again from 0, it's taken to be below zero, and a stretch may begin at `-0.020 km`.
+- A mended hop moves every later sample back, even past another jump, so that jump keeps its true size.
 - A distance that starts again within the hour is one run with a jump in it. The old laps stop counting until the distance passes its earlier high.
-- Standing still just before or after a stretch isn't part of it. A stretch may begin or end at the edge of a jump.
+- Standing still just before or after a stretch isn't part of it. That includes a mended hop, even one that takes no time, so such a stretch begins at the reading after it. A stretch may begin or end at the edge of a jump.
 - If a member's stretches are equal to the millisecond, the one that's shown is from the run that's first in the file. Of exactly equal ones in a run, it's the earliest. The same goes for the old laps.
-- Where a stretch began is given as the file's own distance, as taken and rounded down to a meter, and the time since the run's first sample, rounded up to a tenth. Whole laps count from that sample.
+- Where a stretch began is given as the watch's own distance, rounded down to a meter, and the time since the run's first sample, rounded up to a tenth. Whole laps count from that sample.
 - A pause while standing at the old laps' first mark isn't among the pauses that they left out, since it's no part of the effort. A wait there with the timer running is part of the laps.
 - If the old laps crossed jumps, only the first is named. Their pauses are given too, and so is any time that the stretch saves on the laps with those put back.
 - A member with no time either way is left out of that distance's table.

@@ -101,7 +101,7 @@ that would run as a formula gets an apostrophe in front.
 ## What counts as running
 A sample is a *wobble* if it's at most 10 m behind the previous one, or has the same time and is at
 most 10 m ahead. It keeps its time and its `paused`, but is taken to be at the previous sample's
-distance, as that one was taken. Everything else uses the distances as taken, the old laps included.
+distance, as that one was taken.
 
 A *step* runs from one sample to the next. No stretch crosses a *jump*, which is a step that:
 - goes backward, or faster than 12.5 m/s,
@@ -117,11 +117,13 @@ A hop is *mended* unless an earlier jump of that run, mended or not, ended less 
 hop began. The step keeps its time but covers no distance, and every later sample of that run is
 taken to be that many meters further back, so the dropped meters add up. Readings of 500 m, 520 m a
 second later, and then 1,020 m are taken as 500 m, 500 m and 1,000 m. The step is then no jump, and
-a stretch may cross it. Nothing is printed about it, but the old laps, where a stretch began and
-whether a run covers a distance all use the distances as taken.
+a stretch may cross it.
 
 Any other hop still cuts the run, since hops in a row look like a car. But a hop stays mended
 whatever follows it, so a glitch on the way home can't cost you the race.
+
+Times, laps and lengths use the distances as taken. But where a stretch began and where a jump was
+are printed as the watch's own distance, with wobbles held and nothing dropped for earlier hops.
 
 A run is *short* at a distance if its highest reading in the file is at least that far past its
 first, but its forward steps as taken, jumps included, add up to less. `compare` and `board` end that
@@ -151,8 +153,8 @@ For a best effort:
 - It's never faster than 80 seconds a kilometer. If it lies within one step, it's slower than 1:47 a
   kilometer, or than 2:08 if it's a kilometer or more. That's still faster than anyone runs, so it
   doesn't keep out an unpaused ride or every GPS error.
-- Where it began is worked out from its own run: the distance, the time since that run's first
-  sample, rounded up to a tenth of a second, and the run's name.
+- Where it began is worked out from its own run: the watch's own distance, which is never below zero,
+  the time since that run's first sample, rounded up to a tenth of a second, and the run's name.
 
 For the way that samples are taken:
 - A sample is refused for its place in a run just when it's earlier than the previous one, or more
@@ -162,6 +164,7 @@ For the way that samples are taken:
 - A hop is mended as above just when no jump ended in the 60 s before it. The step keeps its time,
   covers no distance and is no longer a jump. Every other step keeps its time and its length, and is
   a jump just if it was one. A run with no such hop is left as it is.
+- Mending keeps each sample's distance on the watch, beside its distance as taken.
 - Mending never makes a best effort slower than if the hops had cut the run, or takes it away. But it
   does shorten the run, so it can cost an old best. A run that then falls short of a distance has no
   time there, old or new.

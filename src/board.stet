@@ -134,7 +134,7 @@ pub fn to_csv(members: [Member], distances: [Distance]) -> Text {
         name_cell(member.name),
         "{best.time()}",
         name_cell(run.name),
-        "{whole_meters(best.stretch.start.mm)}",
+        "{whole_meters(best.stretch.began_mm(run.samples))}",
         "{official(best.stretch.began_ms(run.samples))}",
       ])
     }

@@ -42,10 +42,12 @@ test "a name gets an apostrophe or quotes only where it needs them" {
     == "{csv_header}1 km,1,{cell},300.0,{cell},0,0.0\n"
 }
 
-test "a start below zero is rounded down too" {
-  (mm, cell, shown) =
-    each((-1, "-1", "-0.001"), (-14_500, "-15", "-0.015"), (-25_000, "-25", "-0.025"))
-  samples = [Sample { ms: 0, mm }, Sample { ms: 300_000, mm: mm + 1_000_000 }]
+test "a start that's taken to be below zero is shown as the watch had it, rounded down" {
+  (mm, cell, shown) = each((-1, "24", "0.024"), (-14_500, "10", "0.010"), (-25_000, "0", "0.000"))
+  samples = [
+    Sample { ms: 0, mm, dropped_mm: 25_000 },
+    Sample { ms: 300_000, mm: mm + 1_000_000, dropped_mm: 25_000 },
+  ]
   members = [Member { name: "Ann", runs: [Run { name: "Park", samples }] }]
   expect section(members, one_km).ends_with("  {shown} km, 0:00.0 into Park\n")
   expect to_csv(members, [one_km]) == "{csv_header}1 km,1,Ann,300.0,Park,{cell},0.0\n"

@@ -90,13 +90,15 @@ fn club_of(samples: [Sample], reach_mm: Int = 0) -> List<Member> {
 }
 
 // Any sample that a file may have. One that's below zero is refused.
-type Reading = Sample where it.mm >= 0
+data Reading { ms: Ms, mm: Mm, is_paused: Bool }
+
+fn Reading.sample(self) -> Sample { Sample { ms: @ms, mm: @mm, is_paused: @is_paused } }
 
 test "what's written reads back as it's taken, unless it's two outings" (
   first: Reading,
   second: Reading,
 ) {
-  samples = [first, second].sorted_by(sample => sample.ms)
+  samples = [first.sample(), second.sample()].sorted_by(sample => sample.ms)
   written = to_csv(club_of(samples))
   if model.second_outing(samples) is none {
     expect parse(written) == club_of(model.as_taken(samples), model.reach_mm(samples))
@@ -121,7 +123,8 @@ test "a wobble is the same as standing still for its time" (moves: Moves, wobble
 }
 
 test "the step after a wobble is measured from the distance as taken" {
-  expect taken(recorded([(0, 500), (0, 510), (1, 514)])) == recorded([(0, 500), (0, 500), (1, 500)])
+  expect taken(recorded([(0, 500), (0, 510), (1, 514)]))
+    == recorded([(0, 500), (0, 500)]) + [Sample { ms: 1000, mm: 500_000, dropped_mm: 14_000 }]
   expect jumps.find(taken(recorded([(0, 500), (0, 510), (1, 526)]))) == [false, true]
   expect taken(recorded([(0, 500), (1, 490), (2, 512)])) == recorded([(0, 500), (1, 500), (2, 512)])
 }
@@ -201,17 +204,18 @@ test "whatever came before, bridges a minute apart cost a race only their own ti
 }
 
 type Who = ann | ben | cy
-data Row { member: Who, run: Who, is_shouted: Bool, sample: Reading }
+data Row { member: Who, run: Who, is_shouted: Bool, reading: Reading }
 
 test "mixed rows all reach their own run, in order" (unsorted: List<Row>) {
   var text: Text = header, rows = List<Row>()
-  for row in unsorted.sorted_by(row => row.sample.ms) {
+  for row in unsorted.sorted_by(row => row.reading.ms) {
     names = "{row.member.name},{row.run.name}"
-    numbers = "{Thousandths.units(row.sample.ms)},{Thousandths.units(row.sample.mm)}"
-    paused = if row.sample.is_paused { "yes" } else { "" }
+    numbers = "{Thousandths.units(row.reading.ms)},{Thousandths.units(row.reading.mm)}"
+    paused = if row.reading.is_paused { "yes" } else { "" }
     written = "{if row.is_shouted { names.upper_ascii() } else { names }},{numbers},{paused}\n"
     earlier = rows.filter(other => other.member == row.member and other.run == row.run)
-    if model.second_outing(earlier.map(other => other.sample) + [row.sample]) is none {
+    if model.second_outing(earlier.map(other => other.reading.sample()) + [row.reading.sample()])
+        is none {
       text.add(written)
       rows.push(row)
     } else {
@@ -228,8 +232,8 @@ test "mixed rows all reach their own run, in order" (unsorted: List<Row>) {
         row => row.member.name == member.name.lower_ascii()
           and row.run.name == run.name.lower_ascii()
       )
-      expect run.samples == model.as_taken(own.map(row => row.sample))
-      expect run.reach_mm == model.reach_mm(own.map(row => row.sample))
+      expect run.samples == model.as_taken(own.map(row => row.reading.sample()))
+      expect run.reach_mm == model.reach_mm(own.map(row => row.reading.sample()))
       count += run.samples.size
     }
   }

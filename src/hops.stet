@@ -3,7 +3,7 @@ part proofs/hops
 
 import ./jumps { is_runnable }
 import ./recording { Length, Sample, max_hop_mm, min_hop_gap_ms }
-import ./stretch { Point, Stretch, elapsed_ms, fastest, is_effort, is_passed }
+import ./stretch { Point, Stretch, elapsed_ms, fastest, is_effort, is_passed, watch_mm }
 
 spec fn leg_mm(samples: [Sample], leg: Int) -> Int {
   if 0 <= leg < samples.size - 1 { samples[leg + 1].mm - samples[leg].mm } else { 0 }
@@ -36,13 +36,14 @@ spec fn is_moved_back(samples: [Sample], taken: [Sample], at: Int) -> Bool {
   0 <= at < samples.size
     and taken.size == samples.size
     and taken[at].mm == samples[at].mm - dropped_before(samples, at)
+    and taken[at].dropped_mm == dropped_before(samples, at)
     and taken[at].ms == samples[at].ms
     and taken[at].is_paused == samples[at].is_paused
 }
 
 // These are samples that a file may have, in the order that it has to have them.
 fn is_as_recorded(samples: [Sample]) -> Bool {
-  samples.all(sample => sample.mm >= 0)
+  samples.all(sample => sample.mm >= 0 and sample.dropped_mm == 0)
     and every at in 1..samples.size { samples[at - 1].ms <= samples[at].ms }
 }
 
@@ -55,6 +56,9 @@ pub fn mended(samples: [Sample]) -> List<Sample> {
   // The dropped meters add up. A run with no hop to mend is left just as it is.
   claim every at in 0..samples.size { is_moved_back(samples, result, at) }
   claim result == samples or any leg in 0..samples.size { is_to_be_mended(samples, leg) }
+
+  // Each sample still knows where the watch had it.
+  claim every at, sample in samples { result[at].watch_mm() == sample.mm }
 
   // No time is taken out of the run.
   claim result.size == samples.size and every at, sample in samples {
@@ -87,7 +91,7 @@ pub fn mended(samples: [Sample]) -> List<Sample> {
       calm_ms = to.ms + min_hop_gap_ms
     }
 
-    taken[leg + 1].mm -= dropped_mm
+    taken[leg + 1] = Sample { ..to, mm: to.mm - dropped_mm, dropped_mm }
   }
 
   taken
@@ -102,6 +106,16 @@ pub proof fn only_mended_hops_stop_being_jumps(samples: [Sample]) {
   }
 
   jumps.same_pauses_drift_alike(samples, mended(samples), samples.size - 2)
+}
+
+// A place in a mended run is as far along its leg as the watch had the runner, so it's never below
+// zero.
+pub proof fn a_place_is_on_the_watch(samples: [Sample], point: Point) {
+  require is_as_recorded(samples), is_passed(mended(samples), point)
+
+  spec place = watch_mm(mended(samples), point)
+  claim 0 <= samples[point.leg].mm <= place <= samples[point.leg + 1].mm
+  claim place - samples[point.leg].mm == point.mm - mended(samples)[point.leg].mm
 }
 
 // Adding samples to the end of a run never changes how the earlier ones are taken, so it never

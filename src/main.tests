@@ -711,7 +711,7 @@ test "the old laps use the mended distances too" with scenarios {
   })
 }
 
-test "a mended hop's meters don't count toward a start or a distance" with scenarios {
+test "a mended hop's meters count toward a start, but not toward a distance" with scenarios {
   file = """
     member,run,seconds,meters
     Ann,Track,0,0
@@ -724,7 +724,7 @@ test "a mended hop's meters don't count toward a start or a distance" with scena
   stdout = """
     400 m
     Place  Member    Time  Per km  Stretch began
-        1  Ann     1:20.0  3:20.0  0.400 km, 2:11.0 into Track
+        1  Ann     1:20.0  3:20.0  0.420 km, 2:11.0 into Track
 
     1 km
     Nobody has a time at this distance.
@@ -781,7 +781,7 @@ test "each run is mended by itself, once its wobbles are held" with scenarios {
   stdout = """
     distance,place,member,seconds,run,start_meters,start_seconds
     1 km,1,Ann,220.0,Short,0,0.0
-    Mile,1,Ann,400.0,Long,100,61.0
+    Mile,1,Ann,400.0,Long,120,61.0
 
     """
   expect_board(file, "--distance 1km --distance mile --csv", stdout)
@@ -807,7 +807,7 @@ test "a jump on the way home doesn't cost a race with a hop in it" with scenario
   expect_board(file, "--distance 10km", stdout)
 }
 
-test "a second hop within 60 s cuts a run, and a restart after a hop is below zero" with scenarios {
+test "a second hop within 60 s cuts a run, and a restart after a hop is at zero" with scenarios {
   input = """
     member,run,seconds,meters
     Ann,Twice,0,0
@@ -825,21 +825,21 @@ test "a second hop within 60 s cuts a run, and a restart after a hop is below ze
   board = """
     1 km
     Place  Member    Time  Per km  Stretch began
-        1  Ben     4:52.7  4:52.7  -0.025 km, 2:40.0 into Restart
+        1  Ben     4:52.7  4:52.7  0.000 km, 2:40.0 into Restart
     Broken runs:
-      Ann: Twice has a jump of 15 m in 1 s at 0.600 km, and its longest part is 0.600 km.
+      Ann: Twice has a jump of 15 m in 1 s at 0.620 km, and its longest part is 0.600 km.
 
     """
   compared = """
     1 km
     Member    Laps  Stretch   Change  Stretch began
     Ann     4:26.5        -        -  -
-    Ben     7:40.0   4:52.7  -2:47.3  -0.025 km, 2:40.0 into Restart
+    Ben     7:40.0   4:52.7  -2:47.3  0.000 km, 2:40.0 into Restart
 
     The record changes hands, from Ann (4:26.5) to Ben (4:52.7).
-      Ann: the laps in Twice crossed a jump of 15 m in 1 s at 0.600 km.
-      Ben: the laps in Restart crossed a jump of 525 m backward at 0.500 km, but another start saves 2:47.3.
-        The winning stretch began at -0.025 km, 2:40.0 into Restart.
+      Ann: the laps in Twice crossed a jump of 15 m in 1 s at 0.620 km.
+      Ben: the laps in Restart crossed a jump of 525 m backward at 0.525 km, but another start saves 2:47.3.
+        The winning stretch began at 0.000 km, 2:40.0 into Restart.
 
     """
   with_tool(() => {
@@ -1081,6 +1081,24 @@ test "a hop within 60 s of a jump cuts the run, at the watch's own distance" wit
 
     """
   expect_board(file, "--distance 1km", stdout)
+}
+
+test "a stretch that sets off at a hop begins after it, even if the hop takes no time"
+    with scenarios {
+  seconds = each(200, 201)
+  file = """
+    member,run,seconds,meters
+    Ann,Park,0,0
+    Ann,Park,200,500
+    Ann,Park,{seconds},520
+    Ann,Park,{seconds + 240},1520
+    """
+  stdout = """
+    distance,place,member,seconds,run,start_meters,start_seconds
+    1 km,1,Ann,240.0,Park,520,{seconds}.0
+
+    """
+  expect_board(file, "--distance 1km --csv", stdout)
 }
 
 // Members pick their runs from a few routes, so that they often tie, and share a record.

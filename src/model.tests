@@ -53,7 +53,10 @@ pub fn as_taken(readings: [Sample]) -> List<Sample> {
       continue
     }
 
-    for edit later in taken[leg + 1..] { later.mm -= ahead }
+    for edit later in taken[leg + 1..] {
+      later.mm -= ahead
+      later.dropped_mm += ahead
+    }
   }
 
   taken

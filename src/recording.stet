@@ -16,6 +16,7 @@ pub type Mm = Int where 0 <= it <= max_km * mm_per_km
 pub const max_hop_mm = 25_000
 pub const min_hop_gap_ms = 60_000
 pub const max_dropped_mm = (max_ms / min_hop_gap_ms + 1) * max_hop_mm
+pub type DroppedMm = Int where 0 <= it <= max_dropped_mm
 pub type TakenMm = Int where -max_dropped_mm <= it <= max_km * mm_per_km
 
 // The length of a named distance, in millimeters.
@@ -26,15 +27,20 @@ pub type Length = Int where 400_000 <= it <= max_km * mm_per_km
 pub type Km = Int where 1 <= it <= max_km
 
 pub data Sample {
-  ms: Ms,                   // the time on a clock that never pauses
-  mm: TakenMm,              // the distance so far
-  is_paused: Bool = false,  // whether the watch's timer is stopped from here to the next sample
+  ms: Ms,                     // the time on a clock that never pauses
+  mm: TakenMm,                // the distance so far, as taken
+  is_paused: Bool = false,    // whether the watch's timer is stopped from here to the next sample
+  dropped_mm: DroppedMm = 0,  // how much has been taken off the distance for earlier hops
 }
+
+// The watch's own distance, with a wobble held. It's what a member is shown as a place in their
+// run.
+pub fn Sample.watch_mm(self) -> Int { @mm + @dropped_mm }
 
 // Milliseconds and millimeters are read and written as seconds and meters.
 pub type Thousandths = Decimal(3)
 
-// Rounds down, even below zero.
+// Rounds down.
 pub fn whole_meters(mm: Int) -> Int { mm.floor_div(1000) }
 
 pub fn decimal_text(thousandths: Int) -> Text {

@@ -5,10 +5,10 @@ import unicode
 import ./bests { Bests }
 import ./club { Member, Run }
 import ./jumps { Jump }
-import ./recording { Length, TakenMm, Thousandths, decimal_text, mm_per_km, whole_meters }
+import ./recording { Length, Thousandths, decimal_text, mm_per_km, whole_meters }
 import ./records { Record, Standings }
 import ./short_runs { ShortRun }
-import ./stretch { Point, Stretch, is_passed, passed_ms }
+import ./stretch { Point, Stretch, is_passed, passed_ms, watch_mm }
 import ./timing { Seconds, clock, official, signed }
 
 pub const no_time = "Nobody has a time at this distance."
@@ -19,15 +19,14 @@ fn time_or_dash(time: Seconds?) -> Text {
   if time is some(known) { clock(known) } else { "-" }
 }
 
-fn place(mm: TakenMm, time: Seconds, run: Str) -> Text {
-  "{kilometers(mm)}, {clock(time)} into {run}"
-}
+fn place(mm: Int, time: Seconds, run: Str) -> Text { "{kilometers(mm)}, {clock(time)} into {run}" }
 
-// `text` gives the point's distance, the time at which it was passed, and the run's name.
+// `text` gives the watch's distance at the point, the time at which it was passed, and the run's
+// name.
 spec fn is_place(text: Str, run: Run, point: Point) -> Bool {
   any time: Seconds {
     0 <= time.units * 100 - passed_ms(run.samples, point) < 100
-      and text == place(point.mm, time, run.name)
+      and text == place(watch_mm(run.samples, point), time, run.name)
   }
 }
 
@@ -35,7 +34,7 @@ spec fn is_place(text: Str, run: Run, point: Point) -> Bool {
 pub fn start_text(run: Run, found: Stretch) -> Text {
   claim if is_passed(run.samples, found.start) { is_place(result, run, found.start) }
 
-  place(found.start.mm, official(found.began_ms(run.samples)), run.name)
+  place(found.began_mm(run.samples), official(found.began_ms(run.samples)), run.name)
 }
 
 // Where the member's fastest stretch began.
@@ -52,7 +51,7 @@ fn beginning(member: Member, best: Bests) -> Text {
 pub fn jump_text(jump: Jump) -> Text {
   Jump { from, to } = jump
   manner = if to.mm < from.mm { "backward" } else { "in {decimal_text(to.ms - from.ms)} s" }
-  "a jump of {decimal_text((to.mm - from.mm).abs())} m {manner} at {kilometers(from.mm)}"
+  "a jump of {decimal_text((to.mm - from.mm).abs())} m {manner} at {kilometers(from.watch_mm())}"
 }
 
 // Why the member's time is different, or that it isn't.

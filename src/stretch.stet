@@ -44,6 +44,12 @@ pub spec fn passed_ms(samples: [Sample], point: Point) -> Int {
   a.ms - samples[0].ms + ((point.mm - a.mm) * (b.ms - a.ms)).ceil_div(b.mm - a.mm)
 }
 
+// The watch's own distance as the runner passed the point.
+pub spec fn watch_mm(samples: [Sample], point: Point) -> Int {
+  if not is_passed(samples, point) { return 0 }
+  samples[point.leg].watch_mm() + (point.mm - samples[point.leg].mm)
+}
+
 pub spec fn is_timed_effort(samples: [Sample], length: Int, stretch: Stretch) -> Bool {
   is_effort(samples, length, stretch.start, stretch.end)
     and stretch.ms == elapsed_ms(samples, stretch.start, stretch.end)
@@ -74,6 +80,13 @@ fn time_at(samples: [Sample], point: Point) -> ExactTime {
     numerator: share.floor_mod(length),
     denominator: length,
   }
+}
+
+// The watch's own distance when the stretch began.
+pub fn Stretch.began_mm(self, samples: [Sample]) -> Int {
+  claim if is_passed(samples, @start) { result == watch_mm(samples, @start) }
+
+  @start.mm + samples[@start.leg].dropped_mm
 }
 
 // How long the recording had been going when the stretch began, rounded up.
@@ -160,8 +173,14 @@ fn fastest_on_legs(samples: [Sample], length: Mm, first: Size, last: Size) -> St
   if late.ms < early.ms { late } else { early }
 }
 
+// Whether a stretch that's found later is the one to keep. If it has the same time and end, the two
+// differ only by standing for no time, as at a mended hop, and the stretch begins after that.
+fn Stretch.replaces(self, leader: Stretch) -> Bool {
+  @ms < leader.ms or (@ms == leader.ms and @end == leader.end)
+}
+
 // Returns the fastest stretch of exactly `length` that crosses no jump, or none if there isn't one.
-// Of equal times, it returns the first that it finds. The work is linear in the number of samples.
+// Of equal times, it returns the first to end. The work is linear in the number of samples.
 pub fn fastest(samples: [Sample], length: Length) -> Stretch? {
   // It covers exactly the distance, crosses no jump, and counts all the time that passed.
   claim if result is some(best) { is_timed_effort(samples, length, best) }
@@ -207,7 +226,7 @@ pub fn fastest(samples: [Sample], length: Length) -> Stretch? {
       if samples[first].mm + length > samples[last + 1].mm { break }
 
       found = fastest_on_legs(samples, length, first, last) else continue
-      if best is not some(leader) or found.ms < leader.ms { best = found }
+      if best is not some(leader) or found.replaces(leader) { best = found }
     }
   }
 

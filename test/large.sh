@@ -27,9 +27,9 @@ awk 'BEGIN {
   }
 }' > hops.csv
 timeout 60 "$PROGRAM" board hops.csv --distance 3996km --csv > ranked
-grep -qxF '3996 km,1,Ann,999999.0,Bridges,0,1.0' ranked
+grep -qxF '3996 km,1,Ann,999999.0,Bridges,14,1.0' ranked
 timeout 60 "$PROGRAM" compare hops.csv --km 1 > compared
-grep -qxF '    The winning stretch began at 0.000 km, 0:01.0 into Bridges.' compared
+grep -qxF '    The winning stretch began at 0.014 km, 0:01.0 into Bridges.' compared
 
 # A million hops in a row, of which only the first is mended. Looking back over every earlier jump
 # for each of them wouldn't finish.
@@ -38,7 +38,7 @@ awk 'BEGIN {
   for (second = 0; second <= 1000000; second++) print "Ann,Car," second "," second * 14
 }' > car.csv
 timeout 60 "$PROGRAM" board car.csv --distance 5km > ranked
-grep -qF 'a jump of 14 m in 1 s at 0.000 km, and its longest part is 0.000 km.' ranked
+grep -qF 'a jump of 14 m in 1 s at 0.014 km, and its longest part is 0.000 km.' ranked
 
 printf 'member,run,seconds,meters\nAnn,Far,0,0\nAnn,Far,10000000000,100000000\n' > far.csv
 "$PROGRAM" compare far.csv --km 1 --km 100000 > compared
