@@ -1101,6 +1101,27 @@ test "a stretch that sets off at a hop begins after it, even if the hop takes no
   expect_board(file, "--distance 1km --csv", stdout)
 }
 
+test "a name can't put a control character in the CSV, or hide a formula behind one"
+    with scenarios {
+  file = """
+    member,run,seconds,meters
+    A\u{1b}[2Jnn,Pa\u{7}rk,0,0
+    A\u{1b}[2Jnn,Pa\u{7}rk,300,1000
+    \u{0}=1+1,Park,0,0
+    \u{0}=1+1,Park,301,1000
+    \u{200b}=2+2,Park,0,0
+    \u{200b}=2+2,Park,302,1000
+    """
+  stdout = """
+    distance,place,member,seconds,run,start_meters,start_seconds
+    1 km,1,A\u{fffd}[2Jnn,300.0,Pa\u{fffd}rk,0,0.0
+    1 km,2,\u{fffd}=1+1,301.0,Park,0,0.0
+    1 km,3,'=2+2,302.0,Park,0,0.0
+
+    """
+  expect_board(file, "--distance 1km --csv", stdout)
+}
+
 // Members pick their runs from a few routes, so that they often tie, and share a record.
 type Route = Int where 0 <= it <= 3
 type Routes = List<Route> where it.size <= 3
