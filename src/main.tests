@@ -2,7 +2,8 @@
 import server/scenarios { CommandResult, run_command, start_command, write_file }
 import ./club { Run }
 import ./helpers {
-  Fifties, Hop, Hops, Move, Moves, ShortKm, Wobbles, recording_of, with_hops, with_wobbles,
+  Fifties, Hop, Hops, Move, Moves, ShortKm, Wobbles, recorded, recording_of, with_hops,
+  with_wobbles,
 }
 import ./laps { FastestLaps, Laps }
 import ./model
@@ -1223,6 +1224,47 @@ test "a run whose readings reach the distance is ranked, broken or short, and on
   lines = unpadded_lines(printed)
   expect lines.count(line => line.contains("Member 0")) == 1
   expect lines[(lines.find("Short runs:") else lines.size)..] == model.short_lines(members, length)
+}
+
+// Every control character is below U+00A0. The others break a line or turn the text around.
+type OddCode = Int where 0 <= it < 0xa0
+type Odd = code(OddCode) | separator | override | isolate | arabic_mark | other(Char)
+type OddName = List<Odd> where it.size <= 6
+
+fn odd_text(name: OddName) -> Text {
+  var text = ""
+  for odd in name {
+    text.push_char(match odd {
+      :code(code) => Char(u8(code))
+      :separator => '\u{2028}'
+      :override => '\u{202e}'
+      :isolate => '\u{2066}'
+      :arabic_mark => '\u{61c}'
+      :other(character) => character
+    })
+  }
+
+  text
+}
+
+// All that the commands print for a member with a paused run, a broken one and a short one.
+fn all_output(name: Str) -> Text {
+  named_runs = [
+    Run { name: "{name}1", samples: recorded([(0, 0), (90, 500), (99, 500), (200, 1000)], [1]) },
+    Run { name: "{name}2", samples: recorded([(0, 0), (300, 500), (301, 1000)]) },
+    Run { name: "{name}3", samples: recorded([(0, 0), (300, 990), (300, 1000)]) },
+  ]
+  members = club.parse(club.to_csv([Member { name: "{name}x{name}", runs: named_runs }]))
+  one_km = [Distance { length: 1_000_000, heading: "1 km" }]
+  comparison(members, Distances { km: [1] })
+    + board.to_text(members, one_km)
+    + board.to_csv(members, one_km)
+}
+
+test "no name can put a control character or another line in any output" (name: OddName) {
+  printed = all_output(odd_text(name))
+  expect printed.chars.all(character => character == '\n' or not character.is_unsafe_to_print())
+  expect printed.count("\n") == all_output("Ann").count("\n")
 }
 
 // The name, time and start in each row of a table, whose columns are `at` those positions.
