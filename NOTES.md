@@ -18,6 +18,7 @@
 12. A mended hop takes no time out of my run, and none of its meters count toward my best.
 13. Mending changes nothing in a run with no hop, and never makes my best effort slower.
 14. If my run's readings reach the distance, it has a stretch, is listed as broken or is listed as short, and only one of those.
+15. No name in the file can put a control character in any output.
 
 ## Other rules
 - The older function in legacy/whole_laps.py stands as the group's. Its splits are whole kilometers, and it knows nothing of jumps.
@@ -40,3 +41,4 @@
 - Whether a run is short is decided to the millimeter, so at a distance that isn't whole meters, its two lengths may be printed alike.
 - A run's parts are compared to the millimeter. A lone sample between two jumps, or between a jump and either end of the run, is a part of no length.
 - In the board's CSV, a member's or a run's name counts as a formula if it begins with `=`, `+`, `-` or `@`, or a full-width form of one, even if it's only a number such as `-5`.
+- A mark that changes the direction of text is replaced like a control character, unless it was dropped as the name was read. The one exception is U+061C, which the tables leave out.

@@ -92,7 +92,8 @@ time from another run. The jump that's named ends the longest part, or begins it
 last. Of equal parts, the first is taken.
 
 `--csv` prints only the rankings, for a spreadsheet. Open it with commas as the separator. A name
-that would run as a formula gets an apostrophe in front.
+that would run as a formula gets an apostrophe in front. A control character in a name is printed as
+`�`, here and in every other output.
 
     distance,place,member,seconds,run,start_meters,start_seconds
     Mile,1,Amara,372.0,Town loop,3643,943.1
@@ -221,6 +222,7 @@ timer's, to the millisecond. If not, the command prints no comparison and exits 
 - The wording and layout of the report and the board, including how a time or a distance is written,
   and which value goes in which cell.
 - The board's CSV, with its quotes and apostrophes.
+- That no name puts a control character in any output.
 
 The way from the CSV to the whole report, Python included, is compared with a slow model on generated
 clubs (src/model.tests), and so are the board and its CSV. The built program is also run on a million

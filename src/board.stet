@@ -1,5 +1,6 @@
 // Writes the record board, for reading or for a spreadsheet.
 import csv
+import printf
 import unicode
 import ./club { Member }
 import ./distances { Distance }
@@ -113,10 +114,11 @@ pub fn to_text(members: [Member], distances: [Distance]) -> Text {
 
 const formula_signs: List<Text> = ["=", "+", "-", "@", "＝", "＋", "－", "＠"]
 
-// Keeps a spreadsheet from running a name as a formula. Names are trimmed as they're read, so no
-// space or tab can come before the sign.
+// Keeps a name from steering the terminal, or running as a formula in a spreadsheet. Names are
+// trimmed as they're read, so no space can come before the sign.
 fn name_cell(name: Str) -> Text {
-  if formula_signs.any(sign => name.starts_with(sign)) { "'{name}" } else { name }
+  shown = printf.replace_control_chars(name)
+  if formula_signs.any(sign => shown.starts_with(sign)) { "'{shown}" } else { shown }
 }
 
 pub fn to_csv(members: [Member], distances: [Distance]) -> Text {

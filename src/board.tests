@@ -33,7 +33,7 @@ test "a name gets an apostrophe or quotes only where it needs them" {
     ("@A1", "'@A1"),
     ("＝A1", "'＝A1"),
     (`=IF(A1,"x")`, `"'=IF(A1,""x"")"`),
-    ("a\nb", "\"a\nb\""),
+    ("a\nb", "a\u{fffd}b"),
     ("5K - park", "5K - park"),
     ("ann@club", "ann@club"),
     ("'t Hooft", "'t Hooft"),
