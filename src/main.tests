@@ -7,7 +7,7 @@ import ./helpers {
 }
 import ./laps { FastestLaps, Laps }
 import ./model
-import ./recording { Length }
+import ./recording { Length, decimal_text }
 
 const runs = """
   member,run,seconds,meters,paused
@@ -1121,6 +1121,22 @@ test "a name can't put a control character in the CSV, or hide a formula behind 
 
     """
   expect_board(file, "--distance 1km --csv", stdout)
+}
+
+test "a watch that counts in hundredths of a mile each second gives no times" with scenarios {
+  var file: Text = "member,run,seconds,meters\n"
+  for second in 0..=200 {
+    file.add("Ann,Park,{second},{decimal_text(second / 4 * 16_093)}\n")
+  }
+
+  stdout = """
+    400 m
+    Nobody has a time at this distance.
+    Broken runs:
+      Ann: Park has a jump of 16.093 m in 1 s at 0.016 km, and its longest part is 0.000 km.
+
+    """
+  expect_board(file, "--distance 400m", stdout)
 }
 
 // Members pick their runs from a few routes, so that they often tie, and share a record.

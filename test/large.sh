@@ -48,16 +48,18 @@ grep -qxF 'The record stays with Ann (2777777:46:40.0).' compared
 grep -qxF '    1  Ann     11:06:40.0  27:46:40.0  0.000 km, 0:00.0 into Far' ranked
 grep -qxF '    1  Ann     2777777:46:40.0  27:46:40.0  0.000 km, 0:00.0 into Far' ranked
 
-# A quarter of a million members, slowest first and in tied pairs, each with a broken run too.
-# Counting those who were faster anew for each member wouldn't finish.
+# A quarter of a million members, slowest first and in tied pairs, each with a broken run and a
+# short one too. Counting those who were faster anew for each member wouldn't finish.
 awk 'BEGIN {
   print "member,run,seconds,meters"
   for (member = 0; member < 250000; member++) {
     print "M" member ",Park,0,0\nM" member ",Park," 200000 - int(member / 2) ",1000"
     print "M" member ",Leap,0,0\nM" member ",Leap,1,1000"
+    print "M" member ",Hop,0,0\nM" member ",Hop,300,980\nM" member ",Hop,301,1000"
   }
 }' > crowd.csv
 timeout 60 "$PROGRAM" board crowd.csv --distance 1km > ranked
 test "$(grep -c ' into Park$' ranked)" = 250000
 test "$(grep -c '^249999  M[01] ' ranked)" = 2
 test "$(grep -c ': Leap has a jump of 1000 m ' ranked)" = 250000
+test "$(grep -c ': Hop reads 1.000 km, but is 0.980 km ' ranked)" = 250000
