@@ -1,7 +1,7 @@
 # Notes
 
 ## Open questions
-- **Should `compare` list broken runs too?** It doesn't. Rule 14 says that a run is listed as broken, and only the board has ever done that. The ticket's own cases for `compare` have a broken run and no such list. There it's only mentioned if the old best crossed its jump.
+- **Should `compare` list broken runs too?** Only the board does, so rule 14 holds in full only there. `compare` lists short runs, but mentions a broken one only if the member's old best crossed a jump in it. The owner's cases for `compare` have a broken run and no such list.
 
 ## Rules that must always hold
 1. My best effort covers exactly the named distance.

@@ -45,9 +45,9 @@ sample is more than 10 m behind its run's previous one and more than an hour aft
 
 As a member's or a run's name is read, the invisible U+200B, U+200E, U+200F and U+FEFF are dropped.
 Then each run of white space, no-break spaces included, becomes one plain space, and the name is
-trimmed. If nothing is left, it's refused as blank. In matching names, case is ignored and `’` equals
-`'`. The first spelling is shown, cleaned. Ignoring case has a limit: it makes `Weiß` and `Weiss` one
-member, but leaves `Yılmaz` and `YILMAZ` two.
+trimmed. If nothing is left, it's refused as blank. In matching names, case is ignored and `’`
+equals `'`. The first spelling is shown, cleaned. Ignoring case has a limit: it makes `Weiß` and
+`Weiss` one member, but leaves `Yılmaz` and `YILMAZ` two.
 
 The exit code is 1 for a mistake in the file, 2 for a wrong option, a file that can't be read or a
 missing `main.foreign`, and 3 if the Python raises an error or gives a wrong answer, or output is
@@ -87,9 +87,9 @@ Members with the same tenth of a second share a place, as in 1, 1, 3, and come i
 `Per km` is the time as shown, divided by the distance and rounded up to a tenth.
 
 Jumps cut a run into *parts*. A run is *broken* at a distance if its forward steps, jumps included,
-add up to at least that distance, but no part is that long. It's listed even if its member has a
-time from another run. The jump that's named ends the longest part, or begins it if that's the run's
-last. Of equal parts, the first is taken.
+add up to at least that distance, but no part is that long. The board lists it even if its member
+has a time from another run. The jump that's named ends the longest part, or begins it if that's the
+run's last. Of equal parts, the first is taken.
 
 `--csv` prints only the rankings, for a spreadsheet. Open it with commas as the separator. A name
 that would run as a formula gets an apostrophe in front. A control character in a name is printed as
@@ -127,21 +127,23 @@ Times, laps and lengths use the distances as taken. But where a stretch began an
 are printed as the watch's own distance, with wobbles held and nothing dropped for earlier hops.
 
 A run is *short* at a distance if its highest reading in the file is at least that far past its
-first, but its forward steps as taken, jumps included, add up to less. `compare` and `board` end that
-distance's section with a line for each, even if its member has a time from another run. Both lengths
-are rounded down to a meter. Members, and then their runs, come in the file's order.
+first, but its forward steps as taken, jumps included, add up to less. `compare` and `board` end
+that distance's section with a line for each, even if its member has a time from another run. Both
+lengths are rounded down to a meter. Members, and then their runs, come in the file's order.
 
     Short runs:
       Ann: Race reads 10.010 km, but is 9.996 km without its hops and wobbles.
 
-There are two limits to what the samples can tell:
+There are three limits to what the samples can tell:
 - A ride with the watch running looks like fast running, so it can still take a record.
 - A runner who forgot to resume looks like a paused ride, so no stretch crosses that part.
+- A watch that counts in hundredths of a mile, with a row each second, gives no times. Each of its
+  steps forward is a hop of 16 m, and they come too close together to be mended.
 
 ## What's proved
-These hold for any samples and any distance, to the millimeter, taking the pace as steady from each
-sample to the next. Distances are as taken, with wobbles held and hops mended. A *best effort* is a
-fastest stretch, and an *old best* is a time by whole laps.
+These hold for any samples that a file may have and any distance, to the millimeter, taking the pace
+as steady from each sample to the next. Distances are as taken, with wobbles held and hops mended. A
+*best effort* is a fastest stretch, and an *old best* is a time by whole laps.
 
 For a best effort:
 - It covers exactly the named distance, and crosses no jump. No pause in it moves the runner more
@@ -154,21 +156,21 @@ For a best effort:
 - It's never faster than 80 seconds a kilometer. If it lies within one step, it's slower than 1:47 a
   kilometer, or than 2:08 if it's a kilometer or more. That's still faster than anyone runs, so it
   doesn't keep out an unpaused ride or every GPS error.
-- Where it began is worked out from its own run: the watch's own distance, which is never below zero,
-  the time since that run's first sample, rounded up to a tenth of a second, and the run's name.
+- Where it began is worked out from its own run: the watch's own distance, which is never below
+  zero, the time since that run's first sample, rounded up to a tenth of a second, and the run's
+  name.
 
 For the way that samples are taken:
 - A sample is refused for its place in a run just when it's earlier than the previous one, or more
   than 10 m behind it and more than an hour later.
 - A wobble is held as above, so it keeps its time, and the step to it is never a jump. Holding
   wobbles changes no other row.
-- A hop is mended as above just when no jump ended in the 60 s before it. The step keeps its time,
-  covers no distance and is no longer a jump. Every other step keeps its time and its length, and is
-  a jump just if it was one. A run with no such hop is left as it is.
+- A hop is mended as above just when no jump ended less than 60 s before it. The step keeps its
+  time, covers no distance and is no longer a jump. Every other step keeps its time and its length,
+  and is a jump just if it was one. A run with no such hop is left as it is.
 - Mending keeps each sample's distance on the watch, beside its distance as taken.
-- Mending never makes a best effort slower than if the hops had cut the run, or takes it away. But it
-  does shorten the run, so it can cost an old best. A run that then falls short of a distance has no
-  time there, old or new.
+- Mending never makes a best effort slower than if the hops had cut the run, or takes it away. But
+  it does shorten the run, so it can cost an old best.
 - A later row never changes how an earlier one was held or mended, or which steps are jumps.
 
 For the comparison:
@@ -221,6 +223,8 @@ timer's, to the millisecond. If not, the command prints no comparison and exits 
   board's sections.
 - The wording and layout of the report and the board, including how a time or a distance is written,
   and which value goes in which cell.
+- That a jump is printed at the watch's own distance, and that a stretch which sets off at a hop of
+  no time is placed after it.
 - The board's CSV, with its quotes and apostrophes.
 - That no name puts a control character in any output.
 
