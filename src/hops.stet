@@ -128,10 +128,6 @@ pub proof fn later_samples_undo_no_mending(samples: [Sample], longer: [Sample], 
   }
 
   jumps.later_samples_change_no_jump(samples, longer)
-  prove every leg in 0..samples.size - 1 {
-    is_to_be_mended(samples, leg) == is_to_be_mended(longer, leg)
-  }
-
   same_hops_drop_alike(samples, longer, samples.size - 1)
   stretch.more_running_is_never_slower(mended(longer), samples.size, length)
 }

@@ -42,6 +42,30 @@ spec fn is_moved_leg(samples: [Sample], taken: [Sample], leg: Int, back: Int) ->
     and taken[leg + 1].ms == samples[leg + 1].ms
 }
 
+// How far along its leg a point is, and that leg's length and time. None depends on where it lies.
+spec data Share { along_mm: Int, mm: Int, ms: Int }
+
+spec fn share_at(samples: [Sample], point: Point) -> Share {
+  if not is_passed(samples, point) { return Share { along_mm: 0, mm: 0, ms: 0 } }
+  (from, to) = (samples[point.leg], samples[point.leg + 1])
+  Share { along_mm: point.mm - from.mm, mm: to.mm - from.mm, ms: to.ms - from.ms }
+}
+
+proof fn shares_give_the_time(
+  samples: [Sample],
+  start: Point,
+  end: Point,
+  first: Share,
+  last: Share,
+) {
+  require is_passed(samples, start), is_passed(samples, end)
+  require first == share_at(samples, start), last == share_at(samples, end)
+
+  spec shares = last.along_mm * last.ms * first.mm - first.along_mm * first.ms * last.mm
+  claim elapsed_ms(samples, start, end)
+    == samples[end.leg].ms - samples[start.leg].ms + shares.ceil_div(first.mm * last.mm)
+}
+
 proof fn moving_back_keeps_the_time(
   samples: [Sample],
   taken: [Sample],
@@ -56,9 +80,7 @@ proof fn moving_back_keeps_the_time(
   require is_moved_leg(samples, taken, start.leg, back), is_moved_leg(samples, taken, end.leg, back)
   claim elapsed_ms(taken, start, end) == elapsed_ms(samples, found.start, found.end)
 
-  prove taken[start.leg + 1].mm - taken[start.leg].mm
-    == samples[start.leg + 1].mm - samples[start.leg].mm
-  prove taken[end.leg + 1].mm - taken[end.leg].mm == samples[end.leg + 1].mm - samples[end.leg].mm
-  prove start.mm - taken[start.leg].mm == found.start.mm - samples[start.leg].mm
-  prove end.mm - taken[end.leg].mm == found.end.mm - samples[end.leg].mm
+  (first, last) = (share_at(samples, found.start), share_at(samples, found.end))
+  shares_give_the_time(samples, found.start, found.end, first, last)
+  shares_give_the_time(taken, start, end, first, last)
 }
