@@ -1,24 +1,18 @@
 # Notes
 
-## Open questions
-- **Should `compare` list broken runs too?** Only the board does, so rule 14 holds in full only there. `compare` lists short runs, but mentions a broken one only if the member's old best crossed a jump in it. The owner's cases for `compare` have a broken run and no such list.
-
 ## Rules that must always hold
-1. My best effort covers exactly the named distance.
-2. Any time that I spent stopped within it counts, whether or not I paused my watch.
-3. It never crosses a jump of any kind. README.md lists them.
+1. My best effort covers exactly the named distance, to the millimeter, whatever that distance is.
+2. All the time that passed within it counts. No stop, pause, wobble or mended hop takes any out of my run.
+3. It never crosses a jump of any kind, and none of a mended hop's meters count toward it.
 4. No stretch of any of my runs was faster, wherever it began.
 5. Adding rows to the end of my run never changes how its earlier rows are taken, so in a file that's accepted it never makes my best effort slower.
-6. A club record goes to whoever has the fastest time, and nobody else.
-7. The reason that I'm given for a changed time is true, and its numbers add up.
-8. The step to a wobble never breaks my run, and a wobble never takes any time out of it.
-9. Every rule about my best effort holds at every distance, to the millimeter. At whole kilometers, the board and the comparison give me the same time and start.
-10. Everyone with a time is ranked once, and my place is one more than the number who were faster.
-11. A run that covers the distance either has a stretch of it or is listed as broken, never both, and its line is true.
-12. A mended hop takes no time out of my run, and none of its meters count toward my best.
-13. Mending changes nothing in a run with no hop, and never makes my best effort slower.
-14. If my run's readings reach the distance, it has a stretch, is listed as broken or is listed as short, and only one of those.
-15. No name in the file can put a control character in any output.
+6. The step to a wobble never breaks my run, and mending a hop never makes my best effort slower.
+7. A club record goes to whoever has the fastest time, and nobody else.
+8. The reason that I'm given for a changed time is true, and its numbers add up.
+9. Everyone with a time is ranked once, and my place is one more than the number who were faster.
+10. At whole kilometers, the board and the comparison give me the same time and start.
+11. If my run covers the distance, or its readings reach it, then it has a stretch, is broken or is short, and only one of those. Both commands list a short run, but only the board lists a broken one. Either line is true.
+12. No name in the file can put a control character in any output.
 
 ## Other rules
 - The older function in legacy/whole_laps.py stands as the group's. Its splits are whole kilometers, and it knows nothing of jumps.
