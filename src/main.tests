@@ -23,6 +23,19 @@ fn with_tool(scene: fn()) {
   scenarios.run(main, autostart: false, files: [("runs.csv", runs)], scene)
 }
 
+fn expect_comparison(input: Str, options: Str, stdout: Str) {
+  with_tool(() => {
+    expect run_command("compare - {options}", input) == CommandResult { stdout }
+  })
+}
+
+fn expect_board(file: Str, options: Str, stdout: Str) {
+  with_tool(() => {
+    write_file("runs.csv", file)
+    expect run_command("board runs.csv {options}") == CommandResult { stdout }
+  })
+}
+
 fn refusal(exit_code: u8, message: Str) -> CommandResult {
   CommandResult { exit_code, stderr: "stretch: {message}\n" }
 }
@@ -164,9 +177,7 @@ test "a paused ride holds no record" with scenarios {
         The winning stretch began at 0.000 km, 0:00.0 into Road.
 
     """
-  with_tool(() => {
-    expect run_command("compare - --km 1", input) == CommandResult { stdout }
-  })
+  expect_comparison(input, "--km 1", stdout)
 }
 
 test "each pause may drift 50 m, and no more" with scenarios {
@@ -204,9 +215,7 @@ test "each pause may drift 50 m, and no more" with scenarios {
       Cy: the laps in Park left out 1:00.0 of pauses.
 
     """
-  with_tool(() => {
-    expect run_command("compare - --km 1", input) == CommandResult { stdout }
-  })
+  expect_comparison(input, "--km 1", stdout)
 }
 
 test "a tiny glitch doesn't void a race" with scenarios {
@@ -234,9 +243,7 @@ test "a tiny glitch doesn't void a race" with scenarios {
       Bea: the laps in Race left out 1:00.0 of pauses.
 
     """
-  with_tool(() => {
-    expect run_command("compare - --km 5", input) == CommandResult { stdout }
-  })
+  expect_comparison(input, "--km 5", stdout)
 }
 
 test "a wobble is within 10 m of the previous sample, as that was taken" with scenarios {
@@ -276,9 +283,7 @@ test "a wobble is within 10 m of the previous sample, as that was taken" with sc
       Dee: Park reads 1.000 km, but is 0.989 km without its hops and wobbles.
 
     """
-  with_tool(() => {
-    expect run_command("compare - --km 1", input) == CommandResult { stdout }
-  })
+  expect_comparison(input, "--km 1", stdout)
 }
 
 test "a lost signal wins no record" with scenarios {
@@ -303,9 +308,7 @@ test "a lost signal wins no record" with scenarios {
         The winning stretch began at 0.000 km, 0:00.0 into Road.
 
     """
-  with_tool(() => {
-    expect run_command("compare - --km 1", input) == CommandResult { stdout }
-  })
+  expect_comparison(input, "--km 1", stdout)
 }
 
 test "a step may cover 100 m and 7 m a second, and no more" with scenarios {
@@ -332,9 +335,7 @@ test "a step may cover 100 m and 7 m a second, and no more" with scenarios {
       Bea: the laps in Park crossed a jump of 520.001 m in 60 s at 0.240 km.
 
     """
-  with_tool(() => {
-    expect run_command("compare - --km 1", input) == CommandResult { stdout }
-  })
+  expect_comparison(input, "--km 1", stdout)
 }
 
 test "two outings with one name are refused" with scenarios {
@@ -364,16 +365,7 @@ test "a restart that leaves no time doesn't say that nobody ran that far" with s
     Nobody has a time at this distance.
 
     """
-  with_tool(() => {
-    expect run_command("compare - --km 1", input) == CommandResult { stdout }
-  })
-}
-
-fn expect_board(file: Str, options: Str, stdout: Str) {
-  with_tool(() => {
-    write_file("runs.csv", file)
-    expect run_command("board runs.csv {options}") == CommandResult { stdout }
-  })
+  expect_comparison(input, "--km 1", stdout)
 }
 
 test "the board has the usual race distances" with scenarios {
@@ -707,9 +699,7 @@ test "the old laps use the mended distances too" with scenarios {
         The winning stretch began at 0.000 km, 0:00.0 into Park.
 
     """
-  with_tool(() => {
-    expect run_command("compare - --km 1", input) == CommandResult { stdout }
-  })
+  expect_comparison(input, "--km 1", stdout)
 }
 
 test "a mended hop's meters count toward a start, but not toward a distance" with scenarios {
@@ -899,9 +889,7 @@ test "a race that a hop leaves short is listed in the comparison" with scenarios
       Ann: Race reads 10.010 km, but is 9.996 km without its hops and wobbles.
 
     """
-  with_tool(() => {
-    expect run_command("compare - --km 10", input) == CommandResult { stdout }
-  })
+  expect_comparison(input, "--km 10", stdout)
 }
 
 test "a short run is listed on the board, even if its member has a time" with scenarios {
@@ -1043,9 +1031,7 @@ test "the comparison places a jump and a start at the watch's own distance" with
         The winning stretch began at 0.920 km, 2:36.0 into Park.
 
     """
-  with_tool(() => {
-    expect run_command("compare - --km 1", input) == CommandResult { stdout }
-  })
+  expect_comparison(input, "--km 1", stdout)
 }
 
 test "a hop within 60 s of a jump cuts the run, at the watch's own distance" with scenarios {
