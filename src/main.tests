@@ -1125,6 +1125,182 @@ test "a watch that counts in hundredths of a mile each second gives no times" wi
   expect_board(file, "--distance 400m", stdout)
 }
 
+test "a slower run can hold the best once a pause is put back" with scenarios {
+  input = """
+    member,run,seconds,meters,paused
+    Ann,Park,0,0,no
+    Ann,Park,120,500,yes
+    Ann,Park,180,500,no
+    Ann,Park,300,1000,no
+    Ann,Hill,0,0,
+    Ann,Hill,280,1000,
+    Ben,Road,0,0,no
+    Ben,Road,1450,5000,no
+    Cy,Lane,0,0,no
+    Cy,Lane,200,500,no
+    Cy,Lane,500,1500,no
+    """
+  stdout = """
+    1 km
+    Member    Laps  Stretch   Change  Stretch began
+    Ann     4:00.0   4:40.0  +0:40.0  0.000 km, 0:00.0 into Hill
+    Ben     4:50.0   4:50.0   0:00.0  0.000 km, 0:00.0 into Road
+    Cy      5:50.0   5:00.0  -0:50.0  0.500 km, 3:20.0 into Lane
+
+    The record stays with Ann (4:40.0).
+      Ann: the laps in Park left out 1:00.0 of pauses, but another run saves 0:20.0.
+        The winning stretch began at 0.000 km, 0:00.0 into Hill.
+    Other changes:
+      Cy: another start saves 0:50.0.
+
+    5 km
+    Member     Laps  Stretch  Change  Stretch began
+    Ben     24:10.0  24:10.0  0:00.0  0.000 km, 0:00.0 into Road
+
+    The record stays with Ben (24:10.0).
+      Ben: no change.
+        The winning stretch began at 0.000 km, 0:00.0 into Road.
+
+    10 km
+    Nobody has a time at this distance.
+
+    """
+  expect_comparison(input, "", stdout)
+}
+
+test "a record can be set for the first time, and distances come as they're given" with scenarios {
+  input = """
+    member,run,seconds,meters
+    Di,Reset,0,800
+    Di,Reset,1,0
+    Di,Reset,601,2000
+    """
+  stdout = """
+    2 km
+    Member  Laps  Stretch  Change  Stretch began
+    Di         -  10:00.0       -  0.000 km, 0:01.0 into Reset
+
+    The record is set for the first time, by Di (10:00.0).
+      Di: no run has enough whole laps.
+        The winning stretch began at 0.000 km, 0:01.0 into Reset.
+
+    1 km
+    Member    Laps  Stretch   Change  Stretch began
+    Di      9:01.0   5:00.0  -4:01.0  0.000 km, 0:01.0 into Reset
+
+    The record stays with Di (5:00.0).
+      Di: the laps in Reset crossed a jump of 800 m backward at 0.800 km, but another start saves 4:01.0.
+        The winning stretch began at 0.000 km, 0:01.0 into Reset.
+
+    """
+  expect_comparison(input, "--km 2 --km 1", stdout)
+}
+
+test "a record can lapse, in a file with odd columns, spellings and numbers" with scenarios {
+  input = """
+    Meters, Seconds,Run,Member\r
+    0,0,Park,Cy\r
+    500.9994,150.75,park,CY\r
+    999.9996,151,PARK, cy \r
+
+    """
+  stdout = """
+    1 km
+    Member    Laps  Stretch  Change  Stretch began
+    Cy      2:31.0        -       -  -
+
+    The record is taken from Cy (2:31.0), and nobody holds it.
+      Cy: the laps in Park crossed a jump of 499.001 m in 0.25 s at 0.500 km.
+
+    """
+  expect_comparison(input, "--km 1", stdout)
+}
+
+test "the comparison doesn't list a broken run" with scenarios {
+  input = """
+    member,run,seconds,meters
+    Dev,Tunnel,0,0
+    Dev,Tunnel,200,500
+    Dev,Tunnel,205,700
+    Dev,Tunnel,330,1000
+    Dev,Easy,0,0
+    Dev,Easy,300,1000
+    """
+  stdout = """
+    1 km
+    Member    Laps  Stretch  Change  Stretch began
+    Dev     5:00.0   5:00.0  0:00.0  0.000 km, 0:00.0 into Easy
+
+    The record stays with Dev (5:00.0).
+      Dev: no change.
+        The winning stretch began at 0.000 km, 0:00.0 into Easy.
+
+    """
+  expect_comparison(input, "--km 1", stdout)
+}
+
+test "a start comes after a hop of no time or a wait, even where runs are mixed" with scenarios {
+  file = """
+    member,run,seconds,meters
+    Ann,Park,0,0
+    Ann,Park,200,500
+    Ann,Park,200,520
+    Ann,Park,440,1520
+    Ben,Second,50,100
+    Ben,First,0,0
+    Ben,First,250,1000
+    Ben,Second,80,100
+    Ben,Second,330,1100
+    """
+  stdout = """
+    distance,place,member,seconds,run,start_meters,start_seconds
+    1 km,1,Ann,240.0,Park,520,200.0
+    1 km,2,Ben,250.0,Second,100,30.0
+
+    """
+  expect_board(file, "--distance 1km --csv", stdout)
+}
+
+test "a misspelled column refuses the file" with scenarios {
+  input = "member,run,seconds,meters,pause\nAnn,Park,0,0,no\nAnn,Park,300,1000,no\n"
+  with_tool(() => {
+    expect run_command("compare -", input)
+      == refusal(1, "line 1: the only columns are member, run, seconds, meters and paused")
+  })
+}
+
+test "a name with nothing to see in it refuses the file" with scenarios {
+  input = "member,run,seconds,meters\nAnn,Park,0,0\nAnn,Park,300,1000\n\u{200b}\u{a0},Park,0,0\n"
+  with_tool(() => {
+    expect run_command("board -", input)
+      == refusal(1, "line 4: the member and the run both need a name")
+  })
+}
+
+test "the demo prints the whole comparison of the made-up club" with scenarios {
+  stdout = """
+    5 km
+    Member     Laps  Stretch   Change  Stretch began
+    Amara   19:21.6  20:56.2  +1:34.6  0.166 km, 0:38.9 into Town loop
+    Ben     20:23.3  19:40.2  -0:43.1  1.565 km, 8:29.9 into River tempo
+    Chloe   24:47.4  24:47.4   0:00.0  0.007 km, 0:02.7 into Track night
+    Dev     21:38.8  22:18.2  +0:39.4  0.019 km, 0:05.0 into Park 5K
+    Elif    20:26.9  20:25.5  -0:01.4  0.458 km, 2:14.6 into Harbor 10K
+
+    The record changes hands, from Amara (19:21.6) to Ben (19:40.2).
+      Amara: the laps in Town loop left out 1:35.0 of pauses, but another start saves 0:00.4.
+      Ben: another start saves 0:43.1.
+        The winning stretch began at 1.565 km, 8:29.9 into River tempo.
+    Other changes:
+      Dev: the laps in Tunnel route crossed a jump of 420 m in 5 s at 2.304 km.
+      Elif: another start saves 0:01.4.
+
+    """
+  with_tool(() => {
+    expect run_command("demo --km 5") == CommandResult { stdout }
+  })
+}
+
 // Members pick their runs from a few routes, so that they often tie, and share a record.
 type Route = Int where 0 <= it <= 3
 type Routes = List<Route> where it.size <= 3
