@@ -1,4 +1,5 @@
-import ./helpers { Moves, ShortKm, recorded, recording_of }
+import ./generators { Moves, ShortKm, recording_of }
+import ./helpers { recorded }
 import ./model
 
 fn run(points: [(Int, Int)], paused: [Int] = []) -> Run {

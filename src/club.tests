@@ -1,7 +1,7 @@
-import ./helpers {
-  HopMeters, Hops, Moves, Seconds, ShortKm, Wobble, Wobbles, recorded, recording_of, with_hops,
-  with_wobbles,
+import ./generators {
+  HopMeters, Hops, Moves, Seconds, ShortKm, Wobble, Wobbles, recording_of, with_hops, with_wobbles,
 }
+import ./helpers { recorded }
 import ./model
 import ./stretch
 

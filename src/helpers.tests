@@ -8,73 +8,3 @@ pub fn recorded(points: [(Int, Int)], paused: [Int] = []) -> List<Sample> {
     is_paused: paused.has(at),
   })
 }
-
-// One leg of a generated run. Its lengths are multiples of 50 m, so ends often fall on samples.
-pub type Move =
-  | run(fifties: Few, seconds: Seconds)  // It's a jump if the time is too short.
-  | stand(seconds: Seconds)
-  | pause(seconds: Seconds)
-  | run_paused(fifties: Few, seconds: Seconds)
-  | slip_back(fifties: Few)
-
-pub type Few = Int where 1 <= it <= 30
-pub type Seconds = Int where 0 <= it <= 400
-pub type Moves = List<Move> where it.size <= 40
-pub type ShortKm = Int where 1 <= it <= 3
-pub type Fifties = Int where 8 <= it <= 60  // a distance from 400 m to 3 km
-
-pub fn recording_of(moves: [Move]) -> List<Sample> {
-  var points: List<(Int, Int)> = [(7, 150)], paused = List<Int>()
-  for leg, move in moves {
-    (seconds, meters) = points[leg]
-    if move is :pause(_) | :run_paused(_, _) { paused.push(leg) }
-    points.push(match move {
-      :run(fifties, taken) | :run_paused(fifties, taken) => (seconds + taken, meters + fifties * 50)
-      :stand(taken) | :pause(taken) => (seconds + taken, meters)
-      :slip_back(fifties) => (seconds + 1, max(meters - fifties * 50, 0))
-    })
-  }
-
-  recorded(points, paused)
-}
-
-// An extra reading near one of a recording's samples. Only one that isn't ahead can come later.
-pub data Wobble { after: u8, mm: WobbleMm, seconds: Seconds, is_paused: Bool }
-pub type WobbleMm = Int where -10_000 <= it <= 10_000
-pub type Wobbles = List<Wobble> where it.size <= 8
-
-pub fn with_wobbles(samples: [Sample], wobbles: [Wobble]) -> List<Sample> {
-  var readings = List<Sample>(), delay_ms = 0
-  for at, sample in samples {
-    readings.push(Sample { ..sample, ms: sample.ms + delay_ms })
-    for wobble in wobbles.filter(wobble => Int(wobble.after) % samples.size == at) {
-      if wobble.mm <= 0 { delay_ms += wobble.seconds * 1000 }
-      readings.push(Sample {
-        ms: sample.ms + delay_ms,
-        mm: max(sample.mm + wobble.mm, 0),
-        is_paused: wobble.is_paused,
-      })
-    }
-  }
-
-  readings
-}
-
-// An extra step after one of a recording's samples. It's too fast to be running, and no wobble.
-pub data Hop { after: u8, meters: HopMeters, takes_a_second: Bool }
-pub type HopMeters = Int where 13 <= it <= 25
-pub type Hops = List<Hop> where it.size <= 3
-
-pub fn with_hops(samples: [Sample], hops: [Hop]) -> List<Sample> {
-  var readings = copy samples
-  for hop in hops {
-    at = Int(hop.after) % readings.size
-    readings.insert(at, Sample { ..readings[at], is_paused: false })
-    for edit later in readings[at + 1..] {
-      later.mm += hop.meters * 1000
-      if hop.takes_a_second { later.ms += 1000 }
-    }
-  }
-
-  readings
-}

@@ -1,4 +1,5 @@
-import ./helpers { Moves, ShortKm, recorded, recording_of }
+import ./generators { Moves, ShortKm, recording_of }
+import ./helpers { recorded }
 
 fn audit_km(samples: [Sample]) -> Audit {
   audit(samples, 1, laps.fastest(samples, 1) else panic("the run has a whole lap"))

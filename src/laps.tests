@@ -1,5 +1,6 @@
 // These tests call the real Python.
-import ./helpers { Moves, ShortKm, recorded, recording_of }
+import ./generators { Moves, ShortKm, recording_of }
+import ./helpers { recorded }
 
 test "the fastest splits in a row are added up" {
   run = recorded([(0, 0), (300, 1000), (580, 2000), (850, 3000), (1170, 4000)])
@@ -36,8 +37,8 @@ test "laps count from the first sample, and a time is rounded up" {
 
 test "a pause is the same as if its time had never passed" (moves: Moves, km: ShortKm) {
   without_pauses = moves.map(move => match move {
-    :pause(_) => helpers.Move.stand(0)
-    :run_paused(fifties, _) => helpers.Move.run(fifties, 0)
+    :pause(_) => generators.Move.stand(0)
+    :run_paused(fifties, _) => generators.Move.run(fifties, 0)
     else => move
   })
 
@@ -45,7 +46,7 @@ test "a pause is the same as if its time had never passed" (moves: Moves, km: Sh
 }
 
 // Part of a run at one pace, in steps of at most a kilometer. Small numbers make for many ties.
-data Steady { steps: helpers.Few, hundreds: UpToTen, minutes: UpToTen, is_paused: Bool }
+data Steady { steps: generators.Few, hundreds: UpToTen, minutes: UpToTen, is_paused: Bool }
 type UpToTen = Int where 0 <= it <= 10
 type Parts = List<Steady> where it.size <= 8
 
@@ -62,6 +63,9 @@ fn sampled(parts: [Steady], at_each_step: Bool) -> List<Sample> {
   recorded(points, paused)
 }
 
-test "laps are the same however seldom a steady pace is sampled" (parts: Parts, km: helpers.Few) {
+test "laps are the same however seldom a steady pace is sampled" (
+  parts: Parts,
+  km: generators.Few,
+) {
   expect fastest(sampled(parts, false), km) == fastest(sampled(parts, true), km)
 }

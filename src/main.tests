@@ -1,12 +1,8 @@
 // These tests run the real main, and the real Python, on a simulated machine.
 import server/scenarios { CommandResult, run_command, start_command, write_file }
 import ./club { Run }
-import ./helpers {
-  Fifties, Hop, Hops, Move, Moves, ShortKm, Wobbles, recorded, recording_of, with_hops,
-  with_wobbles,
-}
+import ./helpers { recorded }
 import ./laps { FastestLaps, Laps }
-import ./model
 import ./recording { Length, decimal_text }
 
 const runs = """
@@ -34,6 +30,10 @@ fn expect_board(file: Str, options: Str, stdout: Str) {
     write_file("runs.csv", file)
     expect run_command("board runs.csv {options}") == CommandResult { stdout }
   })
+}
+
+pub fn compared_at(members: [Member], km: Km) -> Text {
+  comparison(members, Distances { km: [km] })
 }
 
 fn refusal(exit_code: u8, message: Str) -> CommandResult {
@@ -110,13 +110,13 @@ test "any mistake in a row is refused with its line" (
 
 test "a wrong answer from Python stops the comparison" {
   Laps.fastest.answer_next(FastestLaps { first_lap: 0, timer_ms: 1 })
-  expect comparison(club.parse(runs), Distances { km: [1] }) fails Failure { exit_code: 3, .. }
+  expect compared_at(club.parse(runs), 1) fails Failure { exit_code: 3, .. }
 }
 
 test "an exception in Python stops the comparison, and is passed on" {
   Laps.fastest.answer_next(glue.LibraryError { message: "ZeroDivisionError" })
   members = club.parse(runs)
-  _ = comparison(members, Distances { km: [1] }) catch failure {
+  _ = compared_at(members, 1) catch failure {
     expect failure.exit_code == 3
     expect "{failure.message}" == "the whole-lap function failed: ZeroDivisionError"
     return
@@ -1301,109 +1301,6 @@ test "the demo prints the whole comparison of the made-up club" with scenarios {
   })
 }
 
-// Members pick their runs from a few routes, so that they often tie, and share a record.
-type Route = Int where 0 <= it <= 3
-type Routes = List<Route> where it.size <= 3
-type Club = List<Routes> where it.size <= 5
-
-fn club_of(routes: [Moves], picks: Club, wobbles: Wobbles, hops: [Hop]) -> List<Member> {
-  List.filled_by(picks.size, member => Member {
-    name: "Member {member}",
-    runs: List.filled_by(picks[member].size, at => Run {
-      name: "Run {member}.{at}",
-      samples: with_wobbles(with_hops(recording_of(routes[picks[member][at]]), hops), wobbles),
-    }),
-  })
-}
-
-fn unpadded_lines(printed: Str) -> List<Text> {
-  printed.lines().map(line => line.words().list().join(" "))
-}
-
-fn expect_as_modeled(
-  routes: [Moves],
-  picks: Club,
-  km: ShortKm,
-  wobbles: Wobbles = [],
-  hops: [Hop] = [],
-) {
-  members = club_of(routes, picks, wobbles, hops)
-  printed = comparison(club.parse(club.to_csv(members)), Distances { km: [km] })
-  expect unpadded_lines(printed) == model.expected_lines(members, km)
-}
-
-test "the whole report agrees with a slow model" (routes: [Moves; 4], picks: Club, km: ShortKm) {
-  expect_as_modeled(routes, picks, km)
-}
-
-test "the model also agrees where watches wobble" (
-  routes: [Moves; 4],
-  picks: Club,
-  km: ShortKm,
-  wobbles: Wobbles,
-) {
-  expect_as_modeled(routes, picks, km, wobbles)
-}
-
-// Most generated laps cross a jump, which hides every other reason.
-test "the model also agrees where no run jumps" (routes: [Moves; 4], picks: Club, km: ShortKm) {
-  possible = routes.map(moves => without_jumps(moves))
-  expect_as_modeled(possible, picks, km)
-}
-
-// A hop that isn't mended would leave the laps' marks between the model's steps.
-test "the model also agrees where a hop is mended" (
-  routes: [Moves; 4],
-  picks: Club,
-  km: ShortKm,
-  hop: Hop,
-) {
-  possible = routes.map(moves => without_jumps(moves))
-  expect_as_modeled(possible, picks, km, hops: [hop])
-}
-
-test "the board and its CSV agree with a slow model" (
-  routes: [Moves; 4],
-  picks: Club,
-  fifties: Fifties,
-  wobbles: Wobbles,
-  hops: Hops,
-  has_jumps: Bool,
-) {
-  members = club_of(
-    routes.map(moves => if has_jumps { moves } else { without_jumps(moves) }),
-    picks,
-    wobbles,
-    hops,
-  )
-  meters = fifties * 50
-  parsed = club.parse(club.to_csv(members))
-  distance = distances.parse("{meters}m") else panic("it's within the limits")
-  expect unpadded_lines(board.to_text(parsed, [distance]))
-    == model.expected_board_lines(members, meters)
-  expect board.to_csv(parsed, [distance]).lines()[1..].map(row => "{row}")
-    == model.expected_board_rows(members, meters)
-}
-
-// A race is stopped just past the line, where its hops and wobbles matter.
-type PastTheLineMm = Int where 0 <= it <= 80_000
-
-test "a run whose readings reach the distance is ranked, broken or short, and only one" (
-  moves: Moves,
-  wobbles: Wobbles,
-  hops: Hops,
-  has_jumps: Bool,
-  past_mm: PastTheLineMm,
-) {
-  route = if has_jumps { moves } else { without_jumps(moves) }
-  members = club_of([route], [[0]], wobbles, hops)
-  length = Length.of(model.reach_mm(members[0].runs[0].samples) - past_mm) else return
-  printed = board.to_text(club.parse(club.to_csv(members)), [Distance { length, heading: "Race" }])
-  lines = unpadded_lines(printed)
-  expect lines.count(line => line.contains("Member 0")) == 1
-  expect lines[(lines.find("Short runs:") else lines.size)..] == model.short_lines(members, length)
-}
-
 // Every control character is below U+00A0. The others break a line or turn the text around.
 type OddCode = Int where 0 <= it < 0xa0
 type Odd = code(OddCode) | separator | override | isolate | arabic_mark | other(Char)
@@ -1434,9 +1331,7 @@ fn all_output(name: Str) -> Text {
   ]
   members = club.parse(club.to_csv([Member { name: "{name}x{name}", runs: named_runs }]))
   one_km = [Distance { length: 1_000_000, heading: "1 km" }]
-  comparison(members, Distances { km: [1] })
-    + board.to_text(members, one_km)
-    + board.to_csv(members, one_km)
+  compared_at(members, 1) + board.to_text(members, one_km) + board.to_csv(members, one_km)
 }
 
 test "no name can put a control character or another line in any output" (name: OddName) {
@@ -1465,22 +1360,4 @@ test "the board and the comparison give the same times and starts" with scenario
       expect ranked == compared and not ranked.is_empty()
     }
   })
-}
-
-// A leg is given the least time that its length allows, and more. A pause may only go 50 m.
-fn without_jumps(moves: Moves) -> Moves {
-  var possible = List<Move>(), has_drifted = false
-  for move in moves {
-    possible.push(match move {
-      :run_paused(_, seconds) if not has_drifted => :run_paused(1, max(seconds, 4))
-      :run(fifties, seconds) | :run_paused(fifties, seconds) =>
-        :run(fifties, min(seconds + max(4 * fifties, (50 * fifties - 100).ceil_div(7)), 400))
-      :slip_back(fifties) => :run(fifties, 13 * fifties)
-      :stand(_) | :pause(_) => move
-    })
-
-    if move is not :pause(_) { has_drifted = possible.last() is some(:run_paused(_, _)) }
-  }
-
-  Moves(possible)
 }

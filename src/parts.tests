@@ -1,4 +1,5 @@
-import ./helpers { Fifties, Moves, recorded, recording_of }
+import ./generators { Fifties, Moves, recording_of }
+import ./helpers { recorded }
 
 // The two ends of the jump that's named and the longest part's length, all in meters.
 fn break_at_1_km(points: [(Int, Int)], paused: [Int] = []) -> (Int, Int, Int)? {

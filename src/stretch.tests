@@ -1,4 +1,5 @@
-import ./helpers { Fifties, Moves, recorded, recording_of }
+import ./generators { Fifties, Moves, recording_of }
+import ./helpers { recorded }
 import ./recording { max_dropped_mm, max_km, max_ms, mm_per_km }
 
 // The fastest kilometer's start, in meters, and its time.
