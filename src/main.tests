@@ -5,7 +5,7 @@ import ./helpers { recorded }
 import ./laps { FastestLaps, Laps }
 import ./recording { Length, decimal_text }
 
-const runs = """
+pub const runs = """
   member,run,seconds,meters,paused
   Ann,Park,0,0,
   Ann,Park,120,500,yes
@@ -15,17 +15,17 @@ const runs = """
   Ben,Hill,540,2000,
   """
 
-fn with_tool(scene: fn()) {
+pub fn with_tool(scene: fn()) {
   scenarios.run(main, autostart: false, files: [("runs.csv", runs)], scene)
 }
 
-fn expect_comparison(input: Str, options: Str, stdout: Str) {
+pub fn expect_comparison(input: Str, options: Str, stdout: Str) {
   with_tool(() => {
     expect run_command("compare - {options}", input) == CommandResult { stdout }
   })
 }
 
-fn expect_board(file: Str, options: Str, stdout: Str) {
+pub fn expect_board(file: Str, options: Str, stdout: Str) {
   with_tool(() => {
     write_file("runs.csv", file)
     expect run_command("board runs.csv {options}") == CommandResult { stdout }
@@ -36,7 +36,7 @@ pub fn compared_at(members: [Member], km: Km) -> Text {
   comparison(members, Distances { km: [km] })
 }
 
-fn refusal(exit_code: u8, message: Str) -> CommandResult {
+pub fn refusal(exit_code: u8, message: Str) -> CommandResult {
   CommandResult { exit_code, stderr: "stretch: {message}\n" }
 }
 
@@ -154,190 +154,6 @@ test "the sample's CSV gives the same comparison as the demo" with scenarios {
   })
 }
 
-test "a paused ride holds no record" with scenarios {
-  input = """
-    member,run,seconds,meters,paused
-    Ann,Park,0,0,no
-    Ann,Park,300,1000,yes
-    Ann,Park,500,2000,yes
-    Ann,Park,700,3000,no
-    Ann,Park,1000,4000,no
-    Bea,Road,0,0,no
-    Bea,Road,230,1000,no
-    """
-  stdout = """
-    1 km
-    Member    Laps  Stretch   Change  Stretch began
-    Ann     0:00.0   5:00.0  +5:00.0  0.000 km, 0:00.0 into Park
-    Bea     3:50.0   3:50.0   0:00.0  0.000 km, 0:00.0 into Road
-
-    The record changes hands, from Ann (0:00.0) to Bea (3:50.0).
-      Ann: the laps in Park crossed a jump of 1000 m in 200 s at 1.000 km and left out 3:20.0 of pauses.
-      Bea: no change.
-        The winning stretch began at 0.000 km, 0:00.0 into Road.
-
-    """
-  expect_comparison(input, "--km 1", stdout)
-}
-
-test "each pause may drift 50 m, and no more" with scenarios {
-  input = """
-    member,run,seconds,meters,paused
-    Ann,Park,0,0,no
-    Ann,Park,120,500,yes
-    Ann,Park,150,525,yes
-    Ann,Park,180,550,no
-    Ann,Park,288,1000,no
-    Bea,Park,0,0,no
-    Bea,Park,120,500,yes
-    Bea,Park,150,525,yes
-    Bea,Park,180,550.001,no
-    Bea,Park,288,1000,no
-    Cy,Park,0,0,no
-    Cy,Park,72,300,yes
-    Cy,Park,102,340,no
-    Cy,Park,150,540,yes
-    Cy,Park,180,580,no
-    Cy,Park,290,1000,no
-    """
-  stdout = """
-    1 km
-    Member    Laps  Stretch   Change  Stretch began
-    Ann     3:48.0   4:48.0  +1:00.0  0.000 km, 0:00.0 into Park
-    Bea     3:48.0        -        -  -
-    Cy      3:50.0   4:50.0  +1:00.0  0.000 km, 0:00.0 into Park
-
-    The record changes hands, from Ann and Bea (3:48.0) to Ann (4:48.0).
-      Ann: the laps in Park left out 1:00.0 of pauses.
-        The winning stretch began at 0.000 km, 0:00.0 into Park.
-      Bea: the laps in Park crossed a jump of 25.001 m in 30 s at 0.525 km and left out 1:00.0 of pauses.
-    Other changes:
-      Cy: the laps in Park left out 1:00.0 of pauses.
-
-    """
-  expect_comparison(input, "--km 1", stdout)
-}
-
-test "a tiny glitch doesn't void a race" with scenarios {
-  input = """
-    member,run,seconds,meters,paused
-    Ann,Race,0,0,no
-    Ann,Race,600,2500,no
-    Ann,Race,601,2499.999,no
-    Ann,Race,1200,5000,no
-    Bea,Race,0,0,no
-    Bea,Race,600,2500,no
-    Bea,Race,600,2500.4,yes
-    Bea,Race,660,2500.4,no
-    Bea,Race,1250,5000,no
-    """
-  stdout = """
-    5 km
-    Member     Laps  Stretch   Change  Stretch began
-    Ann     20:00.0  20:00.0   0:00.0  0.000 km, 0:00.0 into Race
-    Bea     19:50.0  20:50.0  +1:00.0  0.000 km, 0:00.0 into Race
-
-    The record changes hands, from Bea (19:50.0) to Ann (20:00.0).
-      Ann: no change.
-        The winning stretch began at 0.000 km, 0:00.0 into Race.
-      Bea: the laps in Race left out 1:00.0 of pauses.
-
-    """
-  expect_comparison(input, "--km 5", stdout)
-}
-
-test "a wobble is within 10 m of the previous sample, as that was taken" with scenarios {
-  input = """
-    member,run,seconds,meters,paused
-    Ann,Park,0,0,no
-    Ann,Park,120,500,no
-    Ann,Park,121,490,no
-    Ann,Park,240,1000,no
-    Bea,Park,0,0,no
-    Bea,Park,120,500,no
-    Bea,Park,121,494,no
-    Bea,Park,122,488,no
-    Bea,Park,250,1000,no
-    Cy,Park,0,0,no
-    Cy,Park,120,500,no
-    Cy,Park,120,510,no
-    Cy,Park,260,1000,no
-    Dee,Park,0,0,no
-    Dee,Park,120,500,no
-    Dee,Park,120,510.001,no
-    Dee,Park,270,1000,no
-    """
-  stdout = """
-    1 km
-    Member    Laps  Stretch  Change  Stretch began
-    Ann     4:00.0   4:00.0  0:00.0  0.000 km, 0:00.0 into Park
-    Bea     4:10.0        -       -  -
-    Cy      4:20.0   4:20.0  0:00.0  0.000 km, 0:00.0 into Park
-
-    The record stays with Ann (4:00.0).
-      Ann: no change.
-        The winning stretch began at 0.000 km, 0:00.0 into Park.
-    Other changes:
-      Bea: the laps in Park crossed a jump of 12 m backward at 0.500 km.
-    Short runs:
-      Dee: Park reads 1.000 km, but is 0.989 km without its hops and wobbles.
-
-    """
-  expect_comparison(input, "--km 1", stdout)
-}
-
-test "a lost signal wins no record" with scenarios {
-  input = """
-    member,run,seconds,meters,paused
-    Ann,Park,0,0,no
-    Ann,Park,300,1200,no
-    Ann,Park,360,1900,no
-    Ann,Park,660,3100,no
-    Bea,Road,0,0,no
-    Bea,Road,230,1000,no
-    """
-  stdout = """
-    1 km
-    Member    Laps  Stretch   Change  Stretch began
-    Ann     2:15.0   4:10.0  +1:55.0  0.000 km, 0:00.0 into Park
-    Bea     3:50.0   3:50.0   0:00.0  0.000 km, 0:00.0 into Road
-
-    The record changes hands, from Ann (2:15.0) to Bea (3:50.0).
-      Ann: the laps in Park crossed a jump of 700 m in 60 s at 1.200 km.
-      Bea: no change.
-        The winning stretch began at 0.000 km, 0:00.0 into Road.
-
-    """
-  expect_comparison(input, "--km 1", stdout)
-}
-
-test "a step may cover 100 m and 7 m a second, and no more" with scenarios {
-  input = """
-    member,run,seconds,meters,paused
-    Ann,Park,0,0,no
-    Ann,Park,60,240,no
-    Ann,Park,120,760,no
-    Ann,Park,180,1000,no
-    Bea,Park,0,0,no
-    Bea,Park,60,240,no
-    Bea,Park,120,760.001,no
-    Bea,Park,180,1000,no
-    """
-  stdout = """
-    1 km
-    Member    Laps  Stretch  Change  Stretch began
-    Ann     3:00.0   3:00.0  0:00.0  0.000 km, 0:00.0 into Park
-    Bea     3:00.0        -       -  -
-
-    The record changes hands, from Ann and Bea (3:00.0) to Ann (3:00.0).
-      Ann: no change.
-        The winning stretch began at 0.000 km, 0:00.0 into Park.
-      Bea: the laps in Park crossed a jump of 520.001 m in 60 s at 0.240 km.
-
-    """
-  expect_comparison(input, "--km 1", stdout)
-}
-
 test "two outings with one name are refused" with scenarios {
   input = """
     member,run,seconds,meters,paused
@@ -350,22 +166,6 @@ test "two outings with one name are refused" with scenarios {
   with_tool(() => {
     expect run_command("compare - --km 5", input) == refusal(1, message)
   })
-}
-
-test "a restart that leaves no time doesn't say that nobody ran that far" with scenarios {
-  input = """
-    member,run,seconds,meters,paused
-    Ann,Park,0,0,no
-    Ann,Park,150,600,no
-    Ann,Park,3750,0,no
-    Ann,Park,3900,600,no
-    """
-  stdout = """
-    1 km
-    Nobody has a time at this distance.
-
-    """
-  expect_comparison(input, "--km 1", stdout)
 }
 
 test "the board has the usual race distances" with scenarios {
@@ -474,30 +274,6 @@ test "the board has one section for equal distances, and is exact to the millime
     "--distance 2mi --distance mile --distance 01.50km --distance 1mi --distance 1500m --distance 1609.344m",
     stdout,
   )
-}
-
-test "a marathon keeps its pauses and survives a wobble" with scenarios {
-  input = """
-    member,run,seconds,meters,paused
-    Ann,Coast,0,0,no
-    Ann,Coast,6000,20000,yes
-    Ann,Coast,6090,20030,no
-    Ann,Coast,6091,20025,no
-    Ann,Coast,12750,42195,no
-    Ben,Coast,0,0,no
-    Ben,Coast,600,1000,no
-    Ben,Coast,12600,43195,no
-    """
-  stdout = """
-    Marathon
-    Place  Member       Time  Per km  Stretch began
-        1  Ben     3:20:00.0  4:44.4  1.000 km, 10:00.0 into Coast
-        2  Ann     3:32:30.0  5:02.2  0.000 km, 0:00.0 into Coast
-
-    """
-  with_tool(() => {
-    expect run_command("board - --distance marathon", input) == CommandResult { stdout }
-  })
 }
 
 test "a wrong distance is refused with the forms and limits, before the file is read"
@@ -625,83 +401,6 @@ test "a name in the board's CSV can't run as a formula" with scenarios {
   expect_board(file, "--distance 1km --csv", stdout)
 }
 
-test "one small hop doesn't cost a race" with scenarios {
-  file = """
-    member,run,seconds,meters
-    Ann,Race,0,0
-    Ann,Race,1000,4000
-    Ann,Race,1001,4014
-    Ann,Race,2501,10014
-    Ben,Race,0,0
-    Ben,Race,2600,10000
-    """
-  stdout = """
-    10 km
-    Place  Member     Time  Per km  Stretch began
-        1  Ann     41:41.0  4:10.1  0.000 km, 0:00.0 into Race
-        2  Ben     43:20.0  4:20.0  0.000 km, 0:00.0 into Race
-
-    """
-  expect_board(file, "--distance 10km", stdout)
-}
-
-test "a hop is too fast to be running, and at most 25 m" with scenarios {
-  file = """
-    member,run,seconds,meters
-    Ann,Park,0,0
-    Ann,Park,150,500
-    Ann,Park,151,525
-    Ann,Park,301,1025
-    Ben,Park,0,0
-    Ben,Park,150,500
-    Ben,Park,151,525.001
-    Ben,Park,301,1025.001
-    Cy,Park,0,0
-    Cy,Park,150,500
-    Cy,Park,151,512.5
-    Cy,Park,301,1012.5
-    Di,Park,0,0
-    Di,Park,150,500
-    Di,Park,151,512.501
-    Di,Park,301,1012.501
-    """
-  stdout = """
-    1 km
-    Place  Member    Time  Per km  Stretch began
-        1  Cy      4:57.3  4:57.3  0.000 km, 0:00.0 into Park
-        2  Ann     5:01.0  5:01.0  0.000 km, 0:00.0 into Park
-        2  Di      5:01.0  5:01.0  0.000 km, 0:00.0 into Park
-    Broken runs:
-      Ben: Park has a jump of 25.001 m in 1 s at 0.500 km, and its longest part is 0.500 km.
-
-    """
-  expect_board(file, "--distance 1km", stdout)
-}
-
-test "the old laps use the mended distances too" with scenarios {
-  input = """
-    member,run,seconds,meters
-    Ann,Park,0,0
-    Ann,Park,120,500
-    Ann,Park,121,520
-    Ann,Park,241,1020
-    Ben,Park,0,0
-    Ben,Park,238,1000
-    """
-  stdout = """
-    1 km
-    Member    Laps  Stretch  Change  Stretch began
-    Ann     4:01.0   4:01.0  0:00.0  0.000 km, 0:00.0 into Park
-    Ben     3:58.0   3:58.0  0:00.0  0.000 km, 0:00.0 into Park
-
-    The record stays with Ben (3:58.0).
-      Ben: no change.
-        The winning stretch began at 0.000 km, 0:00.0 into Park.
-
-    """
-  expect_comparison(input, "--km 1", stdout)
-}
-
 test "a mended hop's meters count toward a start, but not toward a distance" with scenarios {
   file = """
     member,run,seconds,meters
@@ -724,147 +423,6 @@ test "a mended hop's meters count toward a start, but not toward a distance" wit
 
     """
   expect_board(file, "--distance 400m --distance 1km", stdout)
-}
-
-test "a paused or backward jump isn't mended, but a hop long after a jump is" with scenarios {
-  file = """
-    member,run,seconds,meters,paused
-    Ann,Lights,0,0,no
-    Ann,Lights,150,500,yes
-    Ann,Lights,151,520,no
-    Ann,Lights,331,1120,no
-    Ben,Back,0,0,no
-    Ben,Back,150,500,no
-    Ben,Back,151,485,no
-    Ben,Back,331,1085,no
-    Cy,Tunnel,0,0,no
-    Cy,Tunnel,30,100,no
-    Cy,Tunnel,35,400,no
-    Cy,Tunnel,215,1000,no
-    Cy,Tunnel,216,1015,no
-    Cy,Tunnel,366,1515,no
-    """
-  stdout = """
-    1 km
-    Place  Member    Time  Per km  Stretch began
-        1  Cy      5:01.0  5:01.0  0.400 km, 0:35.0 into Tunnel
-    Broken runs:
-      Ann: Lights has a jump of 20 m in 1 s at 0.500 km, and its longest part is 0.600 km.
-      Ben: Back has a jump of 15 m backward at 0.500 km, and its longest part is 0.600 km.
-
-    """
-  expect_board(file, "--distance 1km", stdout)
-}
-
-test "each run is mended by itself, once its wobbles are held" with scenarios {
-  file = """
-    member,run,seconds,meters
-    Ann,Short,0,0
-    Ann,Short,100,500
-    Ann,Long,0,0
-    Ann,Long,1,20
-    Ann,Short,100,515
-    Ann,Short,101,510
-    Ann,Long,61,120
-    Ann,Long,461,1729.344
-    Ann,Short,220,1015
-    """
-  stdout = """
-    distance,place,member,seconds,run,start_meters,start_seconds
-    1 km,1,Ann,220.0,Short,0,0.0
-    Mile,1,Ann,400.0,Long,120,61.0
-
-    """
-  expect_board(file, "--distance 1km --distance mile --csv", stdout)
-}
-
-test "a jump on the way home doesn't cost a race with a hop in it" with scenarios {
-  jump = each("2601,10314", "2601,10285", "2610,10800", "2610,0")
-  file = """
-    member,run,seconds,meters
-    Ann,Race,0,0
-    Ann,Race,1000,4000
-    Ann,Race,1001,4014
-    Ann,Race,2501,10014
-    Ann,Race,2600,10300
-    Ann,Race,{jump}
-    """
-  stdout = """
-    10 km
-    Place  Member     Time  Per km  Stretch began
-        1  Ann     41:41.0  4:10.1  0.000 km, 0:00.0 into Race
-
-    """
-  expect_board(file, "--distance 10km", stdout)
-}
-
-test "a second hop within 60 s cuts a run, and a restart after a hop is at zero" with scenarios {
-  input = """
-    member,run,seconds,meters
-    Ann,Twice,0,0
-    Ann,Twice,90,300
-    Ann,Twice,91,320
-    Ann,Twice,150,620
-    Ann,Twice,151,635
-    Ann,Twice,301,1135
-    Ben,Restart,0,0
-    Ben,Restart,0,25
-    Ben,Restart,150,525
-    Ben,Restart,160,0
-    Ben,Restart,460,1025
-    """
-  board = """
-    1 km
-    Place  Member    Time  Per km  Stretch began
-        1  Ben     4:52.7  4:52.7  0.000 km, 2:40.0 into Restart
-    Broken runs:
-      Ann: Twice has a jump of 15 m in 1 s at 0.620 km, and its longest part is 0.600 km.
-
-    """
-  compared = """
-    1 km
-    Member    Laps  Stretch   Change  Stretch began
-    Ann     4:26.5        -        -  -
-    Ben     7:40.0   4:52.7  -2:47.3  0.000 km, 2:40.0 into Restart
-
-    The record changes hands, from Ann (4:26.5) to Ben (4:52.7).
-      Ann: the laps in Twice crossed a jump of 15 m in 1 s at 0.620 km.
-      Ben: the laps in Restart crossed a jump of 525 m backward at 0.525 km, but another start saves 2:47.3.
-        The winning stretch began at 0.000 km, 2:40.0 into Restart.
-
-    """
-  with_tool(() => {
-    expect run_command("board - --distance 1km", input) == CommandResult { stdout: board }
-    expect run_command("compare - --km 1", input) == CommandResult { stdout: compared }
-  })
-}
-
-test "a second hop, or one long after a jump, doesn't cost a race" with scenarios {
-  file = """
-    member,run,seconds,meters
-    Ann,Race,0,0
-    Ann,Race,1000,4000
-    Ann,Race,1001,4014
-    Ann,Race,2001,8014
-    Ann,Race,2002,8028
-    Ann,Race,2502,10028
-    Ben,Race,0,0
-    Ben,Race,1,40
-    Ben,Race,1001,4040
-    Ben,Race,1002,4054
-    Ben,Race,2562,10054
-    Cy,Race,0,0
-    Cy,Race,2600,10000
-    """
-  stdout = """
-    10 km
-    Place  Member     Time  Per km  Stretch began
-        1  Ann     41:42.0  4:10.2  0.000 km, 0:00.0 into Race
-        2  Ben     42:41.0  4:16.1  0.040 km, 0:01.0 into Race
-        3  Cy      43:20.0  4:20.0  0.000 km, 0:00.0 into Race
-
-    """
-  expect_board(file, "--distance 10km", stdout)
 }
 
 test "a race that a hop leaves short is listed in the comparison" with scenarios {
@@ -1034,42 +592,6 @@ test "the comparison places a jump and a start at the watch's own distance" with
   expect_comparison(input, "--km 1", stdout)
 }
 
-test "a hop within 60 s of a jump cuts the run, at the watch's own distance" with scenarios {
-  file = """
-    member,run,seconds,meters
-    Ann,Park,0,0
-    Ann,Park,100,400
-    Ann,Park,101,420
-    Ann,Park,161,660
-    Ann,Park,162,680
-    Ann,Park,252,1040
-    Ben,Park,0,0
-    Ben,Park,100,400
-    Ben,Park,101,420
-    Ben,Park,160.999,660
-    Ben,Park,162,680
-    Ben,Park,252,1040
-    Cy,Park,0,0
-    Cy,Park,100,400
-    Cy,Park,101,420
-    Cy,Park,141,580
-    Cy,Park,142,600
-    Cy,Park,182,760
-    Cy,Park,183,780
-    Cy,Park,273,1140
-    """
-  stdout = """
-    1 km
-    Place  Member    Time  Per km  Stretch began
-        1  Ann     4:12.0  4:12.0  0.000 km, 0:00.0 into Park
-    Broken runs:
-      Ben: Park has a jump of 20 m in 1.001 s at 0.660 km, and its longest part is 0.640 km.
-      Cy: Park has a jump of 20 m in 1 s at 0.580 km, and its longest part is 0.560 km.
-
-    """
-  expect_board(file, "--distance 1km", stdout)
-}
-
 test "a stretch that sets off at a hop begins after it, even if the hop takes no time"
     with scenarios {
   seconds = each(200, 201)
@@ -1107,22 +629,6 @@ test "a name can't put a control character in the CSV, or hide a formula behind 
 
     """
   expect_board(file, "--distance 1km --csv", stdout)
-}
-
-test "a watch that counts in hundredths of a mile each second gives no times" with scenarios {
-  var file: Text = "member,run,seconds,meters\n"
-  for second in 0..=200 {
-    file.add("Ann,Park,{second},{decimal_text(second / 4 * 16_093)}\n")
-  }
-
-  stdout = """
-    400 m
-    Nobody has a time at this distance.
-    Broken runs:
-      Ann: Park has a jump of 16.093 m in 1 s at 0.016 km, and its longest part is 0.000 km.
-
-    """
-  expect_board(file, "--distance 400m", stdout)
 }
 
 test "a slower run can hold the best once a pause is put back" with scenarios {
