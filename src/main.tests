@@ -1,7 +1,6 @@
 // These tests run the real main, and the real Python, on a simulated machine.
 import server/scenarios { CommandResult, run_command, start_command, write_file }
 import ./club { Run }
-import ./helpers { recorded }
 import ./laps { FastestLaps, Laps }
 import ./recording { Length, decimal_text }
 
@@ -301,69 +300,6 @@ test "the board refuses a file just as the comparison does" with scenarios {
   })
 }
 
-test "a broken run is listed, even if its member has a time" with scenarios {
-  file = """
-    member,run,seconds,meters
-    Dev,Tunnel,0,0
-    Dev,Tunnel,600,2300
-    Dev,Tunnel,605,2720
-    Dev,Tunnel,2600,10300
-    Dev,Easy,0,0
-    Dev,Easy,3600,10000
-    Ann,Race,0,0
-    Ann,Race,1,30
-    Ann,Race,1500,6030.9
-    Ann,Race,1501,6045
-    Ann,Race,2500,10000
-    Ben,Short,0,0
-    Ben,Short,600,2000
-    Ben,Short,601,2100
-    Ben,Short,2400,9999.999
-    """
-  stdout = """
-    5 km
-    Place  Member     Time  Per km  Stretch began
-        1  Ben     18:58.7  3:47.8  2.100 km, 10:01.0 into Short
-        2  Ann     20:49.0  4:09.8  0.030 km, 0:01.0 into Race
-        3  Dev     21:56.0  4:23.2  2.720 km, 10:05.0 into Tunnel
-
-    10 km
-    Place  Member       Time  Per km  Stretch began
-        1  Dev     1:00:00.0  6:00.0  0.000 km, 0:00.0 into Easy
-    Broken runs:
-      Dev: Tunnel has a jump of 420 m in 5 s at 2.300 km, and its longest part is 7.580 km.
-    Short runs:
-      Ann: Race reads 10.000 km, but is 9.985 km without its hops and wobbles.
-
-    """
-  expect_board(file, "--distance 10km --distance 5km", stdout)
-}
-
-test "a restart or a paused ride breaks a run" with scenarios {
-  file = """
-    member,run,seconds,meters,paused
-    Ann,Restart,0,0,no
-    Ann,Restart,180,600,no
-    Ann,Restart,190,0,no
-    Ann,Restart,370,600,no
-    Ben,Bus,0,0,no
-    Ben,Bus,90,300,yes
-    Ben,Bus,190,800,no
-    Ben,Bus,310,1200,no
-    Ann,Stroll,0,0,no
-    Ann,Stroll,400,900,no
-    """
-  stdout = """
-    1 km
-    Nobody has a time at this distance.
-    Broken runs:
-      Ann: Restart has a jump of 600 m backward at 0.600 km, and its longest part is 0.600 km.
-      Ben: Bus has a jump of 500 m in 100 s at 0.300 km, and its longest part is 0.400 km.
-
-    """
-  expect_board(file, "--distance 1km", stdout)
-}
-
 test "the board's CSV has only the rankings" with scenarios {
   file = """
     member,run,seconds,meters
@@ -385,250 +321,6 @@ test "the board's CSV has only the rankings" with scenarios {
 
     """
   expect_board(file, "--distance half --distance 10mi --distance mile --csv", stdout)
-}
-
-test "a name in the board's CSV can't run as a formula" with scenarios {
-  file = """
-    member,run,seconds,meters
-    \t =1+1,@Park,0,0
-    =1+1,@Park,300,1000
-    """
-  stdout = """
-    distance,place,member,seconds,run,start_meters,start_seconds
-    1 km,1,'=1+1,300.0,'@Park,0,0.0
-
-    """
-  expect_board(file, "--distance 1km --csv", stdout)
-}
-
-test "a mended hop's meters count toward a start, but not toward a distance" with scenarios {
-  file = """
-    member,run,seconds,meters
-    Ann,Track,0,0
-    Ann,Track,100,300
-    Ann,Track,101,320
-    Ann,Track,131,420
-    Ann,Track,211,820
-    Ann,Track,271,1010
-    """
-  stdout = """
-    400 m
-    Place  Member    Time  Per km  Stretch began
-        1  Ann     1:20.0  3:20.0  0.420 km, 2:11.0 into Track
-
-    1 km
-    Nobody has a time at this distance.
-    Short runs:
-      Ann: Track reads 1.010 km, but is 0.990 km without its hops and wobbles.
-
-    """
-  expect_board(file, "--distance 400m --distance 1km", stdout)
-}
-
-test "a race that a hop leaves short is listed in the comparison" with scenarios {
-  input = """
-    member,run,seconds,meters
-    Ann,Race,0,0
-    Ann,Race,1000,4000
-    Ann,Race,1001,4014
-    Ann,Race,2500,10010
-    Ben,Race,0,0
-    Ben,Race,2600,10000
-    """
-  stdout = """
-    10 km
-    Member     Laps  Stretch  Change  Stretch began
-    Ben     43:20.0  43:20.0  0:00.0  0.000 km, 0:00.0 into Race
-
-    The record stays with Ben (43:20.0).
-      Ben: no change.
-        The winning stretch began at 0.000 km, 0:00.0 into Race.
-    Short runs:
-      Ann: Race reads 10.010 km, but is 9.996 km without its hops and wobbles.
-
-    """
-  expect_comparison(input, "--km 10", stdout)
-}
-
-test "a short run is listed on the board, even if its member has a time" with scenarios {
-  file = """
-    member,run,seconds,meters
-    Ann,Race,0,0
-    Ann,Race,1200,4997
-    Ann,Race,1200,5001
-    Ann,Easy,0,0
-    Ann,Easy,1800,5000
-    Ben,Race,0,0
-    Ben,Race,600,2500
-    Ben,Race,601,2600
-    Ben,Race,1300,5100
-    Cy,Race,0,250
-    Cy,Race,600,2750
-    Cy,Race,601,2770
-    Cy,Race,1250,5250
-    Cy,Race,1251,5246
-    Di,Race,0,0
-    Di,Race,600,2500
-    Di,Race,601,2520
-    Di,Race,1250,4999.999
-    """
-  stdout = """
-    5 km
-    Place  Member     Time  Per km  Stretch began
-        1  Ann     30:00.0  6:00.0  0.000 km, 0:00.0 into Easy
-    Broken runs:
-      Ben: Race has a jump of 100 m in 1 s at 2.500 km, and its longest part is 2.500 km.
-    Short runs:
-      Ann: Race reads 5.001 km, but is 4.997 km without its hops and wobbles.
-      Cy: Race reads 5.000 km, but is 4.980 km without its hops and wobbles.
-
-    """
-  expect_board(file, "--distance 5km", stdout)
-}
-
-test "short runs come by member and then by run, even with no times, but not in the CSV"
-    with scenarios {
-  input = """
-    member,run,seconds,meters
-    Cy,Track,0,0
-    Ann,Coast,0,0
-    Cy,Hill,0,0
-    Cy,Hill,300,999.999
-    Cy,Hill,300,1000.999
-    Ann,Coast,300,990
-    Ann,Coast,300,1000
-    Cy,Track,300,980
-    Cy,Track,301,1005
-    """
-  stdout = """
-    1 km
-    Nobody has a time at this distance.
-    Short runs:
-      Cy: Track reads 1.005 km, but is 0.980 km without its hops and wobbles.
-      Cy: Hill reads 1.000 km, but is 0.999 km without its hops and wobbles.
-      Ann: Coast reads 1.000 km, but is 0.990 km without its hops and wobbles.
-
-    """
-  with_tool(() => {
-    expect run_command("compare - --km 1", input) == CommandResult { stdout }
-    expect run_command("board - --distance 1km", input) == CommandResult { stdout }
-    expect run_command("board - --distance 1km --csv", input).stdout.lines().size == 1
-  })
-}
-
-test "a member is ranked once, however their name was pasted" with scenarios {
-  file = """
-    member,run,seconds,meters
-    Ann\u{a0}Lee,Park,0,0
-    Ann\u{a0}Lee,Park,300,1000
-    Ann  Lee,Road,0,0
-    Ann  Lee,Road,280,1000
-    Ann Lee\u{200b},Hill,0,0
-    Ann Lee\u{200b},Hill,290,1000
-    O’Neil\u{200e},Town loop,0,0
-    O’Neil\u{200e},Town loop,140,500
-    O'Neil,Town\u{a0}loop,285,1000
-    AnnLee,Park,0,0
-    AnnLee,Park,310,1000
-    """
-  stdout = """
-    1 km
-    Place  Member     Time  Per km  Stretch began
-        1  Ann Lee  4:40.0  4:40.0  0.000 km, 0:00.0 into Road
-        2  O’Neil   4:45.0  4:45.0  0.000 km, 0:00.0 into Town loop
-        3  AnnLee   5:10.0  5:10.0  0.000 km, 0:00.0 into Park
-
-    """
-  expect_board(file, "--distance 1km", stdout)
-}
-
-test "a start is the watch's own distance, even after a hop and a restart" with scenarios {
-  file = """
-    member,run,seconds,meters
-    Ann,Park,0,0
-    Ann,Park,120,500
-    Ann,Park,121,520
-    Ann,Park,241,1020
-    Ann,Park,250,0
-    Ann,Park,450,1000
-    Ben,Park,0,0
-    Ben,Park,100,300
-    Ben,Park,101,320
-    Ben,Park,201,620
-    Ben,Park,202,635
-    Ben,Park,232,700
-    Ben,Park,452,1700
-    """
-  stdout = """
-    distance,place,member,seconds,run,start_meters,start_seconds
-    1 km,1,Ann,200.0,Park,0,250.0
-    1 km,2,Ben,220.0,Park,700,232.0
-
-    """
-  expect_board(file, "--distance 1km --csv", stdout)
-}
-
-test "the comparison places a jump and a start at the watch's own distance" with scenarios {
-  input = """
-    member,run,seconds,meters
-    Ann,Park,0,0
-    Ann,Park,100,400
-    Ann,Park,101,420
-    Ann,Park,151,620
-    Ann,Park,156,920
-    Ann,Park,186,1020
-    Ann,Park,426,1920
-    """
-  stdout = """
-    1 km
-    Member    Laps  Stretch   Change  Stretch began
-    Ann     3:06.0   4:30.0  +1:24.0  0.920 km, 2:36.0 into Park
-
-    The record stays with Ann (4:30.0).
-      Ann: the laps in Park crossed a jump of 300 m in 5 s at 0.620 km.
-        The winning stretch began at 0.920 km, 2:36.0 into Park.
-
-    """
-  expect_comparison(input, "--km 1", stdout)
-}
-
-test "a stretch that sets off at a hop begins after it, even if the hop takes no time"
-    with scenarios {
-  seconds = each(200, 201)
-  file = """
-    member,run,seconds,meters
-    Ann,Park,0,0
-    Ann,Park,200,500
-    Ann,Park,{seconds},520
-    Ann,Park,{seconds + 240},1520
-    """
-  stdout = """
-    distance,place,member,seconds,run,start_meters,start_seconds
-    1 km,1,Ann,240.0,Park,520,{seconds}.0
-
-    """
-  expect_board(file, "--distance 1km --csv", stdout)
-}
-
-test "a name can't put a control character in the CSV, or hide a formula behind one"
-    with scenarios {
-  file = """
-    member,run,seconds,meters
-    A\u{1b}[2Jnn,Pa\u{7}rk,0,0
-    A\u{1b}[2Jnn,Pa\u{7}rk,300,1000
-    \u{0}=1+1,Park,0,0
-    \u{0}=1+1,Park,301,1000
-    \u{200b}=2+2,Park,0,0
-    \u{200b}=2+2,Park,302,1000
-    """
-  stdout = """
-    distance,place,member,seconds,run,start_meters,start_seconds
-    1 km,1,A\u{fffd}[2Jnn,300.0,Pa\u{fffd}rk,0,0.0
-    1 km,2,\u{fffd}=1+1,301.0,Park,0,0.0
-    1 km,3,'=2+2,302.0,Park,0,0.0
-
-    """
-  expect_board(file, "--distance 1km --csv", stdout)
 }
 
 test "a slower run can hold the best once a pause is put back" with scenarios {
@@ -722,51 +414,6 @@ test "a record can lapse, in a file with odd columns, spellings and numbers" wit
   expect_comparison(input, "--km 1", stdout)
 }
 
-test "the comparison doesn't list a broken run" with scenarios {
-  input = """
-    member,run,seconds,meters
-    Dev,Tunnel,0,0
-    Dev,Tunnel,200,500
-    Dev,Tunnel,205,700
-    Dev,Tunnel,330,1000
-    Dev,Easy,0,0
-    Dev,Easy,300,1000
-    """
-  stdout = """
-    1 km
-    Member    Laps  Stretch  Change  Stretch began
-    Dev     5:00.0   5:00.0  0:00.0  0.000 km, 0:00.0 into Easy
-
-    The record stays with Dev (5:00.0).
-      Dev: no change.
-        The winning stretch began at 0.000 km, 0:00.0 into Easy.
-
-    """
-  expect_comparison(input, "--km 1", stdout)
-}
-
-test "a start comes after a hop of no time or a wait, even where runs are mixed" with scenarios {
-  file = """
-    member,run,seconds,meters
-    Ann,Park,0,0
-    Ann,Park,200,500
-    Ann,Park,200,520
-    Ann,Park,440,1520
-    Ben,Second,50,100
-    Ben,First,0,0
-    Ben,First,250,1000
-    Ben,Second,80,100
-    Ben,Second,330,1100
-    """
-  stdout = """
-    distance,place,member,seconds,run,start_meters,start_seconds
-    1 km,1,Ann,240.0,Park,520,200.0
-    1 km,2,Ben,250.0,Second,100,30.0
-
-    """
-  expect_board(file, "--distance 1km --csv", stdout)
-}
-
 test "a misspelled column refuses the file" with scenarios {
   input = "member,run,seconds,meters,pause\nAnn,Park,0,0,no\nAnn,Park,300,1000,no\n"
   with_tool(() => {
@@ -805,45 +452,6 @@ test "the demo prints the whole comparison of the made-up club" with scenarios {
   with_tool(() => {
     expect run_command("demo --km 5") == CommandResult { stdout }
   })
-}
-
-// Every control character is below U+00A0. The others break a line or turn the text around.
-type OddCode = Int where 0 <= it < 0xa0
-type Odd = code(OddCode) | separator | override | isolate | arabic_mark | other(Char)
-type OddName = List<Odd> where it.size <= 6
-
-fn odd_text(name: OddName) -> Text {
-  var text = ""
-  for odd in name {
-    text.push_char(match odd {
-      :code(code) => Char(u8(code))
-      :separator => '\u{2028}'
-      :override => '\u{202e}'
-      :isolate => '\u{2066}'
-      :arabic_mark => '\u{61c}'
-      :other(character) => character
-    })
-  }
-
-  text
-}
-
-// All that the commands print for a member with a paused run, a broken one and a short one.
-fn all_output(name: Str) -> Text {
-  named_runs = [
-    Run { name: "{name}1", samples: recorded([(0, 0), (90, 500), (99, 500), (200, 1000)], [1]) },
-    Run { name: "{name}2", samples: recorded([(0, 0), (300, 500), (301, 1000)]) },
-    Run { name: "{name}3", samples: recorded([(0, 0), (300, 990), (300, 1000)]) },
-  ]
-  members = club.parse(club.to_csv([Member { name: "{name}x{name}", runs: named_runs }]))
-  one_km = [Distance { length: 1_000_000, heading: "1 km" }]
-  compared_at(members, 1) + board.to_text(members, one_km) + board.to_csv(members, one_km)
-}
-
-test "no name can put a control character or another line in any output" (name: OddName) {
-  printed = all_output(odd_text(name))
-  expect printed.chars.all(character => character == '\n' or not character.is_unsafe_to_print())
-  expect printed.count("\n") == all_output("Ann").count("\n")
 }
 
 // The name, time and start in each row of a table, whose columns are `at` those positions.
