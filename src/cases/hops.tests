@@ -1,6 +1,6 @@
 // Which hops are mended, and what that does to a time.
-import server/scenarios { CommandResult, run_command, write_file }
-import ../main { expect_board, expect_comparison, refusal, runs, with_tool }
+import server/scenarios { CommandResult, run_command }
+import ../main { expect_board, expect_comparison, runs, with_tool }
 import ../recording { decimal_text }
 
 test "one small hop doesn't cost a race" with scenarios {

@@ -1,6 +1,6 @@
 // No stretch crosses a jump, be it a paused ride or a lost signal.
-import server/scenarios { CommandResult, run_command, write_file }
-import ../main { expect_board, expect_comparison, refusal, runs, with_tool }
+import server/scenarios
+import ../main { expect_comparison }
 
 test "a paused ride holds no record" with scenarios {
   input = """

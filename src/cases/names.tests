@@ -1,10 +1,10 @@
 // How names are matched, and that none can do harm when it's printed.
-import server/scenarios { CommandResult, run_command, write_file }
-import ../main { compared_at, expect_board, expect_comparison, refusal, runs, with_tool }
+import server/scenarios
 import ../board
 import ../club { Member, Run }
 import ../distances { Distance }
 import ../helpers { recorded }
+import ../main { compared_at, expect_board, runs }
 
 test "a member is ranked once, however their name was pasted" with scenarios {
   file = """

@@ -1,6 +1,6 @@
 // Where a stretch began and where a jump was are given as the watch had them.
-import server/scenarios { CommandResult, run_command, write_file }
-import ../main { expect_board, expect_comparison, refusal, runs, with_tool }
+import server/scenarios
+import ../main { expect_board, expect_comparison, runs }
 
 test "a mended hop's meters count toward a start, but not toward a distance" with scenarios {
   file = """

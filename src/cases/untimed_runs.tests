@@ -1,6 +1,6 @@
 // A run that went the distance but has no time is broken or short.
-import server/scenarios { CommandResult, run_command, write_file }
-import ../main { expect_board, expect_comparison, refusal, runs, with_tool }
+import server/scenarios { CommandResult, run_command }
+import ../main { expect_board, expect_comparison, runs, with_tool }
 
 test "a broken run is listed, even if its member has a time" with scenarios {
   file = """

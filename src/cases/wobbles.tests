@@ -1,6 +1,6 @@
 // A wobble is held, and costs nobody a run.
-import server/scenarios { CommandResult, run_command, write_file }
-import ../main { expect_board, expect_comparison, refusal, runs, with_tool }
+import server/scenarios { CommandResult, run_command }
+import ../main { expect_comparison, runs, with_tool }
 
 test "a tiny glitch doesn't void a race" with scenarios {
   input = """
