@@ -2,7 +2,7 @@
 import ./helpers { recorded }
 import ./recording { Sample }
 
-// One leg of a generated run. Its lengths are multiples of 50 m, so ends often fall on samples.
+// One step of a generated run. Its lengths are multiples of 50 m, so ends often fall on samples.
 pub type Move =
   | run(fifties: Few, seconds: Seconds)  // It's a jump if the time is too short.
   | stand(seconds: Seconds)
@@ -18,9 +18,9 @@ pub type Fifties = Int where 8 <= it <= 60  // a distance from 400 m to 3 km
 
 pub fn recording_of(moves: [Move]) -> List<Sample> {
   var points: List<(Int, Int)> = [(7, 150)], paused = List<Int>()
-  for leg, move in moves {
-    (seconds, meters) = points[leg]
-    if move is :pause(_) | :run_paused(_, _) { paused.push(leg) }
+  for step, move in moves {
+    (seconds, meters) = points[step]
+    if move is :pause(_) | :run_paused(_, _) { paused.push(step) }
     points.push(match move {
       :run(fifties, taken) | :run_paused(fifties, taken) => (seconds + taken, meters + fifties * 50)
       :stand(taken) | :pause(taken) => (seconds + taken, meters)
@@ -31,7 +31,7 @@ pub fn recording_of(moves: [Move]) -> List<Sample> {
   recorded(points, paused)
 }
 
-// A leg is given the least time that its length allows, and more. A pause may only go 50 m.
+// A step is given the least time that its length allows, and more. A pause may only go 50 m.
 pub fn without_jumps(moves: Moves) -> Moves {
   var possible = List<Move>(), has_drifted = false
   for move in moves {

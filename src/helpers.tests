@@ -1,6 +1,6 @@
 import ./recording { Sample }
 
-// Builds a recording from (seconds, meters) pairs. `paused` lists the legs that the timer skips.
+// Builds a recording from (seconds, meters) pairs. `paused` lists the steps that the timer skips.
 pub fn recorded(points: [(Int, Int)], paused: [Int] = []) -> List<Sample> {
   List.filled_by(points.size, at => Sample {
     ms: points[at].0 * 1000,

@@ -5,29 +5,29 @@ import ./jumps { is_runnable }
 import ./recording { Length, Sample, max_hop_mm, min_hop_gap_ms }
 import ./stretch { Point, Stretch, elapsed_ms, fastest, is_effort, is_passed, watch_mm }
 
-spec fn leg_mm(samples: [Sample], leg: Int) -> Int {
-  if 0 <= leg < samples.size - 1 { samples[leg + 1].mm - samples[leg].mm } else { 0 }
+spec fn step_mm(samples: [Sample], step: Int) -> Int {
+  if 0 <= step < samples.size - 1 { samples[step + 1].mm - samples[step].mm } else { 0 }
 }
 
-// The leg is a jump that goes forward by at most 25 m, and isn't paused.
-spec fn is_hop(samples: [Sample], leg: Int) -> Bool {
-  0 < leg_mm(samples, leg) <= 25_000
-    and not samples[leg].is_paused
-    and not is_runnable(samples, leg, leg + 1)
+// The step is a jump that goes forward by at most 25 m, and isn't paused.
+spec fn is_hop(samples: [Sample], step: Int) -> Bool {
+  0 < step_mm(samples, step) <= 25_000
+    and not samples[step].is_paused
+    and not is_runnable(samples, step, step + 1)
 }
 
 // No earlier jump, mended or not, ended less than 60 s before the hop began.
-spec fn is_to_be_mended(samples: [Sample], leg: Int) -> Bool {
-  is_hop(samples, leg) and every earlier in 0..leg {
+spec fn is_to_be_mended(samples: [Sample], step: Int) -> Bool {
+  is_hop(samples, step) and every earlier in 0..step {
     is_runnable(samples, earlier, earlier + 1)
-      or samples[leg].ms - samples[earlier + 1].ms >= 60_000
+      or samples[step].ms - samples[earlier + 1].ms >= 60_000
   }
 }
 
 // The lengths of the hops that are mended before the sample `at`.
 spec fn dropped_before(samples: [Sample], at: Int) -> Int {
   if at <= 0 { return 0 }
-  hop_mm = if is_to_be_mended(samples, at - 1) { leg_mm(samples, at - 1) } else { 0 }
+  hop_mm = if is_to_be_mended(samples, at - 1) { step_mm(samples, at - 1) } else { 0 }
   dropped_before(samples, at - 1) + hop_mm
 }
 
@@ -55,7 +55,7 @@ pub fn mended(samples: [Sample]) -> List<Sample> {
 
   // The dropped meters add up. A run with no hop to mend is left just as it is.
   claim every at in 0..samples.size { is_moved_back(samples, result, at) }
-  claim result == samples or any leg in 0..samples.size { is_to_be_mended(samples, leg) }
+  claim result == samples or any step in 0..samples.size { is_to_be_mended(samples, step) }
 
   // Each sample still knows where the watch had it.
   claim every at, sample in samples { result[at].watch_mm() == sample.mm }
@@ -65,10 +65,10 @@ pub fn mended(samples: [Sample]) -> List<Sample> {
     result[at].ms == sample.ms and result[at].is_paused == sample.is_paused
   }
 
-  // A leg that changes was a hop, and none of its meters are left to count.
-  claim every leg in 0..samples.size {
-    leg_mm(result, leg) == leg_mm(samples, leg)
-      or (is_hop(samples, leg) and leg_mm(result, leg) == 0)
+  // A step that changes was a hop, and none of its meters are left to count.
+  claim every step in 0..samples.size {
+    step_mm(result, step) == step_mm(samples, step)
+      or (is_hop(samples, step) and step_mm(result, step) == 0)
   }
 
   claim never panics
@@ -76,46 +76,46 @@ pub fn mended(samples: [Sample]) -> List<Sample> {
   is_jump = jumps.find(samples)
   var taken = copy samples, dropped_mm = 0
   var calm_ms = 0  // A hop is mended if it begins at this time or later.
-  for leg in 0..is_jump.size {
-    invariant dropped_mm == dropped_before(samples, leg)
-    invariant is_calm_from(samples, leg, calm_ms)
+  for step in 0..is_jump.size {
+    invariant dropped_mm == dropped_before(samples, step)
+    invariant is_calm_from(samples, step, calm_ms)
     invariant 0 <= dropped_mm <= calm_ms / min_hop_gap_ms * max_hop_mm
     invariant every at in 0..samples.size {
-      if at <= leg { is_moved_back(samples, taken, at) } else { taken[at] == samples[at] }
+      if at <= step { is_moved_back(samples, taken, at) } else { taken[at] == samples[at] }
     }
 
-    (from, to) = (samples[leg], samples[leg + 1])
-    if is_jump[leg] {
+    (from, to) = (samples[step], samples[step + 1])
+    if is_jump[step] {
       is_small = 0 < to.mm - from.mm <= max_hop_mm and not from.is_paused
       if is_small and from.ms >= calm_ms { dropped_mm += to.mm - from.mm }
       calm_ms = to.ms + min_hop_gap_ms
     }
 
-    taken[leg + 1] = Sample { ..to, mm: to.mm - dropped_mm, dropped_mm }
+    taken[step + 1] = Sample { ..to, mm: to.mm - dropped_mm, dropped_mm }
   }
 
   taken
 }
 
-// A mended leg is no longer a jump. Every other jump still cuts the run, and there's no new one.
+// A mended step is no longer a jump. Every other jump still cuts the run, and there's no new one.
 pub proof fn only_mended_hops_stop_being_jumps(samples: [Sample]) {
   require is_as_recorded(samples)
-  claim every leg in 0..samples.size - 1 {
-    is_runnable(mended(samples), leg, leg + 1)
-      == (is_runnable(samples, leg, leg + 1) or is_to_be_mended(samples, leg))
+  claim every step in 0..samples.size - 1 {
+    is_runnable(mended(samples), step, step + 1)
+      == (is_runnable(samples, step, step + 1) or is_to_be_mended(samples, step))
   }
 
   jumps.same_pauses_drift_alike(samples, mended(samples), samples.size - 2)
 }
 
-// A place in a mended run is as far along its leg as the watch had the runner, so it's never below
+// A place in a mended run is as far along its step as the watch had the runner, so it's never below
 // zero.
 pub proof fn a_place_is_on_the_watch(samples: [Sample], point: Point) {
   require is_as_recorded(samples), is_passed(mended(samples), point)
 
   spec place = watch_mm(mended(samples), point)
-  claim 0 <= samples[point.leg].mm <= place <= samples[point.leg + 1].mm
-  claim place - samples[point.leg].mm == point.mm - mended(samples)[point.leg].mm
+  claim 0 <= samples[point.step].mm <= place <= samples[point.step + 1].mm
+  claim place - samples[point.step].mm == point.mm - mended(samples)[point.step].mm
 }
 
 // Adding samples to the end of a run never changes how the earlier ones are taken, so it never
@@ -141,12 +141,12 @@ pub proof fn mending_never_costs_a_best(samples: [Sample], length: Length) {
 
   if fastest(samples, length) is some(before) {
     // No hop lies within the old best, so both of its ends move alike.
-    running_drops_nothing(samples, before.start.leg, before.end.leg + 1)
-    back = dropped_before(samples, before.start.leg)
-    prove is_moved_leg(samples, mended(samples), before.start.leg, back)
-    prove is_moved_leg(samples, mended(samples), before.end.leg, back)
-    start = Point { leg: before.start.leg, mm: before.start.mm - back }
-    end = Point { leg: before.end.leg, mm: before.end.mm - back }
+    running_drops_nothing(samples, before.start.step, before.end.step + 1)
+    back = dropped_before(samples, before.start.step)
+    prove is_moved_step(samples, mended(samples), before.start.step, back)
+    prove is_moved_step(samples, mended(samples), before.end.step, back)
+    start = Point { step: before.start.step, mm: before.start.mm - back }
+    end = Point { step: before.end.step, mm: before.end.mm - back }
     only_mended_hops_stop_being_jumps(samples)
     prove is_effort(mended(samples), length, start, end)
     moving_back_keeps_the_time(samples, mended(samples), back, before, start, end)

@@ -6,7 +6,7 @@ test "the limit itself is possible" {
   expect is_impossible(start, Sample { ms: 2000, mm: 13_501 })
 }
 
-test "the longer a leg lasts, the slower it has to be" {
+test "the longer a step lasts, the slower it has to be" {
   // The two limits meet at just over 18 seconds.
   (seconds, most_mm) = each((18, 225_000), (19, 233_000), (60, 520_000), (3600, 25_300_000))
   start = Sample { ms: 0, mm: 0 }
@@ -22,7 +22,7 @@ test "standing still is possible, but moving backward or in no time isn't" {
   expect is_impossible(start, Sample { ms: 1000, mm: 1001 })
 }
 
-test "a pause's total takes in every forward leg, and nothing is taken off it" {
+test "a pause's total takes in every forward step, and nothing is taken off it" {
   // It drifts 30 m, slips back 40 m, drifts 20 m and then 1 m, and stands still.
   run = recorded([(0, 100), (9, 130), (18, 90), (27, 110), (36, 111), (45, 111)], [0, 1, 2, 3, 4])
   expect find(run) == [false, true, false, true, false]

@@ -2,7 +2,7 @@
 // Python, so its answer is also checked against the recording here.
 import ./jumps { Jump, is_runnable }
 import ./laps { FastestLaps }
-import ./pauses { paused_ms, timer_between, timer_over_legs }
+import ./pauses { paused_ms, timer_between, timer_over_steps }
 import ./recording { Km, Sample, TakenMm, mm_per_km }
 import ./stretch { Point }
 
@@ -24,24 +24,24 @@ pub spec fn reached(samples: [Sample], mm: Int) -> Int {
   samples.find_where(sample => sample.mm >= mm) else samples.size
 }
 
-// The leg is a jump, and some of it comes after the mark `from` is reached and before `to` is.
-pub spec fn is_crossed_jump(samples: [Sample], from: Int, to: Int, leg: Int) -> Bool {
-  0 <= leg < reached(samples, to) < samples.size
-    and (leg >= reached(samples, from) or samples[leg + 1].mm > from)
-    and not is_runnable(samples, leg, leg + 1)
+// The step is a jump, and some of it comes after the mark `from` is reached and before `to` is.
+pub spec fn is_crossed_jump(samples: [Sample], from: Int, to: Int, step: Int) -> Bool {
+  0 <= step < reached(samples, to) < samples.size
+    and (step >= reached(samples, from) or samples[step + 1].mm > from)
+    and not is_runnable(samples, step, step + 1)
 }
 
 spec fn has_no_jump(samples: [Sample], from: Int, to: Int) -> Bool {
-  every leg in 0..samples.size { not is_crossed_jump(samples, from, to, leg) }
+  every step in 0..samples.size { not is_crossed_jump(samples, from, to, step) }
 }
 
 // `jump` is the first jump between the marks, and is none just when there isn't one.
 pub spec fn is_first_jump(samples: [Sample], from: Int, to: Int, jump: Jump?) -> Bool {
   first = jump else return has_no_jump(samples, from, to)
-  any leg in 0..samples.size - 1 {
-    first == Jump { from: samples[leg], to: samples[leg + 1] }
-      and is_crossed_jump(samples, from, to, leg)
-      and every earlier in 0..leg { not is_crossed_jump(samples, from, to, earlier) }
+  any step in 0..samples.size - 1 {
+    first == Jump { from: samples[step], to: samples[step + 1] }
+      and is_crossed_jump(samples, from, to, step)
+      and every earlier in 0..step { not is_crossed_jump(samples, from, to, earlier) }
   }
 }
 
@@ -50,9 +50,9 @@ pub spec fn is_first_jump(samples: [Sample], from: Int, to: Int, jump: Jump?) ->
 pub spec fn is_paused_time(samples: [Sample], from: Int, to: Int, ms: Int, error: Int) -> Bool {
   any start: Point, end: Point {
     start.mm == from
-      and start.leg == reached(samples, from + 1) - 1
+      and start.step == reached(samples, from + 1) - 1
       and end.mm == to
-      and end.leg == reached(samples, to) - 1
+      and end.step == reached(samples, to) - 1
       and paused_ms(samples, start, end).0 - error < ms < paused_ms(samples, start, end).1 + error
   }
 }
@@ -63,8 +63,8 @@ fn first_to_reach(samples: [Sample], mm: Int) -> Size {
 
 fn first_jump(samples: [Sample], first: Size, last: Size) -> Jump? {
   is_jump = jumps.find(samples)
-  for leg in first..last + 1 {
-    if is_jump[leg] { return Jump { from: samples[leg], to: samples[leg + 1] } }
+  for step in first..last + 1 {
+    if is_jump[step] { return Jump { from: samples[step], to: samples[step + 1] } }
   }
 
   none
@@ -93,7 +93,7 @@ pub fn audit(samples: [Sample], km: Km, found: FastestLaps) -> Audit {
   start_mm = origin.mm + Int(found.first_lap) * mm_per_km
   end_mm = start_mm + km * mm_per_km
 
-  // A lap begins as soon as its mark is reached, which may be at a sample or partway along a leg.
+  // A lap begins as soon as its mark is reached, which may be at a sample or partway along a step.
   arrival = first_to_reach(samples, start_mm)
   first = if samples[arrival].mm == start_mm { arrival } else { arrival - 1 }
   departure = first_to_reach(samples, start_mm + 1) - 1
@@ -102,12 +102,12 @@ pub fn audit(samples: [Sample], km: Km, found: FastestLaps) -> Audit {
 
   // A wait at the first mark is part of the laps only while the timer runs. A pause there is no
   // part of the effort, so it isn't put back.
-  start = Point { leg: departure, mm: TakenMm(start_mm) }
-  end = Point { leg: last, mm: TakenMm(end_mm) }
+  start = Point { step: departure, mm: TakenMm(start_mm) }
+  end = Point { step: last, mm: TakenMm(end_mm) }
   timer_ms = timer_between(samples, start, end)
   if jump is none {
     prove stretch.is_effort(samples, km * 1_000_000, start, end)
-    waited_ms = timer_over_legs(samples, first, departure)
+    waited_ms = timer_over_steps(samples, first, departure)
     if found.timer_ms != waited_ms + timer_ms { fail WrongLaps {} }
   }
 

@@ -11,7 +11,7 @@ type Part =
 
 const sample_ms = 5000
 
-// Adds a leg to the end of a recording.
+// Adds a step to the end of a recording.
 fn extend(edit samples: List<Sample>, ms: Int, mm: Int, is_paused: Bool = false) {
   edit last = samples[samples.size - 1]
   last.is_paused = is_paused

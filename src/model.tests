@@ -1,16 +1,16 @@
 // A slow model of the board and of the whole comparison, old laps included. It cuts each run into
-// steps of 50 m and adds them up, so it never interpolates. It mustn't call the code that it's
+// pieces of 50 m and adds them up, so it never interpolates. It mustn't call the code that it's
 // compared with.
 import ./club { Member, Run }
 import ./recording { Sample }
 
-// Every generated step takes a whole number of these, since 1 to 30 all divide it.
+// Every generated piece takes a whole number of these, since 1 to 30 all divide it.
 const ticks_per_ms = 23_290_895_628
-const step_mm = 50_000
+const piece_mm = 50_000
 
-// `watch_mm` is what the watch showed as the step began. `jump` describes the leg that the step is
-// part of, if nobody could have run it.
-data Step { from_mm: Int, to_mm: Int, watch_mm: Int, ticks: Int, is_paused: Bool, jump: Text? }
+// `watch_mm` is what the watch showed as the piece began. `jump` describes the step that the piece
+// is part of, if nobody could have run it.
+data Piece { from_mm: Int, to_mm: Int, watch_mm: Int, ticks: Int, is_paused: Bool, jump: Text? }
 
 data OldBest { run: Text, ticks: Int, paused_ms: Int, jump: Text? }
 data NewBest { run: Text, ticks: Int, start: Text, start_cells: Text }
@@ -44,16 +44,17 @@ fn held(readings: [Sample]) -> List<Sample> {
 // A hop is mended unless an earlier jump, mended or not, ended less than 60 s before it began.
 pub fn as_taken(readings: [Sample]) -> List<Sample> {
   samples = held(readings)
-  jumps = List.filled_by(max(samples.size - 1, 0), leg => leg).filter(leg => is_jump(samples, leg))
+  jumps =
+    List.filled_by(max(samples.size - 1, 0), step => step).filter(step => is_jump(samples, step))
   var taken = copy samples
-  for leg in jumps {
-    ahead = samples[leg + 1].mm - samples[leg].mm
-    if ahead <= 0 or ahead > 25_000 or samples[leg].is_paused { continue }
-    if jumps.any(other => other < leg and samples[leg].ms - samples[other + 1].ms < 60_000) {
+  for step in jumps {
+    ahead = samples[step + 1].mm - samples[step].mm
+    if ahead <= 0 or ahead > 25_000 or samples[step].is_paused { continue }
+    if jumps.any(other => other < step and samples[step].ms - samples[other + 1].ms < 60_000) {
       continue
     }
 
-    for edit later in taken[leg + 1..] {
+    for edit later in taken[step + 1..] {
       later.mm -= ahead
       later.dropped_mm += ahead
     }
@@ -73,10 +74,10 @@ pub fn second_outing(readings: [Sample]) -> Int? {
   none
 }
 
-// How far the leg's pause has gone forward by the end of the leg.
-fn ridden_mm(samples: [Sample], leg: Int) -> Int {
+// How far the step's pause has gone forward by the end of the step.
+fn ridden_mm(samples: [Sample], step: Int) -> Int {
   var mm = 0
-  for at in reverse 0..leg + 1 {
+  for at in reverse 0..step + 1 {
     if not samples[at].is_paused { break }
     if samples[at + 1].mm > samples[at].mm { mm += samples[at + 1].mm - samples[at].mm }
   }
@@ -84,41 +85,41 @@ fn ridden_mm(samples: [Sample], leg: Int) -> Int {
   mm
 }
 
-fn is_jump(samples: [Sample], leg: Int) -> Bool {
-  (from, to) = (samples[leg], samples[leg + 1])
+fn is_jump(samples: [Sample], step: Int) -> Bool {
+  (from, to) = (samples[step], samples[step + 1])
   (ahead, lasted) = (to.mm - from.mm, to.ms - from.ms)
   is_too_fast = F64(ahead) > 12.5 * F64(lasted) or ahead > 100_000 + 7 * lasted
-  is_ridden = ahead > 0 and ridden_mm(samples, leg) > 50_000
+  is_ridden = ahead > 0 and ridden_mm(samples, step) > 50_000
   ahead < 0 or is_too_fast or is_ridden
 }
 
-// Describes the leg as the watch showed it, if it's a jump in the samples as taken.
-fn jump_text(samples: [Sample], watch: [Sample], leg: Int) -> Text? {
-  if not is_jump(samples, leg) { return none }
-  (from, to) = (watch[leg], watch[leg + 1])
+// Describes the step as the watch showed it, if it's a jump in the samples as taken.
+fn jump_text(samples: [Sample], watch: [Sample], step: Int) -> Text? {
+  if not is_jump(samples, step) { return none }
+  (from, to) = (watch[step], watch[step + 1])
   (meters, seconds) = ((to.mm - from.mm) / 1000, (to.ms - from.ms) / 1000)
   if meters < 0 { return "{-meters} m backward at {km_text(from.mm)}" }
   "{meters} m in {seconds} s at {km_text(from.mm)}"
 }
 
 pub fn has_jump(samples: [Sample], from: Sample, to: Sample) -> Bool {
-  for leg in 0..samples.size - 1 {
-    if samples[leg..leg + 2] == [from, to] and is_jump(samples, leg) { return true }
+  for step in 0..samples.size - 1 {
+    if samples[step..step + 2] == [from, to] and is_jump(samples, step) { return true }
   }
 
   false
 }
 
-// Standing still and slipping back are one step each.
-fn steps_of(run: Run) -> List<Step> {
+// Standing still and slipping back are one piece each.
+fn pieces_of(run: Run) -> List<Piece> {
   (samples, watch) = (as_taken(run.samples), held(run.samples))
-  var steps = List<Step>()
+  var pieces = List<Piece>()
   for at in 1..samples.size {
     (from, to) = (samples[at - 1], samples[at])
-    count = max((to.mm - from.mm) / step_mm, 1)
+    count = max((to.mm - from.mm) / piece_mm, 1)
     length = (to.mm - from.mm) / count
     for done in 0..count {
-      steps.push(Step {
+      pieces.push(Piece {
         from_mm: from.mm + done * length,
         to_mm: from.mm + (done + 1) * length,
         watch_mm: watch[at - 1].mm + done * length,
@@ -129,44 +130,45 @@ fn steps_of(run: Run) -> List<Step> {
     }
   }
 
-  steps
+  pieces
 }
 
-fn timer_ticks(steps: [Step]) -> Int {
-  steps.sum(step => if step.is_paused { 0 } else { step.ticks })
+fn timer_ticks(pieces: [Piece]) -> Int {
+  pieces.sum(piece => if piece.is_paused { 0 } else { piece.ticks })
 }
 
 // Every way to pick `km` whole laps in a row, earliest first.
 fn all_laps(run: Run, km: Int) -> List<OldBest> {
-  steps = steps_of(run)
+  pieces = pieces_of(run)
   var marks: List<Int> = [0]
-  for at, step in steps {
-    if step.to_mm == run.samples[0].mm + marks.size * 1_000_000 { marks.push(at + 1) }
+  for at, piece in pieces {
+    if piece.to_mm == run.samples[0].mm + marks.size * 1_000_000 { marks.push(at + 1) }
   }
 
   List.filled_by(max(marks.size - km, 0), first => {
-    laps = steps[marks[first]..marks[first + km]]
-    set_off = laps.find_where(step => step.to_mm > laps[0].from_mm) else panic("laps have a length")
+    laps = pieces[marks[first]..marks[first + km]]
+    set_off =
+      laps.find_where(piece => piece.to_mm > laps[0].from_mm) else panic("laps have a length")
     effort = laps[set_off..]
     OldBest {
       run: run.name,
       ticks: timer_ticks(laps),
-      paused_ms: ms(effort.sum(step => step.ticks)) - ms(timer_ticks(effort)),
-      jump: laps.filter_map(step => step.jump).first(),
+      paused_ms: ms(effort.sum(piece => piece.ticks)) - ms(timer_ticks(effort)),
+      jump: laps.filter_map(piece => piece.jump).first(),
     }
   })
 }
 
-// Every stretch that sets off from a step, earliest first.
+// Every stretch that sets off from a piece, earliest first.
 fn all_stretches(run: Run, mm: Int) -> List<NewBest> {
-  steps = steps_of(run)
+  pieces = pieces_of(run)
   var stretches = List<NewBest>(), began = 0
-  for first, start in steps {
+  for first, start in pieces {
     var ticks = 0
-    for step in steps[first..] {
-      if start.to_mm == start.from_mm or step.jump is not none { break }
-      ticks += step.ticks
-      if step.to_mm == start.from_mm + mm {
+    for piece in pieces[first..] {
+      if start.to_mm == start.from_mm or piece.jump is not none { break }
+      ticks += piece.ticks
+      if piece.to_mm == start.from_mm + mm {
         place = "{km_text(start.watch_mm)}, {time_text(tenths(began))} into {run.name}"
         start_cells = "{run.name},{start.watch_mm / 1000},{seconds_text(tenths(began))}"
         stretches.push(NewBest { run: run.name, ticks, start: place, start_cells })
@@ -262,8 +264,8 @@ pub fn short_lines(members: [Member], mm: Int) -> List<Text> {
   for member in members {
     for run in member.runs {
       (read, samples) = (reach_mm(run.samples), as_taken(run.samples))
-      steps = List.filled_by(samples.size - 1, leg => samples[leg + 1].mm - samples[leg].mm)
-      covered = steps.filter(step => step > 0).sum()
+      steps = List.filled_by(samples.size - 1, step => samples[step + 1].mm - samples[step].mm)
+      covered = steps.filter(ahead => ahead > 0).sum()
       if read < mm or covered >= mm { continue }
       lengths = "reads {km_text(read)}, but is {km_text(covered)}"
       lines.push("{member.name}: {run.name} {lengths} without its hops and wobbles.")
@@ -330,10 +332,10 @@ fn ranked(members: [Member], mm: Int) -> List<Ranked> {
 fn broken_text(run: Run, mm: Int) -> Text? {
   (samples, watch) = (as_taken(run.samples), held(run.samples))
   var lengths: List<Int> = [0], jumps = List<Text>(), covered = 0
-  for leg in 0..samples.size - 1 {
-    ahead = samples[leg + 1].mm - samples[leg].mm
+  for step in 0..samples.size - 1 {
+    ahead = samples[step + 1].mm - samples[step].mm
     if ahead > 0 { covered += ahead }
-    if jump_text(samples, watch, leg) is some(jump) {
+    if jump_text(samples, watch, step) is some(jump) {
       jumps.push(jump)
       lengths.push(0)
     } else {

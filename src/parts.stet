@@ -40,14 +40,14 @@ spec fn is_longest(samples: [Sample], longest: Part) -> Bool {
 // the run's last.
 pub spec fn is_true_break(samples: [Sample], found: Break) -> Bool {
   longest = found.longest
-  leg = if longest.last == samples.size - 1 { longest.first - 1 } else { longest.last }
+  step = if longest.last == samples.size - 1 { longest.first - 1 } else { longest.last }
   is_longest(samples, longest)
-    and 0 <= leg < samples.size - 1
-    and not is_runnable(samples, leg, leg + 1)
-    and found.jump == Jump { from: samples[leg], to: samples[leg + 1] }
+    and 0 <= step < samples.size - 1
+    and not is_runnable(samples, step, step + 1)
+    and found.jump == Jump { from: samples[step], to: samples[step + 1] }
 }
 
-// How far the legs up to the sample `last` go forward, jumps included.
+// How far the steps up to the sample `last` go forward, jumps included.
 pub spec fn covered_mm(samples: [Sample], last: Int) -> Int {
   if not (0 < last < samples.size) { return 0 }
   covered_mm(samples, last - 1) + max(samples[last].mm - samples[last - 1].mm, 0)
@@ -66,7 +66,7 @@ pub fn forward_mm(samples: [Sample]) -> i128 {
   claim result == covered_mm(samples, samples.size - 1)
 
   var total: i128 = 0
-  for leg in 0..samples.size - 1 { total += max(samples[leg + 1].mm - samples[leg].mm, 0) }
+  for step in 0..samples.size - 1 { total += max(samples[step + 1].mm - samples[step].mm, 0) }
 
   total
 }
@@ -103,7 +103,7 @@ fn longest_part(samples: [Sample]) -> Part {
   longest else panic("the last sample ends a part")
 }
 
-// Returns none unless the run's forward legs add up to `length`, and no part is that long.
+// Returns none unless the run's forward steps add up to `length`, and no part is that long.
 pub fn find_break(samples: [Sample], length: Length) -> Break? {
   claim (result is not none) == is_broken(samples, length)
   claim if result is some(found) { is_true_break(samples, found) and found.longest.mm < length }
@@ -115,8 +115,8 @@ pub fn find_break(samples: [Sample], length: Length) -> Break? {
   if longest.mm >= length { return none }
 
   proof if longest.first == 0 { covers_its_length(samples, longest.last) }
-  leg = if longest.last < samples.size - 1 { longest.last } else { longest.first - 1 }
-  Break { longest, jump: Jump { from: samples[leg], to: samples[leg + 1] } }
+  step = if longest.last < samples.size - 1 { longest.last } else { longest.first - 1 }
+  Break { longest, jump: Jump { from: samples[step], to: samples[step + 1] } }
 }
 
 // A run that has a stretch of a distance covers that distance.
@@ -126,6 +126,6 @@ pub proof fn a_stretch_is_covered(samples: [Sample], length: Int) {
   prove every start: Point, end: Point {
     if is_effort(samples, length, start, end) { covered_mm(samples, samples.size - 1) >= length }
   } by {
-    covers_any_gain(samples, start.leg, end.leg + 1, samples.size - 1)
+    covers_any_gain(samples, start.step, end.step + 1, samples.size - 1)
   }
 }

@@ -1,5 +1,5 @@
-// What a watch records. A *leg* is the way from one sample to the next, and has the first one's
-// index. The pace is taken to be steady within a leg.
+// What a watch records. A *step* is the way from one sample to the next, and has the first one's
+// index. The pace is taken to be steady within a step.
 
 pub const mm_per_km = 1_000_000
 

@@ -5,10 +5,10 @@ import ./parts { covered_mm, forward_mm, has_stretch, is_broken }
 import ./recording { Length }
 
 // `member` is a position among the members, and `run` among that member's runs. `mm` is how far the
-// run's legs go forward.
+// run's steps go forward.
 pub data ShortRun { member: Size, run: Size, mm: Int }
 
-// Its readings reach the distance, but its forward legs as taken, jumps included, add up to less.
+// Its readings reach the distance, but its forward steps as taken, jumps included, add up to less.
 spec fn is_short(run: Run, length: Int) -> Bool {
   run.reach_mm >= length and covered_mm(run.samples, run.samples.size - 1) < length
 }

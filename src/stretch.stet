@@ -4,34 +4,35 @@ part proofs/stretch
 import ./jumps { is_runnable }
 import ./recording { Length, Mm, Ms, Sample, TakenMm }
 
-// A point on a leg, given by the distance so far.
-pub data Point { leg: Size, mm: TakenMm }
+// A point on a step, given by the distance so far.
+pub data Point { step: Size, mm: TakenMm }
 
 // Part of a recording, with all the time that passed in it, rounded up to a millisecond.
 pub data Stretch { start: Point, end: Point, ms: Ms }
 
-// The point lies on its leg, and the runner moved forward there.
+// The point lies on its step, and the runner moved forward there.
 pub spec fn is_passed(samples: [Sample], point: Point) -> Bool {
-  point.leg + 1 < samples.size
-    and samples[point.leg].mm < samples[point.leg + 1].mm
-    and samples[point.leg].mm <= point.mm <= samples[point.leg + 1].mm
+  point.step + 1 < samples.size
+    and samples[point.step].mm < samples[point.step + 1].mm
+    and samples[point.step].mm <= point.mm <= samples[point.step + 1].mm
 }
 
 // The two points are exactly `length` apart, with no jump from one to the other.
 pub spec fn is_effort(samples: [Sample], length: Int, start: Point, end: Point) -> Bool {
   is_passed(samples, start)
     and is_passed(samples, end)
-    and start.leg <= end.leg
+    and start.step <= end.step
     and end.mm - start.mm == length
-    and is_runnable(samples, start.leg, end.leg + 1)
+    and is_runnable(samples, start.step, end.step + 1)
 }
 
 // The time from one point to the other, rounded up: all of the clock's time between the starts of
-// their legs, plus the share of the last leg that's inside, less the share of the first that isn't.
+// their steps, plus the share of the last step that's inside, less the share of the first that
+// isn't.
 pub spec fn elapsed_ms(samples: [Sample], start: Point, end: Point) -> Int {
   if not (is_passed(samples, start) and is_passed(samples, end)) { return 0 }
-  (a, b) = (samples[start.leg], samples[start.leg + 1])
-  (c, d) = (samples[end.leg], samples[end.leg + 1])
+  (a, b) = (samples[start.step], samples[start.step + 1])
+  (c, d) = (samples[end.step], samples[end.step + 1])
   inside = (end.mm - c.mm) * (d.ms - c.ms) * (b.mm - a.mm)
   outside = (start.mm - a.mm) * (b.ms - a.ms) * (d.mm - c.mm)
   c.ms - a.ms + (inside - outside).ceil_div((b.mm - a.mm) * (d.mm - c.mm))
@@ -40,14 +41,14 @@ pub spec fn elapsed_ms(samples: [Sample], start: Point, end: Point) -> Int {
 // The time from the recording's first sample until the runner passed the point, rounded up.
 pub spec fn passed_ms(samples: [Sample], point: Point) -> Int {
   if not is_passed(samples, point) { return 0 }
-  (a, b) = (samples[point.leg], samples[point.leg + 1])
+  (a, b) = (samples[point.step], samples[point.step + 1])
   a.ms - samples[0].ms + ((point.mm - a.mm) * (b.ms - a.ms)).ceil_div(b.mm - a.mm)
 }
 
 // The watch's own distance as the runner passed the point.
 pub spec fn watch_mm(samples: [Sample], point: Point) -> Int {
   if not is_passed(samples, point) { return 0 }
-  samples[point.leg].watch_mm() + (point.mm - samples[point.leg].mm)
+  samples[point.step].watch_mm() + (point.mm - samples[point.step].mm)
 }
 
 pub spec fn is_timed_effort(samples: [Sample], length: Int, stretch: Stretch) -> Bool {
@@ -61,8 +62,8 @@ data ExactTime { ms: i128, numerator: i128, denominator: i128 }
 
 // Interpolates the time at which the runner passed a point.
 fn time_at(samples: [Sample], point: Point) -> ExactTime {
-  from = samples[point.leg]
-  to = samples[point.leg + 1]
+  from = samples[point.step]
+  to = samples[point.step + 1]
   length = i128(to.mm - from.mm)
 
   // One end of each stretch that's tried is at a sample, which saves a division.
@@ -86,7 +87,7 @@ fn time_at(samples: [Sample], point: Point) -> ExactTime {
 pub fn Stretch.began_mm(self, samples: [Sample]) -> Int {
   claim if is_passed(samples, @start) { result == watch_mm(samples, @start) }
 
-  @start.mm + samples[@start.leg].dropped_mm
+  @start.mm + samples[@start.step].dropped_mm
 }
 
 // How long the recording had been going when the stretch began, rounded up.
@@ -94,13 +95,13 @@ pub fn Stretch.began_ms(self, samples: [Sample]) -> Int {
   claim if is_passed(samples, @start) { result == passed_ms(samples, @start) }
 
   // It's never a time at which the watch had the runner somewhere else.
-  claim if is_passed(samples, @start) and samples[@start.leg].ms <= samples[@start.leg + 1].ms {
-    samples[@start.leg].ms <= samples[0].ms + result <= samples[@start.leg + 1].ms
+  claim if is_passed(samples, @start) and samples[@start.step].ms <= samples[@start.step + 1].ms {
+    samples[@start.step].ms <= samples[0].ms + result <= samples[@start.step + 1].ms
   }
 
   began = time_at(samples, @start)
   proof if is_passed(samples, @start) {
-    (a, b) = (samples[@start.leg], samples[@start.leg + 1])
+    (a, b) = (samples[@start.step], samples[@start.step + 1])
     share = (@start.mm - a.mm) * (b.ms - a.ms)
     rounds_past_the_whole(share, began.ms - a.ms, began.numerator, began.denominator)
   }
@@ -129,20 +130,20 @@ fn Stretch.between(samples: [Sample], start: Point, end: Point) -> Stretch {
   claim never panics
 
   proof speed_is_limited(samples, end.mm - start.mm, start, end)
-  proof ends_within_its_legs(samples, start, end)
+  proof ends_within_its_steps(samples, start, end)
   Stretch { start, end, ms: Ms(ms_between(samples, start, end)) }
 }
 
-// Returns the fastest stretch that starts on the leg `first` and ends on the leg `last`. As it
+// Returns the fastest stretch that starts on the step `first` and ends on the step `last`. As it
 // slides along them, its time changes at a steady rate, so the fastest is as far as it can go in
 // one direction or the other.
-fn fastest_on_legs(samples: [Sample], length: Mm, first: Size, last: Size) -> Stretch? {
+fn fastest_on_steps(samples: [Sample], length: Mm, first: Size, last: Size) -> Stretch? {
   proved require first <= last and is_runnable(samples, first, last + 1)
   proved require samples[last].mm < samples[last + 1].mm
   claim if result is some(best) { is_timed_effort(samples, length, best) }
 
   claim every start: Point, end: Point {
-    if start.leg == first and end.leg == last and is_effort(samples, length, start, end) {
+    if start.step == first and end.step == last and is_effort(samples, length, start, end) {
       result is some(best) and best.ms <= elapsed_ms(samples, start, end)
     }
   }
@@ -153,17 +154,17 @@ fn fastest_on_legs(samples: [Sample], length: Mm, first: Size, last: Size) -> St
 
   early = Stretch.between(
     samples,
-    Point { leg: first, mm: earliest },
-    Point { leg: last, mm: earliest + length },
+    Point { step: first, mm: earliest },
+    Point { step: last, mm: earliest + length },
   )
   late = Stretch.between(
     samples,
-    Point { leg: first, mm: latest },
-    Point { leg: last, mm: latest + length },
+    Point { step: first, mm: latest },
+    Point { step: last, mm: latest + length },
   )
 
   prove every start: Point, end: Point {
-    if start.leg == first and end.leg == last and is_effort(samples, length, start, end) {
+    if start.step == first and end.step == last and is_effort(samples, length, start, end) {
       min(early.ms, late.ms) <= elapsed_ms(samples, start, end)
     }
   } by {
@@ -199,7 +200,7 @@ pub fn fastest(samples: [Sample], length: Length) -> Stretch? {
   is_jump = jumps.find(samples)
   var best: Stretch? = none
 
-  // No leg before this one can start a stretch that ends on `last`, or after it.
+  // No step before this one can start a stretch that ends on `last`, or after it.
   var oldest: Size = 0
   for last in 0..samples.size - 1 {
     invariant oldest <= last and is_runnable(samples, oldest, last)
@@ -225,7 +226,7 @@ pub fn fastest(samples: [Sample], length: Length) -> Stretch? {
 
       if samples[first].mm + length > samples[last + 1].mm { break }
 
-      found = fastest_on_legs(samples, length, first, last) else continue
+      found = fastest_on_steps(samples, length, first, last) else continue
       if best is not some(leader) or found.replaces(leader) { best = found }
     }
   }
@@ -242,7 +243,7 @@ pub proof fn more_running_is_never_slower(samples: [Sample], size: Size, length:
   }
 
   if fastest(samples[..size], length) is some(before) {
-    // The old best is still an effort, since none of its legs has become a jump.
+    // The old best is still an effort, since none of its steps has become a jump.
     jumps.later_samples_change_no_jump(samples[..size], samples)
     prove is_effort(samples, length, before.start, before.end)
   }
@@ -250,13 +251,14 @@ pub proof fn more_running_is_never_slower(samples: [Sample], size: Size, length:
 
 // The clock's time between any two samples inside a best effort is part of it, so no stop is lost.
 pub proof fn no_stop_is_left_out(samples: [Sample], length: Length, from: Size, to: Size) {
-  claim if fastest(samples, length) is some(best) and best.start.leg < from <= to <= best.end.leg {
+  claim if fastest(samples, length) is some(best)
+      and best.start.step < from <= to <= best.end.step {
     best.ms >= samples[to].ms - samples[from].ms
   }
 
-  if fastest(samples, length) is some(best) and best.start.leg < from <= to <= best.end.leg {
-    runs_forward(samples, best.start.leg + 1, from)
-    runs_forward(samples, to, best.end.leg)
+  if fastest(samples, length) is some(best) and best.start.step < from <= to <= best.end.step {
+    runs_forward(samples, best.start.step + 1, from)
+    runs_forward(samples, to, best.end.step)
     ends_take_time(samples, best.start, best.end)
   }
 }
@@ -272,10 +274,10 @@ pub proof fn no_best_is_superhuman(samples: [Sample], length: Length) {
 
 // Nobody is carried to a best: no pause in it moves the runner over 50 m, however it's sampled.
 pub proof fn no_ride_is_counted(samples: [Sample], length: Length, from: Size, to: Size) {
-  require from <= to < samples.size, every leg in from..to { samples[leg].is_paused }
+  require from <= to < samples.size, every step in from..to { samples[step].is_paused }
   claim if fastest(samples, length) is some(best)
-      and best.start.leg <= from
-      and to <= best.end.leg + 1 {
+      and best.start.step <= from
+      and to <= best.end.step + 1 {
     samples[to].mm - samples[from].mm <= 50_000
   }
 
@@ -286,11 +288,11 @@ pub proof fn no_ride_is_counted(samples: [Sample], length: Length, from: Size, t
 // slower than 1:47 a kilometer, however long the silence, and than 2:08 if it's a kilometer or
 // more.
 pub proof fn no_silence_is_a_sprint(samples: [Sample], length: Length) {
-  claim if fastest(samples, length) is some(best) and best.start.leg == best.end.leg {
+  claim if fastest(samples, length) is some(best) and best.start.step == best.end.step {
     best.ms * 1_000_000 > length * if length >= 1_000_000 { 128_000 } else { 107_000 }
   }
 
-  if fastest(samples, length) is some(best) and best.start.leg == best.end.leg {
-    one_leg_takes_time(samples, length, best.start, best.end)
+  if fastest(samples, length) is some(best) and best.start.step == best.end.step {
+    one_step_takes_time(samples, length, best.start, best.end)
   }
 }

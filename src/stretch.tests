@@ -63,14 +63,14 @@ test "the largest times and distances don't overflow" {
   expect fastest([Sample { ms: 0, mm: 0 }, end], end.mm)?.ms == max_ms
   expect fastest([Sample { ms: 0, mm: 0 }, half, end], end.mm)?.ms == max_ms
 
-  // A leg may also begin far below zero.
+  // A step may also begin far below zero.
   expect fastest([Sample { ms: 0, mm: -max_dropped_mm }, end], end.mm)?.ms == 234_374_999_543
 }
 
 // The model sets off from every 50 m mark, and adds up the time for each 50 m that follows.
 fn slow_best_ms(samples: [Sample], fifties: Int) -> F64? {
-  var steps = List<F64?>()                 // none stands for a jump
-  var waited = List<F64>(), waiting = 0.0  // the time spent standing before each step
+  var pieces = List<F64?>()                // none stands for a jump
+  var waited = List<F64>(), waiting = 0.0  // the time spent standing before each piece
   var ridden = 0                           // the meters gone forward in this pause
   for at in 1..samples.size {
     meters = (samples[at].mm - samples[at - 1].mm) / 1000
@@ -80,20 +80,20 @@ fn slow_best_ms(samples: [Sample], fifties: Int) -> F64? {
     if meters == 0 {
       waiting += ms
     } else if meters < 0 or is_too_fast or ridden > 50 {
-      steps.push(none)
+      pieces.push(none)
       waited.push(0.0)
     } else {
       for _ in 0..meters / 50 {
-        steps.push(ms / F64(meters / 50))
+        pieces.push(ms / F64(meters / 50))
         waited.push(replace(edit waiting, 0.0))
       }
     }
   }
 
   var times = List<F64>()
-  for first in 0..=steps.size - fifties {
+  for first in 0..=pieces.size - fifties {
     end = first + fifties
-    running = steps[first..end].filter_map(step => step)
+    running = pieces[first..end].filter_map(piece => piece)
     if running.size == fifties { times.push(running.sum() + waited[first + 1..end].sum()) }
   }
 

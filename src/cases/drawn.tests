@@ -59,7 +59,7 @@ test "the model also agrees where no run jumps" (routes: [Moves; 4], picks: Club
   expect_as_modeled(possible, picks, km)
 }
 
-// A hop that isn't mended would leave the laps' marks between the model's steps.
+// A hop that isn't mended would leave the laps' marks between the model's pieces.
 test "the model also agrees where a hop is mended" (
   routes: [Moves; 4],
   picks: Club,

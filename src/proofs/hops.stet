@@ -1,21 +1,21 @@
 part of hops
 
-// `calm_ms` is 60 s after the end of the latest jump before the leg, or 0 if there's none.
-spec fn is_calm_from(samples: [Sample], leg: Int, calm_ms: Int) -> Bool {
-  sample = samples.get(leg) else return samples.size == 0
+// `calm_ms` is 60 s after the end of the latest jump before the step, or 0 if there's none.
+spec fn is_calm_from(samples: [Sample], step: Int, calm_ms: Int) -> Bool {
+  sample = samples.get(step) else return samples.size == 0
   0 <= calm_ms <= sample.ms + 60_000
-    and (every earlier in 0..leg {
+    and (every earlier in 0..step {
       is_runnable(samples, earlier, earlier + 1) or samples[earlier + 1].ms + 60_000 <= calm_ms
     })
-    and (calm_ms == 0 or any earlier in 0..leg {
+    and (calm_ms == 0 or any earlier in 0..step {
       not is_runnable(samples, earlier, earlier + 1) and samples[earlier + 1].ms + 60_000 == calm_ms
     })
 }
 
 proof fn same_hops_drop_alike(samples: [Sample], longer: [Sample], last: Int) {
   require samples.is_prefix_of(longer), last < samples.size
-  require every leg in 0..last {
-    is_to_be_mended(samples, leg) == is_to_be_mended(longer, leg)
+  require every step in 0..last {
+    is_to_be_mended(samples, step) == is_to_be_mended(longer, step)
   }
 
   claim every at in 0..last + 1 { dropped_before(samples, at) == dropped_before(longer, at) }
@@ -32,22 +32,23 @@ proof fn running_drops_nothing(samples: [Sample], from: Int, to: Int) {
   if from < to { running_drops_nothing(samples, from, to - 1) }
 }
 
-// Both ends of the leg are `back` further back in `taken`, at the same times.
-spec fn is_moved_leg(samples: [Sample], taken: [Sample], leg: Int, back: Int) -> Bool {
-  0 <= leg < samples.size - 1
+// Both ends of the step are `back` further back in `taken`, at the same times.
+spec fn is_moved_step(samples: [Sample], taken: [Sample], step: Int, back: Int) -> Bool {
+  0 <= step < samples.size - 1
     and taken.size == samples.size
-    and taken[leg].mm == samples[leg].mm - back
-    and taken[leg + 1].mm == samples[leg + 1].mm - back
-    and taken[leg].ms == samples[leg].ms
-    and taken[leg + 1].ms == samples[leg + 1].ms
+    and taken[step].mm == samples[step].mm - back
+    and taken[step + 1].mm == samples[step + 1].mm - back
+    and taken[step].ms == samples[step].ms
+    and taken[step + 1].ms == samples[step + 1].ms
 }
 
-// How far along its leg a point is, and that leg's length and time. None depends on where it lies.
+// How far along its step a point is, and that step's length and time. None depends on where it
+// lies.
 spec data Share { along_mm: Int, mm: Int, ms: Int }
 
 spec fn share_at(samples: [Sample], point: Point) -> Share {
   if not is_passed(samples, point) { return Share { along_mm: 0, mm: 0, ms: 0 } }
-  (from, to) = (samples[point.leg], samples[point.leg + 1])
+  (from, to) = (samples[point.step], samples[point.step + 1])
   Share { along_mm: point.mm - from.mm, mm: to.mm - from.mm, ms: to.ms - from.ms }
 }
 
@@ -63,7 +64,7 @@ proof fn shares_give_the_time(
 
   spec shares = last.along_mm * last.ms * first.mm - first.along_mm * first.ms * last.mm
   claim elapsed_ms(samples, start, end)
-    == samples[end.leg].ms - samples[start.leg].ms + shares.ceil_div(first.mm * last.mm)
+    == samples[end.step].ms - samples[start.step].ms + shares.ceil_div(first.mm * last.mm)
 }
 
 proof fn moving_back_keeps_the_time(
@@ -75,9 +76,10 @@ proof fn moving_back_keeps_the_time(
   end: Point,
 ) {
   require is_passed(samples, found.start), is_passed(samples, found.end)
-  require start.leg == found.start.leg, start.mm == found.start.mm - back
-  require end.leg == found.end.leg, end.mm == found.end.mm - back
-  require is_moved_leg(samples, taken, start.leg, back), is_moved_leg(samples, taken, end.leg, back)
+  require start.step == found.start.step, start.mm == found.start.mm - back
+  require end.step == found.end.step, end.mm == found.end.mm - back
+  require is_moved_step(samples, taken, start.step, back),
+    is_moved_step(samples, taken, end.step, back)
   claim elapsed_ms(taken, start, end) == elapsed_ms(samples, found.start, found.end)
 
   (first, last) = (share_at(samples, found.start), share_at(samples, found.end))

@@ -12,8 +12,8 @@ proof fn long_enough_has_stretch(samples: [Sample], length: Int, first: Size, la
   } else if samples[last - 1].mm - samples[first].mm >= length {
     long_enough_has_stretch(samples, length, first, last - 1)
   } else {
-    start = Point { leg: first, mm: samples[first].mm }
-    end = Point { leg: last - 1, mm: samples[first].mm + length }
+    start = Point { step: first, mm: samples[first].mm }
+    end = Point { step: last - 1, mm: samples[first].mm + length }
     prove is_effort(samples, length, start, end)
   }
 }
@@ -45,7 +45,7 @@ proof fn longest_part_decides(samples: [Sample], longest: Part, length: Int) {
   prove every start: Point, end: Point {
     if is_effort(samples, length, start, end) { longest.mm >= length }
   } by {
-    fits_in_longest(samples, longest, start.leg, end.leg + 1)
+    fits_in_longest(samples, longest, start.step, end.step + 1)
   }
 }
 
@@ -58,7 +58,7 @@ proof fn covers_its_length(samples: [Sample], last: Int) {
   if last > 0 { covers_its_length(samples, last - 1) }
 }
 
-// The legs up to the sample `last` cover at least the gain between any two samples among them.
+// The steps up to the sample `last` cover at least the gain between any two samples among them.
 proof fn covers_any_gain(samples: [Sample], from: Int, to: Int, last: Int) {
   require 0 <= from <= to <= last < samples.size
   claim covered_mm(samples, last) >= samples[to].mm - samples[from].mm

@@ -13,29 +13,29 @@ proof fn rounding_leaves_the_rest(total: Int, part: Int, rest: Int, divisor: Int
     <= rest.ceil_div(divisor)
 }
 
-// `timed` is the timer's share of the first and last legs, before it's divided.
+// `timed` is the timer's share of the first and last steps, before it's divided.
 proof fn rest_is_paused(samples: [Sample], start: Point, end: Point, timed: Int) {
   require is_passed(samples, start), is_passed(samples, end)
 
-  spec a = samples[start.leg]
-  spec b = samples[start.leg + 1]
-  spec c = samples[end.leg]
-  spec d = samples[end.leg + 1]
+  spec a = samples[start.step]
+  spec b = samples[start.step + 1]
+  spec c = samples[end.step]
+  spec d = samples[end.step + 1]
   spec divisor = (b.mm - a.mm) * (d.mm - c.mm)
 
   require timed
     == (end.mm - c.mm) * timed_ms(c, d) * (b.mm - a.mm)
       - (start.mm - a.mm) * timed_ms(a, b) * (d.mm - c.mm)
 
-  spec timer = c.ms - a.ms - total_pause_ms(samples, start.leg, end.leg) + timed.ceil_div(divisor)
+  spec timer = c.ms - a.ms - total_pause_ms(samples, start.step, end.step) + timed.ceil_div(divisor)
   claim paused_ms(samples, start, end).0
     <= elapsed_ms(samples, start, end) - timer
     <= paused_ms(samples, start, end).1
 
   total = (end.mm - c.mm) * (d.ms - c.ms) * (b.mm - a.mm)
     - (start.mm - a.mm) * (b.ms - a.ms) * (d.mm - c.mm)
-  rest = (end.mm - c.mm) * pause_ms(samples, end.leg) * (b.mm - a.mm)
-    - (start.mm - a.mm) * pause_ms(samples, start.leg) * (d.mm - c.mm)
+  rest = (end.mm - c.mm) * pause_ms(samples, end.step) * (b.mm - a.mm)
+    - (start.mm - a.mm) * pause_ms(samples, start.step) * (d.mm - c.mm)
   rounding_leaves_the_rest(total, timed, rest, divisor)
 }
 
@@ -48,15 +48,15 @@ proof fn pauses_are_never_negative(samples: [Sample], start: Point, end: Point) 
   require start.mm <= end.mm, is_effort(samples, end.mm - start.mm, start, end)
   claim paused_ms(samples, start, end).0 >= 0
 
-  (a, b) = (samples[start.leg], samples[start.leg + 1])
-  (c, d) = (samples[end.leg], samples[end.leg + 1])
-  inside = (end.mm - c.mm) * pause_ms(samples, end.leg) * (b.mm - a.mm)
-  outside = (start.mm - a.mm) * pause_ms(samples, start.leg) * (d.mm - c.mm)
+  (a, b) = (samples[start.step], samples[start.step + 1])
+  (c, d) = (samples[end.step], samples[end.step + 1])
+  inside = (end.mm - c.mm) * pause_ms(samples, end.step) * (b.mm - a.mm)
+  outside = (start.mm - a.mm) * pause_ms(samples, start.step) * (d.mm - c.mm)
   divisor = (b.mm - a.mm) * (d.mm - c.mm)
-  if start.leg < end.leg {
-    // What's taken off for the first leg is at most that leg's own pause.
-    prove total_pause_ms(samples, start.leg + 1, end.leg) >= 0
-    rounds_to_at_least(inside - outside, -pause_ms(samples, start.leg), divisor)
+  if start.step < end.step {
+    // What's taken off for the first step is at most that step's own pause.
+    prove total_pause_ms(samples, start.step + 1, end.step) >= 0
+    rounds_to_at_least(inside - outside, -pause_ms(samples, start.step), divisor)
   } else {
     prove inside >= outside
   }
