@@ -108,8 +108,8 @@ fn section(members: [Member], distance: Distance) -> Text {
   text + safe_text(broken + short_lines(members, distance.length))
 }
 
-pub fn to_text(members: [Member], distances: [Distance]) -> Text {
-  distances.map(distance => section(members, distance)).join("\n")
+pub fn to_text(members: [Member], chosen: [Distance]) -> Text {
+  chosen.map(distance => section(members, distance)).join("\n")
 }
 
 const formula_signs: List<Text> = ["=", "+", "-", "@", "＝", "＋", "－", "＠"]
@@ -121,11 +121,11 @@ fn name_cell(name: Str) -> Text {
   if formula_signs.any(sign => shown.starts_with(sign)) { "'{shown}" } else { shown }
 }
 
-pub fn to_csv(members: [Member], distances: [Distance]) -> Text {
+pub fn to_csv(members: [Member], chosen: [Distance]) -> Text {
   // `for_people` would quote all of a row that needs no quotes, as it does for "5K - park".
   var rows = csv.Writer.for_programs(',', line_ending: :lf)
   rows.write_row(["distance", "place", "member", "seconds", "run", "start_meters", "start_seconds"])
-  for distance in distances {
+  for distance in chosen {
     for placing in rank(members, distance.length) {
       member = members[placing.entrant.member]
       best = placing.entrant.best

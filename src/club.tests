@@ -1,5 +1,6 @@
 import ./generators {
-  HopMeters, Hops, Moves, Seconds, ShortKm, Wobble, Wobbles, recording_of, with_hops, with_wobbles,
+  HopMeters, Hops, MoveSeconds, Moves, ShortKm, Wobble, Wobbles, recording_of, with_hops,
+  with_wobbles,
 }
 import ./helpers { recorded }
 import ./model
@@ -179,7 +180,7 @@ test "short steps are taken as the model takes them" (twitches: Twitches) {
 }
 
 // A hop of a second, after a minute or more at 4 m/s.
-data Bridge { extra_seconds: Seconds, meters: HopMeters }
+data Bridge { extra_seconds: MoveSeconds, meters: HopMeters }
 type Bridges = List<Bridge> where it.size <= 20
 
 test "whatever came before, bridges a minute apart cost a race only their own time" (

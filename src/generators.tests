@@ -4,14 +4,14 @@ import ./recording { Sample }
 
 // One step of a generated run. Its lengths are multiples of 50 m, so ends often fall on samples.
 pub type Move =
-  | run(fifties: Few, seconds: Seconds)  // It's a jump if the time is too short.
-  | stand(seconds: Seconds)
-  | pause(seconds: Seconds)
-  | run_paused(fifties: Few, seconds: Seconds)
+  | run(fifties: Few, seconds: MoveSeconds)  // It's a jump if the time is too short.
+  | stand(seconds: MoveSeconds)
+  | pause(seconds: MoveSeconds)
+  | run_paused(fifties: Few, seconds: MoveSeconds)
   | slip_back(fifties: Few)
 
 pub type Few = Int where 1 <= it <= 30
-pub type Seconds = Int where 0 <= it <= 400
+pub type MoveSeconds = Int where 0 <= it <= 400
 pub type Moves = List<Move> where it.size <= 40
 pub type ShortKm = Int where 1 <= it <= 3
 pub type Fifties = Int where 8 <= it <= 60  // a distance from 400 m to 3 km
@@ -50,7 +50,7 @@ pub fn without_jumps(moves: Moves) -> Moves {
 }
 
 // An extra reading near one of a recording's samples. Only one that isn't ahead can come later.
-pub data Wobble { after: u8, mm: WobbleMm, seconds: Seconds, is_paused: Bool }
+pub data Wobble { after: u8, mm: WobbleMm, seconds: MoveSeconds, is_paused: Bool }
 pub type WobbleMm = Int where -10_000 <= it <= 10_000
 pub type Wobbles = List<Wobble> where it.size <= 8
 

@@ -108,14 +108,14 @@ pub proof fn only_mended_hops_stop_being_jumps(samples: [Sample]) {
   jumps.same_pauses_drift_alike(samples, mended(samples), samples.size - 2)
 }
 
-// A place in a mended run is as far along its step as the watch had the runner, so it's never below
+// A point in a mended run is as far along its step as the watch had the runner, so it's never below
 // zero.
-pub proof fn a_place_is_on_the_watch(samples: [Sample], point: Point) {
+pub proof fn a_point_is_on_the_watch(samples: [Sample], point: Point) {
   require is_as_recorded(samples), is_passed(mended(samples), point)
 
-  spec place = watch_mm(mended(samples), point)
-  claim 0 <= samples[point.step].mm <= place <= samples[point.step + 1].mm
-  claim place - samples[point.step].mm == point.mm - mended(samples)[point.step].mm
+  spec shown_mm = watch_mm(mended(samples), point)
+  claim 0 <= samples[point.step].mm <= shown_mm <= samples[point.step + 1].mm
+  claim shown_mm - samples[point.step].mm == point.mm - mended(samples)[point.step].mm
 }
 
 // Adding samples to the end of a run never changes how the earlier ones are taken, so it never

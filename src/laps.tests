@@ -45,18 +45,18 @@ test "a pause is the same as if its time had never passed" (moves: Moves, km: Sh
   expect fastest(recording_of(moves), km) == fastest(recording_of(without_pauses), km)
 }
 
-// Part of a run at one pace, in steps of at most a kilometer. Small numbers make for many ties.
+// Running at one pace, in steps of at most a kilometer. Small numbers make for many ties.
 data Steady { steps: generators.Few, hundreds: UpToTen, minutes: UpToTen, is_paused: Bool }
 type UpToTen = Int where 0 <= it <= 10
-type Parts = List<Steady> where it.size <= 8
+type Spells = List<Steady> where it.size <= 8
 
-fn sampled(parts: [Steady], at_each_step: Bool) -> List<Sample> {
+fn sampled(spells: [Steady], at_each_step: Bool) -> List<Sample> {
   var points: List<(Int, Int)> = [(0, 150)], paused = List<Int>()
-  for part in parts {
+  for spell in spells {
     (seconds, meters) = points[points.size - 1]
-    for step in (if at_each_step { 1 } else { part.steps })..=part.steps {
-      if part.is_paused { paused.push(points.size - 1) }
-      points.push((seconds + step * part.minutes * 60, meters + step * part.hundreds * 100))
+    for step in (if at_each_step { 1 } else { spell.steps })..=spell.steps {
+      if spell.is_paused { paused.push(points.size - 1) }
+      points.push((seconds + step * spell.minutes * 60, meters + step * spell.hundreds * 100))
     }
   }
 
@@ -64,8 +64,8 @@ fn sampled(parts: [Steady], at_each_step: Bool) -> List<Sample> {
 }
 
 test "laps are the same however seldom a steady pace is sampled" (
-  parts: Parts,
+  spells: Spells,
   km: generators.Few,
 ) {
-  expect fastest(sampled(parts, false), km) == fastest(sampled(parts, true), km)
+  expect fastest(sampled(spells, false), km) == fastest(sampled(spells, true), km)
 }

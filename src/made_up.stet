@@ -3,7 +3,7 @@ import random
 import ./club { Member, Run }
 import ./recording { Mm, Ms, Sample }
 
-type Part =
+type Phase =
   | run(meters: Int, seconds_per_km: Int)
   | stand(seconds: Int)
   | pause(seconds: Int)
@@ -20,10 +20,10 @@ fn extend(edit samples: List<Sample>, ms: Int, mm: Int, is_paused: Bool = false)
 }
 
 // Records a run as a watch would, with a pace that wanders by up to 4% from sample to sample.
-fn record(name: Str, seed: Int, parts: [Part]) -> Run {
+fn record(name: Str, seed: Int, phases: [Phase]) -> Run {
   var rng = random.new(seed), samples: List<Sample> = [Sample { ms: 0, mm: 0 }]
-  for part in parts {
-    match part {
+  for phase in phases {
+    match phase {
       :run(meters, seconds_per_km) => {
         for _ in 0..(meters * seconds_per_km).ceil_div(sample_ms) {
           extend(edit samples, sample_ms, sample_ms * rng.between(960, 1040) / seconds_per_km)

@@ -14,12 +14,12 @@ import ./report
 
 // Finds each member's fastest stretch, and shows which club records change hands.
 type Command =
-  | compare(file: cli.FileOrDash, Distances)   // compare the runs in a CSV file
-  | board(file: cli.FileOrDash, BoardOptions)  // rank the members at race distances
-  | demo(Distances)                            // compare the runs of a made-up club
-  | sample                                     // print the made-up club's runs as CSV
+  | compare(file: cli.FileOrDash, CompareOptions)  // compare the runs in a CSV file
+  | board(file: cli.FileOrDash, BoardOptions)      // rank the members at race distances
+  | demo(CompareOptions)                           // compare the runs of a made-up club
+  | sample                                         // print the made-up club's runs as CSV
 
-data Distances {
+data CompareOptions {
   km: List<Km>,  // a distance in whole kilometers, in place of 1, 5 and 10
 }
 
@@ -29,10 +29,10 @@ data BoardOptions {
 }
 
 Command is cli.Cli
-Distances is cli.Cli { km as "--km N" }
+CompareOptions is cli.Cli { km as "--km N" }
 BoardOptions is cli.Cli { distance as "--distance D" }
 
-const usual_distances: List<Km> = [1, 5, 10]
+const usual_km: List<Km> = [1, 5, 10]
 
 type Failure { exit_code: u8, message: LogLine }
 
@@ -55,9 +55,9 @@ fn read_club(file: cli.FileOrDash) -> List<Member> {
   }
 }
 
-fn comparison(members: [Member], distances: Distances) -> Text {
+fn comparison(members: [Member], options: CompareOptions) -> Text {
   var sections = List<Text>()
-  for km in if distances.km.is_empty() { usual_distances } else { distances.km } {
+  for km in if options.km.is_empty() { usual_km } else { options.km } {
     standings = Standings.of(members, km) catch e {
       message: LogLine = match e {
         glue.LibraryError(error) => "the whole-lap function failed: {error.message}"
@@ -89,9 +89,9 @@ fn record_board(file: cli.FileOrDash, options: BoardOptions) -> Text {
 
 fn run(command: Command) {
   output = match command {
-    :compare(file, distances) => comparison(read_club(file), distances)
+    :compare(file, options) => comparison(read_club(file), options)
     :board(file, options) => record_board(file, options)
-    :demo(distances) => comparison(made_up.members(), distances)
+    :demo(options) => comparison(made_up.members(), options)
     :sample => club.to_csv(made_up.members())
   }
 

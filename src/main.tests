@@ -33,7 +33,7 @@ pub fn expect_board(file: Str, options: Str, stdout: Str) {
 }
 
 pub fn compared_at(members: [Member], km: Km) -> Text {
-  comparison(members, Distances { km: [km] })
+  comparison(members, CompareOptions { km: [km] })
 }
 
 pub fn refusal(exit_code: u8, message: Str) -> CommandResult {

@@ -169,9 +169,9 @@ fn all_stretches(run: Run, mm: Int) -> List<NewBest> {
       if start.to_mm == start.from_mm or piece.jump is not none { break }
       ticks += piece.ticks
       if piece.to_mm == start.from_mm + mm {
-        place = "{km_text(start.watch_mm)}, {time_text(tenths(began))} into {run.name}"
+        position = "{km_text(start.watch_mm)}, {time_text(tenths(began))} into {run.name}"
         start_cells = "{run.name},{start.watch_mm / 1000},{seconds_text(tenths(began))}"
-        stretches.push(NewBest { run: run.name, ticks, start: place, start_cells })
+        stretches.push(NewBest { run: run.name, ticks, start: position, start_cells })
         break
       }
     }

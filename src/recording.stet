@@ -33,7 +33,7 @@ pub data Sample {
   dropped_mm: DroppedMm = 0,  // how much has been taken off the distance for earlier hops
 }
 
-// The watch's own distance, with a wobble held. It's what a member is shown as a place in their
+// The watch's own distance, with a wobble held. It's what a member is shown as a point in their
 // run.
 pub fn Sample.watch_mm(self) -> Int { @mm + @dropped_mm }
 

@@ -19,29 +19,31 @@ fn time_or_dash(time: Seconds?) -> Text {
   if time is some(known) { clock(known) } else { "-" }
 }
 
-fn place(mm: Int, time: Seconds, run: Str) -> Text { "{kilometers(mm)}, {clock(time)} into {run}" }
+fn position_text(mm: Int, time: Seconds, run: Str) -> Text {
+  "{kilometers(mm)}, {clock(time)} into {run}"
+}
 
 // `text` gives the watch's distance at the point, the time at which it was passed, and the run's
 // name.
-spec fn is_place(text: Str, run: Run, point: Point) -> Bool {
+spec fn gives_position(text: Str, run: Run, point: Point) -> Bool {
   any time: Seconds {
     0 <= time.units * 100 - passed_ms(run.samples, point) < 100
-      and text == place(watch_mm(run.samples, point), time, run.name)
+      and text == position_text(watch_mm(run.samples, point), time, run.name)
   }
 }
 
 // Where in the run a stretch began.
 pub fn start_text(run: Run, found: Stretch) -> Text {
-  claim if is_passed(run.samples, found.start) { is_place(result, run, found.start) }
+  claim if is_passed(run.samples, found.start) { gives_position(result, run, found.start) }
 
-  place(found.began_mm(run.samples), official(found.began_ms(run.samples)), run.name)
+  position_text(found.began_mm(run.samples), official(found.began_ms(run.samples)), run.name)
 }
 
 // Where the member's fastest stretch began.
 fn beginning(member: Member, best: Bests) -> Text {
   claim if best.by_stretch is some(found)
       and is_passed(member.runs[found.run].samples, found.stretch.start) {
-    is_place(result, member.runs[found.run], found.stretch.start)
+    gives_position(result, member.runs[found.run], found.stretch.start)
   }
 
   found = best.by_stretch else return "-"

@@ -106,7 +106,7 @@ test "a reason names the run that the old laps were in" {
   expect why(among_slow_runs(paused)) == "the laps in Park left out 1:00.0 of pauses"
 }
 
-test "a jump is given exactly, and its place is rounded down to a meter" {
+test "a jump is given exactly, and its position is rounded down to a meter" {
   var ann = member("Ann", [(0, 0), (150, 500), (151, 1000)])
   ann.runs[0].samples[1] = Sample { ms: 150_750, mm: 500_999 }
   expect why(ann) == "the laps in Park crossed a jump of 499.001 m in 0.25 s at 0.500 km"

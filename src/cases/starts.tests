@@ -52,7 +52,7 @@ test "a start is the watch's own distance, even after a hop and a restart" with 
   expect_board(file, "--distance 1km --csv", stdout)
 }
 
-test "the comparison places a jump and a start at the watch's own distance" with scenarios {
+test "the comparison gives a jump and a start at the watch's own distance" with scenarios {
   input = """
     member,run,seconds,meters
     Ann,Park,0,0
