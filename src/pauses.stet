@@ -44,7 +44,8 @@ pub fn timer_over_steps(samples: [Sample], first: Size, last: Size) -> Int {
   total
 }
 
-// The timer's time between two points. It's only rounded up once, at the end.
+// The timer's time between two points. It's rounded up, as Python's answer is, and only once, at
+// the end.
 pub fn timer_between(samples: [Sample], start: Point, end: Point) -> Int {
   proved require is_passed(samples, start) and is_passed(samples, end)
   proved require start.step <= end.step and start.mm <= end.mm
@@ -59,13 +60,12 @@ pub fn timer_between(samples: [Sample], start: Point, end: Point) -> Int {
   inside = i128(end.mm - c.mm) * timed_ms(c, d) * (b.mm - a.mm)
   outside = i128(start.mm - a.mm) * timed_ms(a, b) * (d.mm - c.mm)
   divisor = i128(b.mm - a.mm) * (d.mm - c.mm)
-  shares = (inside - outside + divisor - 1).floor_div(divisor)
+  shares = (inside - outside).div_round(divisor, :ceiling) else never
 
   prove if is_runnable(samples, start.step, end.step + 1) { paused.0 >= 0 } by {
     pauses_are_never_negative(samples, start, end)
   }
 
-  proof rounds_up(inside - outside, divisor)
-  proof rest_is_paused(samples, start, end, inside - outside)
+  proof rest_is_paused(samples, start, end, inside - outside, shares)
   timer_over_steps(samples, start.step, end.step) + Int(shares)
 }

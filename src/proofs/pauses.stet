@@ -1,20 +1,15 @@
 part of pauses
 
-proof fn rounds_up(numerator: Int, divisor: Int) {
-  require divisor > 0
-  claim (numerator + divisor - 1).floor_div(divisor) == numerator.ceil_div(divisor)
-}
-
 // Rounding up a total and a part of it leaves the rest, rounded one way or the other.
-proof fn rounding_leaves_the_rest(total: Int, part: Int, rest: Int, divisor: Int) {
+proof fn rounding_leaves_the_rest(total: Int, part: Int, rest: Int, divisor: Int, rounded: Int) {
   require divisor > 0, total == part + rest
-  claim rest.floor_div(divisor)
-    <= total.ceil_div(divisor) - part.ceil_div(divisor)
-    <= rest.ceil_div(divisor)
+  require (rounded - 1) * divisor < part <= rounded * divisor
+  claim rest.floor_div(divisor) <= total.ceil_div(divisor) - rounded <= rest.ceil_div(divisor)
 }
 
-// `timed` is the timer's share of the first and last steps, before it's divided.
-proof fn rest_is_paused(samples: [Sample], start: Point, end: Point, timed: Int) {
+// `timed` is the timer's share of the first and last steps, before it's divided, and `shares` is
+// that rounded up.
+proof fn rest_is_paused(samples: [Sample], start: Point, end: Point, timed: Int, shares: Int) {
   require is_passed(samples, start), is_passed(samples, end)
 
   spec a = samples[start.step]
@@ -26,8 +21,9 @@ proof fn rest_is_paused(samples: [Sample], start: Point, end: Point, timed: Int)
   require timed
     == (end.mm - c.mm) * timed_ms(c, d) * (b.mm - a.mm)
       - (start.mm - a.mm) * timed_ms(a, b) * (d.mm - c.mm)
+  require (shares - 1) * divisor < timed <= shares * divisor
 
-  spec timer = c.ms - a.ms - total_pause_ms(samples, start.step, end.step) + timed.ceil_div(divisor)
+  spec timer = c.ms - a.ms - total_pause_ms(samples, start.step, end.step) + shares
   claim paused_ms(samples, start, end).0
     <= elapsed_ms(samples, start, end) - timer
     <= paused_ms(samples, start, end).1
@@ -36,7 +32,7 @@ proof fn rest_is_paused(samples: [Sample], start: Point, end: Point, timed: Int)
     - (start.mm - a.mm) * (b.ms - a.ms) * (d.mm - c.mm)
   rest = (end.mm - c.mm) * pause_ms(samples, end.step) * (b.mm - a.mm)
     - (start.mm - a.mm) * pause_ms(samples, start.step) * (d.mm - c.mm)
-  rounding_leaves_the_rest(total, timed, rest, divisor)
+  rounding_leaves_the_rest(total, timed, rest, divisor, shares)
 }
 
 proof fn rounds_to_at_least(numerator: Int, least: Int, divisor: Int) {
