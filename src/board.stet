@@ -7,8 +7,9 @@ import ./distances { Distance }
 import ./parts { Break, find_break, is_broken, is_true_break }
 import ./ranking { Placing, rank }
 import ./recording { Length, mm_per_km, whole_meters }
-import ./report { jump_text, kilometers, no_time, safe_text, short_lines, start_text }
+import ./report { safe_text, short_lines }
 import ./timing { Seconds, clock, official }
+import ./wording { jump_text, kilometers, no_time, start_text }
 
 // The time for each kilometer, rounded up so that nobody is credited with a pace they didn't run.
 fn per_km(time: Seconds, length: Length) -> Seconds {

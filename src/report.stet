@@ -3,40 +3,17 @@
 import printf
 import unicode
 import ./bests { Bests }
-import ./club { Member, Run }
-import ./jumps { Jump }
-import ./recording { Length, Thousandths, decimal_text, mm_per_km, whole_meters }
+import ./club { Member }
+import ./jumps
+import ./recording { Length, mm_per_km }
 import ./records { Record, Standings }
 import ./short_runs { ShortRun }
-import ./stretch { Point, Stretch, is_passed, passed_ms, watch_mm }
-import ./timing { Seconds, clock, official, signed }
-
-pub const no_time = "Nobody has a time at this distance."
-
-pub fn kilometers(mm: Int) -> Text { "{Thousandths.units(whole_meters(mm))} km" }
+import ./stretch { Stretch, is_passed }
+import ./timing { Seconds, clock, signed }
+import ./wording { gives_position, jump_text, kilometers, no_time, start_text }
 
 fn time_or_dash(time: Seconds?) -> Text {
   if time is some(known) { clock(known) } else { "-" }
-}
-
-fn position_text(mm: Int, time: Seconds, run: Str) -> Text {
-  "{kilometers(mm)}, {clock(time)} into {run}"
-}
-
-// `text` gives the watch's distance at the point, the time at which it was passed, and the run's
-// name.
-spec fn gives_position(text: Str, run: Run, point: Point) -> Bool {
-  any time: Seconds {
-    0 <= time.units * 100 - passed_ms(run.samples, point) < 100
-      and text == position_text(watch_mm(run.samples, point), time, run.name)
-  }
-}
-
-// Where in the run a stretch began.
-pub fn start_text(run: Run, found: Stretch) -> Text {
-  claim if is_passed(run.samples, found.start) { gives_position(result, run, found.start) }
-
-  position_text(found.began_mm(run.samples), official(found.began_ms(run.samples)), run.name)
 }
 
 // Where the member's fastest stretch began.
@@ -48,12 +25,6 @@ fn beginning(member: Member, best: Bests) -> Text {
 
   found = best.by_stretch else return "-"
   start_text(member.runs[found.run], found.stretch)
-}
-
-pub fn jump_text(jump: Jump) -> Text {
-  Jump { from, to } = jump
-  manner = if to.mm < from.mm { "backward" } else { "in {decimal_text(to.ms - from.ms)} s" }
-  "a jump of {decimal_text((to.mm - from.mm).abs())} m {manner} at {kilometers(from.watch_mm())}"
 }
 
 // Why the member's time is different, or that it isn't.
