@@ -1,13 +1,12 @@
 // Writes the record board, for reading or for a spreadsheet.
 import csv
-import printf
-import unicode
 import ./club { Member }
 import ./distances { Distance }
 import ./parts { Break, find_break, is_broken, is_true_break }
 import ./ranking { Placing, rank }
 import ./recording { Length, mm_per_km, whole_meters }
-import ./report { safe_text, short_lines }
+import ./report { short_lines }
+import ./safe_text
 import ./timing { Seconds, clock, official }
 import ./wording { jump_text, kilometers, no_time, start_text }
 
@@ -32,7 +31,7 @@ fn ranking_table(members: [Member], length: Length, placings: [Placing]) -> Text
     ])
   }
 
-  unicode.format_table(rows, [:right, :left, :right, :right])
+  safe_text.of_table(rows, [:right, :left, :right, :right])
 }
 
 // `member` is a position among the members, and `run` among that member's runs.
@@ -106,20 +105,11 @@ fn section(members: [Member], distance: Distance) -> Text {
 
   var broken = broken_runs(members, distance.length).map(run => broken_line(members, run))
   if not broken.is_empty() { broken.insert(0, "Broken runs:") }
-  text + safe_text(broken + short_lines(members, distance.length))
+  text + safe_text.of_lines(broken + short_lines(members, distance.length))
 }
 
 pub fn to_text(members: [Member], chosen: [Distance]) -> Text {
   chosen.map(distance => section(members, distance)).join("\n")
-}
-
-const formula_signs: List<Text> = ["=", "+", "-", "@", "＝", "＋", "－", "＠"]
-
-// Keeps a name from steering the terminal, or running as a formula in a spreadsheet. Names are
-// trimmed as they're read, so no space can come before the sign.
-fn name_cell(name: Str) -> Text {
-  shown = printf.replace_control_chars(name)
-  if formula_signs.any(sign => shown.starts_with(sign)) { "'{shown}" } else { shown }
 }
 
 pub fn to_csv(members: [Member], chosen: [Distance]) -> Text {
@@ -134,9 +124,9 @@ pub fn to_csv(members: [Member], chosen: [Distance]) -> Text {
       rows.write_row([
         distance.heading,
         "{placing.place}",
-        name_cell(member.name),
+        safe_text.of_csv_cell(member.name),
         "{best.time()}",
-        name_cell(run.name),
+        safe_text.of_csv_cell(run.name),
         "{whole_meters(best.stretch.began_mm(run.samples))}",
         "{official(best.stretch.began_ms(run.samples))}",
       ])

@@ -1,12 +1,11 @@
 // Writes the comparison at one distance: a table of the members' bests, and then the record and the
 // reasons.
-import printf
-import unicode
 import ./bests { Bests }
 import ./club { Member }
 import ./jumps
 import ./recording { Length, mm_per_km }
 import ./records { Record, Standings }
+import ./safe_text
 import ./short_runs { ShortRun }
 import ./stretch { Stretch, is_passed }
 import ./timing { Seconds, clock, signed }
@@ -66,7 +65,7 @@ fn bests_table(members: [Member], standings: Standings) -> Text {
     ])
   }
 
-  unicode.format_table(rows, [:left, :right, :right, :right])
+  safe_text.of_table(rows, [:left, :right, :right, :right])
 }
 
 fn holders(members: [Member], record: Record) -> Text {
@@ -171,16 +170,12 @@ pub fn short_lines(members: [Member], length: Length) -> List<Text> {
   lines
 }
 
-// Names come from the file, so they mustn't be able to start a line or steer the terminal.
-pub fn safe_text(lines: [Text]) -> Text {
-  lines.map(line => "{printf.replace_control_chars(line)}\n").join("")
-}
-
 pub fn section(members: [Member], standings: Standings) -> Text {
   var text = "{standings.km} km\n"
   if standings.by_laps is not none or standings.by_stretch is not none {
     text.add("{bests_table(members, standings)}\n")
   }
 
-  text + safe_text(story(members, standings) + short_lines(members, standings.km * mm_per_km))
+  text
+    + safe_text.of_lines(story(members, standings) + short_lines(members, standings.km * mm_per_km))
 }
