@@ -8,8 +8,12 @@ import ./recording { Km, Length, mm_per_km }
 import ./stretch { Point, Stretch, elapsed_ms, is_effort, is_timed_effort }
 import ./timing { Seconds, official }
 
+// Why the best by stretch differs from the best by laps. `jump` is the first that the laps crossed,
+// `paused` is what they left out, and `gained` is what a new start saves.
+pub data Reason { jump: Jump?, paused: Seconds, gained: Seconds }
+
 // `run` is a position in the member's runs. Of equal times, the earlier run's is kept.
-pub data LapBest { run: Size, laps: FastestLaps }
+pub data LapBest { run: Size, laps: FastestLaps, reason: Reason }
 pub data StretchBest { run: Size, stretch: Stretch }
 
 pub fn LapBest.time(self) -> Seconds {
@@ -24,18 +28,14 @@ pub fn StretchBest.time(self) -> Seconds {
   official(@stretch.ms)
 }
 
-// `paused` is what the laps left out, and `gained` is what a new start saves.
-pub type Reason = no_whole_laps | retimed(jump: Jump?, paused: Seconds, gained: Seconds)
+pub data Bests { by_laps: LapBest?, by_stretch: StretchBest? }
 
-pub data Bests { by_laps: LapBest?, by_stretch: StretchBest?, reason: Reason }
-
-fn best_laps(runs: [Run], km: Km) -> LapBest? {
-  var best: LapBest? = none
+// Returns the run that has the fastest laps, and those laps.
+fn best_laps(runs: [Run], km: Km) -> (Size, FastestLaps)? {
+  var best: (Size, FastestLaps)? = none
   for at, run in runs {
     found = laps.fastest(run.samples, km) else continue
-    if best is not some(leader) or found.timer_ms < leader.laps.timer_ms {
-      best = LapBest { run: at, laps: found }
-    }
+    if best is not some((_, leader)) or found.timer_ms < leader.timer_ms { best = (at, found) }
   }
 
   best
@@ -85,8 +85,8 @@ pub fn best_stretch(runs: [Run], length: Length) -> StretchBest? {
 // What the reason blames is in the very laps that were the member's old best: their first jump, and
 // the time that was paused in them, to within a tenth of a second.
 spec fn blames_the_laps(runs: [Run], km: Int, bests: Bests) -> Bool {
-  before = bests.by_laps else return bests.reason is :no_whole_laps
-  :retimed(jump, paused, _) = bests.reason else return false
+  before = bests.by_laps else return true
+  Reason { jump, paused, .. } = before.reason
   if before.run >= runs.size { return false }
   samples = runs[before.run].samples
   from = mark(samples, before.laps.first_lap)
@@ -99,7 +99,7 @@ spec fn blames_the_laps(runs: [Run], km: Int, bests: Bests) -> Bool {
 // that's ever left to a jump is a time that's slower still, or gone.
 spec fn adds_up(bests: Bests) -> Bool {
   before = bests.by_laps else return true
-  :retimed(jump, paused, gained) = bests.reason else return false
+  Reason { jump, paused, gained } = before.reason
   after = bests.by_stretch else return jump is not none and gained == 0
   explained = before.time() + paused - gained
   gained >= 0 and match jump {
@@ -118,9 +118,8 @@ pub fn compare(runs: [Run], km: Km) -> Bests {
   claim if succeeds { has_true_reason(runs, km, result) }
 
   by_stretch = best_stretch(runs, km * mm_per_km)
-  by_laps = best_laps(runs, km)
-    else return Bests { by_laps: none, by_stretch, reason: :no_whole_laps }
-  audit = lap_audit.audit(runs[by_laps.run].samples, km, by_laps.laps)
+  (run, found) = best_laps(runs, km) else return Bests { by_laps: none, by_stretch }
+  audit = lap_audit.audit(runs[run].samples, km, found)
   with_pauses = official(audit.ms)
 
   // Laps that crossed a jump may be faster than any stretch, and then nothing is saved.
@@ -129,7 +128,8 @@ pub fn compare(runs: [Run], km: Km) -> Bests {
     else => 0
   }
 
-  Bests { by_laps, by_stretch, reason: :retimed(audit.jump, with_pauses - by_laps.time(), gained) }
+  reason = Reason { jump: audit.jump, paused: with_pauses - official(found.timer_ms), gained }
+  Bests { by_laps: LapBest { run, laps: found, reason }, by_stretch }
 }
 
 // A member's best never gets slower, or goes away, as they add runs or add to the end of any.

@@ -1,6 +1,6 @@
 // Writes the comparison at one distance: a table of the members' bests, and then the record and the
 // reasons.
-import ./bests { Bests }
+import ./bests { Bests, Reason }
 import ./club { Member }
 import ./jumps
 import ./recording { Length, mm_per_km }
@@ -30,14 +30,13 @@ fn beginning(member: Member, best: Bests) -> Text {
 fn explanation(member: Member, best: Bests) -> Text {
   // A jump or a pause is put down to the run that the old laps were in.
   claim if best.by_laps is some(before)
-      and best.reason is :retimed(jump, paused, _)
-      and (jump is not none or paused > 0) {
+      and (before.reason.jump is not none or before.reason.paused > 0) {
     result.starts_with("the laps in {member.runs[before.run].name} ")
   }
 
   before = best.by_laps else return "no run has enough whole laps"
   run = member.runs[before.run].name
-  :retimed(jump, paused, gained) = best.reason else panic("there's a best by laps")
+  Reason { jump, paused, gained } = before.reason
   var faults = List<Text>(), causes = List<Text>()
   if jump is some(crossed) { faults.push("crossed {jump_text(crossed)}") }
   if paused > 0 { faults.push("left out {clock(paused)} of pauses") }
