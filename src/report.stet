@@ -3,13 +3,13 @@
 import ./bests { Bests, Reason }
 import ./club { Member }
 import ./jumps
-import ./recording { Length, mm_per_km }
+import ./recording { mm_per_km }
 import ./records { Record, Standings }
 import ./safe_text
-import ./short_runs { ShortRun }
 import ./stretch { Stretch, is_passed }
 import ./timing { Seconds, clock, signed }
-import ./wording { gives_position, jump_text, kilometers, no_time, start_text }
+import ./untimed_runs
+import ./wording { gives_position, jump_text, no_time, start_text }
 
 fn time_or_dash(time: Seconds?) -> Text {
   if time is some(known) { clock(known) } else { "-" }
@@ -155,26 +155,12 @@ fn story(members: [Member], standings: Standings) -> List<Text> {
   lines + others
 }
 
-fn short_line(members: [Member], short: ShortRun) -> Text {
-  member = members[short.member]
-  run = member.runs[short.run]
-  lengths = "reads {kilometers(run.reach_mm)}, but is {kilometers(short.mm)}"
-  "  {member.name}: {run.name} {lengths} without its hops and wobbles."
-}
-
-// The lines that end a section of the comparison or the board.
-pub fn short_lines(members: [Member], length: Length) -> List<Text> {
-  var lines = short_runs.find(members, length).map(short => short_line(members, short))
-  if not lines.is_empty() { lines.insert(0, "Short runs:") }
-  lines
-}
-
 pub fn section(members: [Member], standings: Standings) -> Text {
   var text = "{standings.km} km\n"
   if standings.by_laps is not none or standings.by_stretch is not none {
     text.add("{bests_table(members, standings)}\n")
   }
 
-  text
-    + safe_text.of_lines(story(members, standings) + short_lines(members, standings.km * mm_per_km))
+  short = untimed_runs.lines(members, standings.km * mm_per_km, :short)
+  text + safe_text.of_lines(story(members, standings) + short)
 }
