@@ -4,9 +4,9 @@ import ./club { Run }
 import ./jumps { Jump }
 import ./lap_audit { is_first_jump, is_paused_time, mark }
 import ./laps { FastestLaps }
-import ./recording { Km, Length, mm_per_km }
 import ./stretch { Point, Stretch, elapsed_ms, is_effort, is_timed_effort }
 import ./timing { Seconds, official }
+import ./units { Km, Length, mm_per_km }
 
 // Why the best by stretch differs from the best by laps. `jump` is the first that the laps crossed,
 // `paused` is what they left out, and `gained` is what a new start saves.

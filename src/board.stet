@@ -4,9 +4,9 @@ import ./club { Member }
 import ./distances { Distance }
 import ./parts
 import ./ranking { Placing, rank }
-import ./recording { Length, mm_per_km, whole_meters }
 import ./safe_text
 import ./timing { Seconds, clock, official }
+import ./units { Length, mm_per_km, whole_meters }
 import ./untimed_runs
 import ./wording { no_time, start_text }
 

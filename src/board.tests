@@ -1,6 +1,6 @@
+import ./as_taken { Sample }
 import ./club { Run }
 import ./helpers { recorded }
-import ./recording { Sample }
 
 const one_km = Distance { length: 1_000_000, heading: "1 km" }
 

@@ -1,9 +1,10 @@
 // The club's members and their runs, and the CSV that they're kept in, with a row for each sample.
 import csv
 import unicode
-import ./hops
+import ./as_taken { Sample }
+import ./intake/hops
 import ./jumps { is_runnable }
-import ./recording { Mm, Ms, Sample, Thousandths, decimal_text }
+import ./units { Mm, Ms, Thousandths, decimal_text }
 
 pub data Run {
   name: Text,

@@ -1,5 +1,5 @@
 // The distances that the board is made for, and how they're written on the command line.
-import ./recording { Length, decimal_text }
+import ./units { Length, decimal_text }
 
 pub data Distance { length: Length, heading: Text }
 

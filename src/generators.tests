@@ -1,6 +1,6 @@
 // Runs that are made from drawn values, for the tests that take parameters.
+import ./as_taken { Sample }
 import ./helpers { recorded }
-import ./recording { Sample }
 
 // One step of a generated run. Its lengths are multiples of 50 m, so ends often fall on samples.
 pub type Move =

@@ -1,4 +1,4 @@
-import ./recording { Sample }
+import ./as_taken { Sample }
 
 // Builds a recording from (seconds, meters) pairs. `paused` lists the steps that the timer skips.
 pub fn recorded(points: [(Int, Int)], paused: [Int] = []) -> List<Sample> {

@@ -1,6 +1,6 @@
 // Finds the steps that don't count as running. Only a step's own samples and earlier ones decide
 // that, so nothing that's recorded later can turn good running into a jump.
-import ./recording { Sample }
+import ./as_taken { Sample }
 
 // 12.5 meters a second, which is just over the top speed of the fastest sprinter.
 const max_mm_per_second = 12_500

@@ -1,10 +1,11 @@
 // Finds what really happened in the laps that the older function chose. Nothing is proved about
 // Python, so its answer is also checked against the recording here.
+import ./as_taken { Sample, TakenMm }
 import ./jumps { Jump, is_runnable }
 import ./laps { FastestLaps }
 import ./pauses { paused_ms, timer_between, timer_over_steps }
-import ./recording { Km, Sample, TakenMm, mm_per_km }
 import ./stretch { Point }
+import ./units { Km, mm_per_km }
 
 pub data Audit {
   jump: Jump?,  // the first one that the laps crossed

@@ -1,7 +1,8 @@
 // The group's older way of finding a best, by whole laps. laps.py answers the port, by calling
 // legacy/whole_laps.py.
 import glue
-import ./recording { Km, Ms, Sample }
+import ./as_taken { Sample }
+import ./units { Km, Ms }
 
 // The fastest laps of a run. Laps count from 0. The time leaves out pauses, and is rounded up.
 pub data FastestLaps { first_lap: u32, timer_ms: Ms }

@@ -1,7 +1,8 @@
 // A made-up club, whose runs show each way in which a best can change. They're the same every time.
 import random
+import ./as_taken { Sample }
 import ./club { Member, Run }
-import ./recording { Mm, Ms, Sample }
+import ./units { Mm, Ms }
 
 type Phase =
   | run(meters: Int, seconds_per_km: Int)

@@ -8,9 +8,9 @@ import ./club { Member }
 import ./distances { Distance }
 import ./lap_audit
 import ./made_up
-import ./recording { Km }
 import ./records { Standings }
 import ./report
+import ./units { Km }
 
 // Finds each member's fastest stretch, and shows which club records change hands.
 type Command =

@@ -3,7 +3,7 @@
 import server/scenarios { CommandResult, run_command, start_command, write_file }
 import ./club
 import ./laps { FastestLaps, Laps }
-import ./recording
+import ./units
 
 pub const runs = """
   member,run,seconds,meters,paused

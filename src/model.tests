@@ -1,8 +1,8 @@
 // A slow model of the board and of the whole comparison, old laps included. It cuts each run into
 // pieces of 50 m and adds them up, so it never interpolates. It mustn't call the code that it's
 // compared with.
+import ./as_taken { Sample }
 import ./club { Member, Run }
-import ./recording { Sample }
 
 // Every generated piece takes a whole number of these, since 1 to 30 all divide it.
 const ticks_per_ms = 23_290_895_628

@@ -1,9 +1,10 @@
 // The parts that jumps cut a run into, and whether they cost it a distance.
 part proofs/parts
 
+import ./as_taken { Sample }
 import ./jumps { Jump, is_runnable }
-import ./recording { Length, Sample }
 import ./stretch { Point, is_effort }
+import ./units { Length }
 
 // The samples from `first` to `last`. A lone sample is a part of no length.
 pub data Part { first: Size, last: Size, mm: Int }

@@ -1,8 +1,8 @@
 // The time on a watch's timer, which stands still while it's paused.
 part proofs/pauses
 
+import ./as_taken { Sample }
 import ./jumps { is_runnable }
-import ./recording { Sample }
 import ./stretch { Point, elapsed_ms, is_effort, is_passed }
 
 spec fn pause_ms(samples: [Sample], step: Int) -> Int {

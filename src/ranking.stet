@@ -3,8 +3,8 @@ part proofs/ranking
 
 import ./bests { StretchBest, best_stretch, is_personal_best }
 import ./club { Member }
-import ./recording { Length }
 import ./timing { Seconds }
+import ./units { Length }
 
 // `member` is a position among the members.
 pub data Entrant { member: Size, best: StretchBest }

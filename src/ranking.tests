@@ -1,5 +1,5 @@
+import ./as_taken { Sample }
 import ./club { Run }
-import ./recording { Sample }
 
 // A member with an even run of 800 m for each time.
 fn member(times_ms: [Int]) -> Member {

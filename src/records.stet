@@ -1,8 +1,8 @@
 // The club's record at one distance, by whole laps and by the fastest stretch.
 import ./bests { Bests, best_stretch, has_true_reason, is_personal_best }
 import ./club { Member }
-import ./recording { Km }
 import ./timing { Seconds }
+import ./units { Km }
 
 // Members with equal times share a record. The holders are positions among the members, in order.
 pub data Record { time: Seconds, holders: List<Size> }

@@ -1,6 +1,6 @@
+import ./as_taken { Sample }
 import ./club { Run }
 import ./helpers { recorded }
-import ./recording { Sample }
 
 fn member(take samples: List<Sample>) -> Member {
   Member { name: "Ann", runs: [Run { name: "Park", samples }] }

@@ -3,11 +3,11 @@
 import ./bests { Bests, Reason }
 import ./club { Member }
 import ./jumps
-import ./recording { mm_per_km }
 import ./records { Record, Standings }
 import ./safe_text
 import ./stretch { Stretch, is_passed }
 import ./timing { Seconds, clock, signed }
+import ./units { mm_per_km }
 import ./untimed_runs
 import ./wording { gives_position, jump_text, no_time, start_text }
 

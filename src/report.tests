@@ -1,6 +1,6 @@
+import ./as_taken { Sample }
 import ./club { Run }
 import ./helpers { recorded }
-import ./recording { Sample }
 
 fn member(name: Str, points: [(Int, Int)], paused: [Int] = []) -> Member {
   Member { name, runs: [Run { name: "Park", samples: recorded(points, paused) }] }

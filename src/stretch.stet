@@ -1,8 +1,9 @@
 // Finds the fastest stretch of a recording, wherever it begins.
 part proofs/stretch
 
+import ./as_taken { Sample, TakenMm }
 import ./jumps { is_runnable }
-import ./recording { Length, Mm, Ms, Sample, TakenMm }
+import ./units { Length, Mm, Ms }
 
 // A point on a step, given by the distance so far.
 pub data Point { step: Size, mm: TakenMm }

@@ -1,6 +1,7 @@
 import ./generators { Fifties, Moves, recording_of }
 import ./helpers { recorded }
-import ./recording { max_dropped_mm, max_km, max_ms, mm_per_km }
+import ./intake/hops { max_dropped_mm }
+import ./units { max_km, max_ms, mm_per_km }
 
 // The fastest kilometer's start, in meters, and its time.
 fn best_km(points: [(Int, Int)], paused: [Int] = []) -> (Int, Int)? {

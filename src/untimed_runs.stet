@@ -1,7 +1,7 @@
 // Finds the runs that went a distance but have no time at it, and says why.
 import ./club { Member, Run }
 import ./parts { Break, covered_mm, find_break, forward_mm, has_stretch, is_broken, is_true_break }
-import ./recording { Length }
+import ./units { Length }
 import ./wording { jump_text, kilometers }
 
 pub table Kind | heading: Str {

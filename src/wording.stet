@@ -1,9 +1,9 @@
 // The phrases that the comparison and the board share.
 import ./club { Run }
 import ./jumps { Jump }
-import ./recording { Thousandths, decimal_text, whole_meters }
 import ./stretch { Point, Stretch, is_passed, passed_ms, watch_mm }
 import ./timing { Seconds, clock, official }
+import ./units { Thousandths, decimal_text, whole_meters }
 
 pub const no_time = "Nobody has a time at this distance."
 

@@ -7,7 +7,7 @@ import ../generators {
 }
 import ../main { compared_at }
 import ../model
-import ../recording { Length }
+import ../units { Length }
 
 // Members pick their runs from a few routes, so that they often tie, and share a record.
 type Route = Int where 0 <= it <= 3

@@ -1,7 +1,7 @@
 // Which hops are mended, and what that does to a time.
 import server/scenarios { CommandResult, run_command }
 import ../main { expect_board, expect_comparison, runs, with_tool }
-import ../recording { decimal_text }
+import ../units { decimal_text }
 
 test "one small hop doesn't cost a race" with scenarios {
   file = """

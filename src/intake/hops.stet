@@ -1,9 +1,16 @@
 // Mends a *hop*, which is a small jump forward, as when a watch catches up after a bridge.
 part proofs/hops
 
-import ./jumps { is_runnable }
-import ./recording { Length, Sample, max_hop_mm, min_hop_gap_ms }
-import ./stretch { Point, Stretch, elapsed_ms, fastest, is_effort, is_passed, watch_mm }
+import ../as_taken { Sample }
+import ../jumps { is_runnable }
+import ../stretch { Point, Stretch, elapsed_ms, fastest, is_effort, is_passed, watch_mm }
+import ../units { Length, max_ms }
+
+const max_hop_mm = 25_000
+const min_hop_gap_ms = 60_000
+
+// The most that mending can move a sample back, which is the longest hop once a minute.
+pub const max_dropped_mm = (max_ms / min_hop_gap_ms + 1) * max_hop_mm
 
 spec fn step_mm(samples: [Sample], step: Int) -> Int {
   if 0 <= step < samples.size - 1 { samples[step + 1].mm - samples[step].mm } else { 0 }

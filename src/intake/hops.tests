@@ -1,4 +1,4 @@
-import ./helpers { recorded }
+import ../helpers { recorded }
 
 // The mended samples, without the note of what was dropped.
 fn taken(samples: [Sample]) -> List<Sample> {
