@@ -6,6 +6,7 @@ import io
 import ./board
 import ./club { Member }
 import ./distances { Distance }
+import ./intake/runs_file
 import ./lap_audit
 import ./made_up
 import ./records { Standings }
@@ -41,9 +42,9 @@ fn read_club(file: cli.FileOrDash) -> List<Member> {
     fail Failure { exit_code: 2, message: "{e}" }
   }
 
-  club.parse(bytes) catch e {
+  runs_file.parse(bytes) catch e {
     fail match e {
-      club.BadLine(bad) => Failure {
+      runs_file.BadLine(bad) => Failure {
         exit_code: 1,
         message: "line {bad.line}: {bad.problem.message}",
       }
@@ -92,7 +93,7 @@ fn run(command: Command) {
     :compare(file, options) => comparison(read_club(file), options)
     :board(file, options) => record_board(file, options)
     :demo(options) => comparison(made_up.members(), options)
-    :sample => club.to_csv(made_up.members())
+    :sample => runs_file.to_csv(made_up.members())
   }
 
   io.write_stdout(output) catch e {

@@ -42,12 +42,12 @@ pub fn refusal(exit_code: u8, message: Str) -> CommandResult {
 
 test "a wrong answer from Python stops the comparison" {
   Laps.fastest.answer_next(FastestLaps { first_lap: 0, timer_ms: 1 })
-  expect compared_at(club.parse(runs), 1) fails Failure { exit_code: 3, .. }
+  expect compared_at(runs_file.parse(runs), 1) fails Failure { exit_code: 3, .. }
 }
 
 test "an exception in Python stops the comparison, and is passed on" {
   Laps.fastest.answer_next(glue.LibraryError { message: "ZeroDivisionError" })
-  members = club.parse(runs)
+  members = runs_file.parse(runs)
   _ = compared_at(members, 1) catch failure {
     expect failure.exit_code == 3
     expect "{failure.message}" == "the whole-lap function failed: ZeroDivisionError"

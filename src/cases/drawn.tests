@@ -5,6 +5,7 @@ import ../distances { Distance }
 import ../generators {
   Fifties, Hop, Hops, Moves, ShortKm, Wobbles, recording_of, with_hops, with_wobbles, without_jumps,
 }
+import ../intake/runs_file
 import ../main { compared_at }
 import ../model
 import ../units { Length }
@@ -36,7 +37,7 @@ fn expect_as_modeled(
   hops: [Hop] = [],
 ) {
   members = club_of(routes, picks, wobbles, hops)
-  printed = compared_at(club.parse(club.to_csv(members)), km)
+  printed = compared_at(runs_file.parse(runs_file.to_csv(members)), km)
   expect unpadded_lines(printed) == model.expected_lines(members, km)
 }
 
@@ -85,7 +86,7 @@ test "the board and its CSV agree with a slow model" (
     hops,
   )
   meters = fifties * 50
-  parsed = club.parse(club.to_csv(members))
+  parsed = runs_file.parse(runs_file.to_csv(members))
   distance = distances.parse("{meters}m") else panic("it's within the limits")
   expect unpadded_lines(board.to_text(parsed, [distance]))
     == model.expected_board_lines(members, meters)
@@ -106,7 +107,9 @@ test "a run whose readings reach the distance is ranked, broken or short, and on
   route = if has_jumps { moves } else { without_jumps(moves) }
   members = club_of([route], [[0]], wobbles, hops)
   length = Length.of(model.reach_mm(members[0].runs[0].samples) - past_mm) else return
-  printed = board.to_text(club.parse(club.to_csv(members)), [Distance { length, heading: "Race" }])
+  printed = board.to_text(runs_file.parse(runs_file.to_csv(members)), [
+    Distance { length, heading: "Race" },
+  ])
   lines = unpadded_lines(printed)
   expect lines.count(line => line.contains("Member 0")) == 1
   expect lines[(lines.find("Short runs:") else lines.size)..] == model.short_lines(members, length)

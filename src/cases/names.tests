@@ -4,6 +4,7 @@ import ../board
 import ../club { Member, Run }
 import ../distances { Distance }
 import ../helpers { recorded }
+import ../intake/runs_file
 import ../main { compared_at, expect_board, runs }
 
 test "a member is ranked once, however their name was pasted" with scenarios {
@@ -95,7 +96,7 @@ fn all_output(name: Str) -> Text {
     Run { name: "{name}2", samples: recorded([(0, 0), (300, 500), (301, 1000)]) },
     Run { name: "{name}3", samples: recorded([(0, 0), (300, 990), (300, 1000)]) },
   ]
-  members = club.parse(club.to_csv([Member { name: "{name}x{name}", runs: named_runs }]))
+  members = runs_file.parse(runs_file.to_csv([Member { name: "{name}x{name}", runs: named_runs }]))
   one_km = [Distance { length: 1_000_000, heading: "1 km" }]
   compared_at(members, 1) + board.to_text(members, one_km) + board.to_csv(members, one_km)
 }
