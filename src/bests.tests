@@ -1,9 +1,9 @@
-import ./generators { Moves, ShortKm, recording_of }
-import ./helpers { recorded }
+import ./generators { Moves, ShortKm, samples_of }
+import ./helpers { sampled }
 import ./model
 
 fn run(points: [(Int, Int)], paused: [Int] = []) -> Run {
-  Run { name: "Park", samples: recorded(points, paused) }
+  Run { name: "Park", samples: sampled(points, paused) }
 }
 
 test "an even run has the same best both ways" {
@@ -49,7 +49,7 @@ test "of equal runs, the earlier is kept" {
 }
 
 test "only what's in the recording is blamed" (first: Moves, second: Moves, km: ShortKm) {
-  runs = [first, second].map(moves => Run { name: "Park", samples: recording_of(moves) })
+  runs = [first, second].map(moves => Run { name: "Park", samples: samples_of(moves) })
   bests = compare(runs, km)
   before = bests.by_laps else return
   samples = runs[before.run].samples

@@ -1,11 +1,11 @@
 import ./as_taken { Sample }
 import ./club { Run }
-import ./helpers { recorded }
+import ./helpers { sampled }
 
 const one_km = Distance { length: 1_000_000, heading: "1 km" }
 
-fn even_run(name: Str) -> Run { Run { name, samples: recorded([(0, 0), (300, 1000)]) } }
-fn leap(name: Str) -> Run { Run { name, samples: recorded([(0, 0), (1, 1000)]) } }
+fn even_run(name: Str) -> Run { Run { name, samples: sampled([(0, 0), (300, 1000)]) } }
+fn leap(name: Str) -> Run { Run { name, samples: sampled([(0, 0), (1, 1000)]) } }
 
 test "broken runs come by member and then by run, whatever the ranking" {
   members = [

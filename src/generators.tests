@@ -1,8 +1,9 @@
 // Runs that are made from drawn values, for the tests that take parameters.
 import ./as_taken { Sample }
-import ./helpers { recorded }
+import ./helpers { as_samples, recorded }
+import ./intake/recording { Reading }
 
-// One step of a generated run. Its lengths are multiples of 50 m, so ends often fall on samples.
+// One step of a generated run. Its lengths are multiples of 50 m, so ends often fall on run.
 pub type Move =
   | run(fifties: Few, seconds: MoveSeconds)  // It's a jump if the time is too short.
   | stand(seconds: MoveSeconds)
@@ -16,7 +17,7 @@ pub type Moves = List<Move> where it.size <= 40
 pub type ShortKm = Int where 1 <= it <= 3
 pub type Fifties = Int where 8 <= it <= 60  // a distance from 400 m to 3 km
 
-pub fn recording_of(moves: [Move]) -> List<Sample> {
+pub fn recording_of(moves: [Move]) -> List<Reading> {
   var points: List<(Int, Int)> = [(7, 150)], paused = List<Int>()
   for step, move in moves {
     (seconds, meters) = points[step]
@@ -30,6 +31,8 @@ pub fn recording_of(moves: [Move]) -> List<Sample> {
 
   recorded(points, paused)
 }
+
+pub fn samples_of(moves: [Move]) -> List<Sample> { as_samples(recording_of(moves)) }
 
 // A step is given the least time that its length allows, and more. A pause may only go 50 m.
 pub fn without_jumps(moves: Moves) -> Moves {
@@ -49,20 +52,20 @@ pub fn without_jumps(moves: Moves) -> Moves {
   Moves(possible)
 }
 
-// An extra reading near one of a recording's samples. Only one that isn't ahead can come later.
+// An extra reading near one of a recording's own. Only one that isn't ahead can come later.
 pub data Wobble { after: u8, mm: WobbleMm, seconds: MoveSeconds, is_paused: Bool }
 pub type WobbleMm = Int where -10_000 <= it <= 10_000
 pub type Wobbles = List<Wobble> where it.size <= 8
 
-pub fn with_wobbles(samples: [Sample], wobbles: [Wobble]) -> List<Sample> {
-  var readings = List<Sample>(), delay_ms = 0
-  for at, sample in samples {
-    readings.push(Sample { ..sample, ms: sample.ms + delay_ms })
-    for wobble in wobbles.filter(wobble => Int(wobble.after) % samples.size == at) {
+pub fn with_wobbles(run: [Reading], wobbles: [Wobble]) -> List<Reading> {
+  var readings = List<Reading>(), delay_ms = 0
+  for at, reading in run {
+    readings.push(Reading { ..reading, ms: reading.ms + delay_ms })
+    for wobble in wobbles.filter(wobble => Int(wobble.after) % run.size == at) {
       if wobble.mm <= 0 { delay_ms += wobble.seconds * 1000 }
-      readings.push(Sample {
-        ms: sample.ms + delay_ms,
-        mm: max(sample.mm + wobble.mm, 0),
+      readings.push(Reading {
+        ms: reading.ms + delay_ms,
+        mm: max(reading.mm + wobble.mm, 0),
         is_paused: wobble.is_paused,
       })
     }
@@ -71,16 +74,16 @@ pub fn with_wobbles(samples: [Sample], wobbles: [Wobble]) -> List<Sample> {
   readings
 }
 
-// An extra step after one of a recording's samples. It's too fast to be running, and no wobble.
+// An extra step after one of a recording's own. It's too fast to be running, and no wobble.
 pub data Hop { after: u8, meters: HopMeters, takes_a_second: Bool }
 pub type HopMeters = Int where 13 <= it <= 25
 pub type Hops = List<Hop> where it.size <= 3
 
-pub fn with_hops(samples: [Sample], hops: [Hop]) -> List<Sample> {
-  var readings = copy samples
+pub fn with_hops(run: [Reading], hops: [Hop]) -> List<Reading> {
+  var readings = copy run
   for hop in hops {
     at = Int(hop.after) % readings.size
-    readings.insert(at, Sample { ..readings[at], is_paused: false })
+    readings.insert(at, Reading { ..readings[at], is_paused: false })
     for edit later in readings[at + 1..] {
       later.mm += hop.meters * 1000
       if hop.takes_a_second { later.ms += 1000 }

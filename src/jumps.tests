@@ -1,4 +1,4 @@
-import ./helpers { recorded }
+import ./helpers { sampled }
 
 test "the limit itself is possible" {
   start = Sample { ms: 1000, mm: 1000 }
@@ -24,14 +24,14 @@ test "standing still is possible, but moving backward or in no time isn't" {
 
 test "a pause's total takes in every forward step, and nothing is taken off it" {
   // It drifts 30 m, slips back 40 m, drifts 20 m and then 1 m, and stands still.
-  run = recorded([(0, 100), (9, 130), (18, 90), (27, 110), (36, 111), (45, 111)], [0, 1, 2, 3, 4])
+  run = sampled([(0, 100), (9, 130), (18, 90), (27, 110), (36, 111), (45, 111)], [0, 1, 2, 3, 4])
   expect find(run) == [false, true, false, true, false]
 
-  too_fast = recorded([(0, 0), (1, 50), (9, 51)], paused: [0, 1])
+  too_fast = sampled([(0, 0), (1, 50), (9, 51)], paused: [0, 1])
   expect find(too_fast) == [true, true]
 }
 
 test "each pause starts a new total" {
-  run = recorded([(0, 0), (60, 500), (60, 500), (90, 550), (180, 900)], paused: [0, 2])
+  run = sampled([(0, 0), (60, 500), (60, 500), (90, 550), (180, 900)], paused: [0, 2])
   expect find(run) == [true, false, false, false]
 }

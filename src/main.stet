@@ -93,7 +93,7 @@ fn run(command: Command) {
     :compare(file, options) => comparison(read_club(file), options)
     :board(file, options) => record_board(file, options)
     :demo(options) => comparison(made_up.members(), options)
-    :sample => runs_file.to_csv(made_up.members())
+    :sample => runs_file.to_csv(made_up.recorded())
   }
 
   io.write_stdout(output) catch e {

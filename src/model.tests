@@ -2,7 +2,7 @@
 // pieces of 50 m and adds them up, so it never interpolates. It mustn't call the code that it's
 // compared with.
 import ./as_taken { Sample }
-import ./club { Member, Run }
+import ./intake/recording { Reading, RecordedMember, RecordedRun }
 
 // Every generated piece takes a whole number of these, since 1 to 30 all divide it.
 const ticks_per_ms = 23_290_895_628
@@ -29,8 +29,8 @@ fn time_text(time: Int) -> Text {
 }
 
 // Puts each wobble at the distance of the sample before it.
-fn held(readings: [Sample]) -> List<Sample> {
-  var samples = copy readings
+fn held(readings: [Reading]) -> List<Sample> {
+  var samples = readings.map(read => Sample { ms: read.ms, mm: read.mm, is_paused: read.is_paused })
   for at in 1..samples.size {
     ahead = samples[at].mm - samples[at - 1].mm
     is_behind = -10_000 <= ahead < 0
@@ -42,7 +42,7 @@ fn held(readings: [Sample]) -> List<Sample> {
 }
 
 // A hop is mended unless an earlier jump, mended or not, ended less than 60 s before it began.
-pub fn as_taken(readings: [Sample]) -> List<Sample> {
+pub fn as_taken(readings: [Reading]) -> List<Sample> {
   samples = held(readings)
   jumps =
     List.filled_by(max(samples.size - 1, 0), step => step).filter(step => is_jump(samples, step))
@@ -64,7 +64,7 @@ pub fn as_taken(readings: [Sample]) -> List<Sample> {
 }
 
 // The position of the first reading that belongs to another outing.
-pub fn second_outing(readings: [Sample]) -> Int? {
+pub fn second_outing(readings: [Reading]) -> Int? {
   samples = as_taken(readings)
   for at in 1..samples.size {
     (from, to) = (samples[at - 1], samples[at])
@@ -111,8 +111,8 @@ pub fn has_jump(samples: [Sample], from: Sample, to: Sample) -> Bool {
 }
 
 // Standing still and slipping back are one piece each.
-fn pieces_of(run: Run) -> List<Piece> {
-  (samples, watch) = (as_taken(run.samples), held(run.samples))
+fn pieces_of(run: RecordedRun) -> List<Piece> {
+  (samples, watch) = (as_taken(run.readings), held(run.readings))
   var pieces = List<Piece>()
   for at in 1..samples.size {
     (from, to) = (samples[at - 1], samples[at])
@@ -138,11 +138,11 @@ fn timer_ticks(pieces: [Piece]) -> Int {
 }
 
 // Every way to pick `km` whole laps in a row, earliest first.
-fn all_laps(run: Run, km: Int) -> List<OldBest> {
+fn all_laps(run: RecordedRun, km: Int) -> List<OldBest> {
   pieces = pieces_of(run)
   var marks: List<Int> = [0]
   for at, piece in pieces {
-    if piece.to_mm == run.samples[0].mm + marks.size * 1_000_000 { marks.push(at + 1) }
+    if piece.to_mm == run.readings[0].mm + marks.size * 1_000_000 { marks.push(at + 1) }
   }
 
   List.filled_by(max(marks.size - km, 0), first => {
@@ -160,7 +160,7 @@ fn all_laps(run: Run, km: Int) -> List<OldBest> {
 }
 
 // Every stretch that sets off from a piece, earliest first.
-fn all_stretches(run: Run, mm: Int) -> List<NewBest> {
+fn all_stretches(run: RecordedRun, mm: Int) -> List<NewBest> {
   pieces = pieces_of(run)
   var stretches = List<NewBest>(), began = 0
   for first, start in pieces {
@@ -182,11 +182,11 @@ fn all_stretches(run: Run, mm: Int) -> List<NewBest> {
   stretches
 }
 
-fn new_best(member: Member, mm: Int) -> NewBest? {
+fn new_best(member: RecordedMember, mm: Int) -> NewBest? {
   member.runs.flat_map(run => all_stretches(run, mm)).min_by(found => ms(found.ticks))
 }
 
-fn row_of(member: Member, km: Int) -> Row {
+fn row_of(member: RecordedMember, km: Int) -> Row {
   // The older function compares the laps of one run exactly.
   each_run = member.runs.filter_map(run => all_laps(run, km).min_by(laps => laps.ticks))
   Row {
@@ -254,16 +254,16 @@ fn verdict(rows: [Row], before: [Text], after: [Text]) -> Text {
 }
 
 // How far the highest reading is past the first.
-pub fn reach_mm(readings: [Sample]) -> Int {
+pub fn reach_mm(readings: [Reading]) -> Int {
   readings.map(reading => reading.mm - readings[0].mm).max() else 0
 }
 
 // The lines that end a section of either command, without their padding.
-pub fn short_lines(members: [Member], mm: Int) -> List<Text> {
+pub fn short_lines(members: [RecordedMember], mm: Int) -> List<Text> {
   var lines = List<Text>()
   for member in members {
     for run in member.runs {
-      (read, samples) = (reach_mm(run.samples), as_taken(run.samples))
+      (read, samples) = (reach_mm(run.readings), as_taken(run.readings))
       steps = List.filled_by(samples.size - 1, step => samples[step + 1].mm - samples[step].mm)
       covered = steps.filter(ahead => ahead > 0).sum()
       if read < mm or covered >= mm { continue }
@@ -277,7 +277,7 @@ pub fn short_lines(members: [Member], mm: Int) -> List<Text> {
 }
 
 // The lines that should be printed, without their padding. Names have to be different.
-pub fn expected_lines(members: [Member], km: Int) -> List<Text> {
+pub fn expected_lines(members: [RecordedMember], km: Int) -> List<Text> {
   rows = members
     .map(member => row_of(member, km))
     .filter(row => row.before is not none or row.after is not none)
@@ -313,7 +313,7 @@ pub fn expected_lines(members: [Member], km: Int) -> List<Text> {
 
 data Ranked { place: Int, name: Text, time: Int, best: NewBest }
 
-fn ranked(members: [Member], mm: Int) -> List<Ranked> {
+fn ranked(members: [RecordedMember], mm: Int) -> List<Ranked> {
   times = members.filter_map(member => new_best(member, mm)).map(best => tenths(best.ticks))
   var rows = List<Ranked>()
   for place in 1..=members.size {
@@ -329,8 +329,8 @@ fn ranked(members: [Member], mm: Int) -> List<Ranked> {
   rows
 }
 
-fn broken_text(run: Run, mm: Int) -> Text? {
-  (samples, watch) = (as_taken(run.samples), held(run.samples))
+fn broken_text(run: RecordedRun, mm: Int) -> Text? {
+  (samples, watch) = (as_taken(run.readings), held(run.readings))
   var lengths: List<Int> = [0], jumps = List<Text>(), covered = 0
   for step in 0..samples.size - 1 {
     ahead = samples[step + 1].mm - samples[step].mm
@@ -350,7 +350,7 @@ fn broken_text(run: Run, mm: Int) -> Text? {
 }
 
 // A section of the board, without its padding.
-pub fn expected_board_lines(members: [Member], meters: Int) -> List<Text> {
+pub fn expected_board_lines(members: [RecordedMember], meters: Int) -> List<Text> {
   rows = ranked(members, meters * 1000)
   var lines: List<Text> = ["{meters} m"], broken = List<Text>()
   lines.push(
@@ -376,7 +376,7 @@ pub fn expected_board_lines(members: [Member], meters: Int) -> List<Text> {
 }
 
 // The rows of the board's CSV, after its header. Names have to be plain.
-pub fn expected_board_rows(members: [Member], meters: Int) -> List<Text> {
+pub fn expected_board_rows(members: [RecordedMember], meters: Int) -> List<Text> {
   ranked(members, meters * 1000)
     .map(row => "{meters} m,{row.place},{row.name},{seconds_text(row.time)},{row.best.start_cells}")
 }

@@ -1,9 +1,9 @@
-import ./generators { Fifties, Moves, recording_of }
-import ./helpers { recorded }
+import ./generators { Fifties, Moves, samples_of }
+import ./helpers { sampled }
 
 // The two ends of the jump that's named and the longest part's length, all in meters.
 fn break_at_1_km(points: [(Int, Int)], paused: [Int] = []) -> (Int, Int, Int)? {
-  found = try find_break(recorded(points, paused), 1_000_000)
+  found = try find_break(sampled(points, paused), 1_000_000)
   (found.jump.from.mm / 1000, found.jump.to.mm / 1000, found.longest.mm / 1000)
 }
 
@@ -35,7 +35,7 @@ test "a paused ride breaks a run" {
 
 test "a run isn't broken if it's too short, or if a part is just long enough" {
   expect break_at_1_km([]) is none and break_at_1_km([(0, 5000)]) is none
-  run = recorded([(0, 0), (300, 1000), (301, 1400)])
+  run = sampled([(0, 0), (300, 1000), (301, 1400)])
   expect find_break(run, each(1_000_000, 1_400_001)) is none
   expect find_break(run, each(1_000_001, 1_400_000)) is not none
 }
@@ -45,7 +45,7 @@ test "a run that covers a distance has a stretch or is broken, never both" (
   fifties: Fifties,
   extra_mm: Bool,
 ) {
-  (samples, length) = (recording_of(moves), fifties * 50_000 + Int(extra_mm))
+  (samples, length) = (samples_of(moves), fifties * 50_000 + Int(extra_mm))
   outcomes =
     Int(stretch.fastest(samples, length) is not none) + Int(find_break(samples, length) is not none)
   expect outcomes == Int(forward_mm(samples) >= length)

@@ -1,6 +1,6 @@
 import ./as_taken { Sample }
 import ./club { Run }
-import ./helpers { recorded }
+import ./helpers { sampled }
 
 fn member(take samples: List<Sample>) -> Member {
   Member { name: "Ann", runs: [Run { name: "Park", samples }] }
@@ -11,7 +11,7 @@ fn kilometer_in(ms: Int) -> Member {
 }
 
 test "a record that was set with a pause changes hands" {
-  paused = member(recorded([(0, 0), (120, 500), (180, 500), (300, 1000)], paused: [1]))
+  paused = member(sampled([(0, 0), (120, 500), (180, 500), (300, 1000)], paused: [1]))
   standings = Standings.of([paused, kilometer_in(270_000)], 1)
   expect standings.by_laps == Record { time: 240.0, holders: [0] }
   expect standings.by_stretch == Record { time: 270.0, holders: [1] }

@@ -1,9 +1,9 @@
 import ./as_taken { Sample }
 import ./club { Run }
-import ./helpers { recorded }
+import ./helpers { sampled }
 
 fn member(name: Str, points: [(Int, Int)], paused: [Int] = []) -> Member {
-  Member { name, runs: [Run { name: "Park", samples: recorded(points, paused) }] }
+  Member { name, runs: [Run { name: "Park", samples: sampled(points, paused) }] }
 }
 
 fn lines(members: [Member]) -> List<Text> {
@@ -59,7 +59,7 @@ test "each reason is put in words" {
     == "the laps in Park crossed a jump of 11 m backward at 0.500 km"
 
   var ann = member("Ann", [(0, 0), (120, 500), (180, 500), (300, 1000)], paused: [1])
-  ann.runs.push(Run { name: "Hill", samples: recorded([(0, 0), (280, 1000)]) })
+  ann.runs.push(Run { name: "Hill", samples: sampled([(0, 0), (280, 1000)]) })
   expect why(ann) == "the laps in Park left out 1:00.0 of pauses, but another run saves 0:20.0"
 }
 
@@ -78,7 +78,7 @@ test "a jump doesn't hide the pauses that lost the record" {
 
 // The same member, with a slow run before and after the first one.
 fn among_slow_runs(take runner: Member) -> Member {
-  slow = recorded([(0, 0), (900, 1000)])
+  slow = sampled([(0, 0), (900, 1000)])
   runner.runs.insert(0, Run { name: "Warm-up", samples: slow })
   runner.runs.push(Run { name: "Cool-down", samples: slow })
   runner

@@ -1,11 +1,11 @@
-import ./generators { Fifties, Moves, recording_of }
-import ./helpers { recorded }
+import ./generators { Fifties, Moves, samples_of }
+import ./helpers { sampled }
 import ./intake/hops { max_dropped_mm }
 import ./units { max_km, max_ms, mm_per_km }
 
 // The fastest kilometer's start, in meters, and its time.
 fn best_km(points: [(Int, Int)], paused: [Int] = []) -> (Int, Int)? {
-  best = try fastest(recorded(points, paused), mm_per_km)
+  best = try fastest(sampled(points, paused), mm_per_km)
   (best.start.mm / 1000, best.ms)
 }
 
@@ -20,9 +20,9 @@ test "either end is interpolated" {
 }
 
 test "the start's time counts from the first sample, and comes after any wait" {
-  run = recorded([(50, 0), (350, 1000), (470, 1600)])
+  run = sampled([(50, 0), (350, 1000), (470, 1600)])
   expect fastest(run, mm_per_km)?.began_ms(run) == 180_000
-  waited = recorded([(50, 0), (80, 0), (380, 1000)])
+  waited = sampled([(50, 0), (80, 0), (380, 1000)])
   expect fastest(waited, mm_per_km)?.began_ms(waited) == 30_000
 }
 
@@ -37,12 +37,12 @@ test "a distance is measured to the millimeter" {
   run = [Sample { ms: 0, mm: 0 }, Sample { ms: 400_000, mm: 1_609_344 }]
   expect fastest(run, 1_609_344)?.ms == 400_000
   expect fastest(run, 1_609_345) is none
-  expect fastest(recorded([(0, 0), (300, 1000), (540, 2000)]), 1_609_344)?.start.mm == 390_656
+  expect fastest(sampled([(0, 0), (300, 1000), (540, 2000)]), 1_609_344)?.start.mm == 390_656
 }
 
 test "one silence of the watch can give 400 m a pace that it can't give a kilometer" {
-  expect fastest(recorded([(0, 0), (43, 400)]), 400_000)?.ms == 43_000
-  expect fastest(recorded([(0, 0), (42, 400)]), 400_000) is none
+  expect fastest(sampled([(0, 0), (43, 400)]), 400_000)?.ms == 43_000
+  expect fastest(sampled([(0, 0), (42, 400)]), 400_000) is none
   expect best_km([(0, 0), (128, 1000)]) is none
 }
 
@@ -102,7 +102,7 @@ fn slow_best_ms(samples: [Sample], fifties: Int) -> F64? {
 }
 
 test "it agrees with trying every start" (moves: Moves, fifties: Fifties) {
-  samples = recording_of(moves)
+  samples = samples_of(moves)
   match (fastest(samples, fifties * 50_000), slow_best_ms(samples, fifties)) {
     (some(best), some(ms)) => {
       // The model's floats are a little inexact, and the real time is rounded up.
@@ -114,7 +114,7 @@ test "it agrees with trying every start" (moves: Moves, fifties: Fifties) {
 }
 
 test "more running never makes the best slower" (moves: Moves, fifties: Fifties) {
-  samples = recording_of(moves)
+  samples = samples_of(moves)
   for size in 0..samples.size {
     before = fastest(samples[..size], fifties * 50_000) else continue
     expect fastest(samples[..size + 1], fifties * 50_000) is some(after) and after.ms <= before.ms

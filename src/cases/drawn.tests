@@ -1,10 +1,10 @@
 // Drawn clubs, taken all the way from the CSV to what's printed, against the slow model.
 import ../board
-import ../club { Member, Run }
 import ../distances { Distance }
 import ../generators {
   Fifties, Hop, Hops, Moves, ShortKm, Wobbles, recording_of, with_hops, with_wobbles, without_jumps,
 }
+import ../intake/recording { RecordedMember, RecordedRun }
 import ../intake/runs_file
 import ../main { compared_at }
 import ../model
@@ -15,12 +15,12 @@ type Route = Int where 0 <= it <= 3
 type Routes = List<Route> where it.size <= 3
 type Club = List<Routes> where it.size <= 5
 
-fn club_of(routes: [Moves], picks: Club, wobbles: Wobbles, hops: [Hop]) -> List<Member> {
-  List.filled_by(picks.size, member => Member {
+fn club_of(routes: [Moves], picks: Club, wobbles: Wobbles, hops: [Hop]) -> List<RecordedMember> {
+  List.filled_by(picks.size, member => RecordedMember {
     name: "Member {member}",
-    runs: List.filled_by(picks[member].size, at => Run {
+    runs: List.filled_by(picks[member].size, at => RecordedRun {
       name: "Run {member}.{at}",
-      samples: with_wobbles(with_hops(recording_of(routes[picks[member][at]]), hops), wobbles),
+      readings: with_wobbles(with_hops(recording_of(routes[picks[member][at]]), hops), wobbles),
     }),
   })
 }
@@ -106,7 +106,7 @@ test "a run whose readings reach the distance is ranked, broken or short, and on
 ) {
   route = if has_jumps { moves } else { without_jumps(moves) }
   members = club_of([route], [[0]], wobbles, hops)
-  length = Length.of(model.reach_mm(members[0].runs[0].samples) - past_mm) else return
+  length = Length.of(model.reach_mm(members[0].runs[0].readings) - past_mm) else return
   printed = board.to_text(runs_file.parse(runs_file.to_csv(members)), [
     Distance { length, heading: "Race" },
   ])

@@ -1,9 +1,9 @@
 // How names are matched, and that none can do harm when it's printed.
 import server/scenarios
 import ../board
-import ../club { Member, Run }
 import ../distances { Distance }
 import ../helpers { recorded }
+import ../intake/recording { RecordedMember, RecordedRun }
 import ../intake/runs_file
 import ../main { compared_at, expect_board, runs }
 
@@ -92,11 +92,15 @@ fn odd_text(name: OddName) -> Text {
 // All that the commands print for a member with a paused run, a broken one and a short one.
 fn all_output(name: Str) -> Text {
   named_runs = [
-    Run { name: "{name}1", samples: recorded([(0, 0), (90, 500), (99, 500), (200, 1000)], [1]) },
-    Run { name: "{name}2", samples: recorded([(0, 0), (300, 500), (301, 1000)]) },
-    Run { name: "{name}3", samples: recorded([(0, 0), (300, 990), (300, 1000)]) },
+    RecordedRun {
+      name: "{name}1",
+      readings: recorded([(0, 0), (90, 500), (99, 500), (200, 1000)], [1]),
+    },
+    RecordedRun { name: "{name}2", readings: recorded([(0, 0), (300, 500), (301, 1000)]) },
+    RecordedRun { name: "{name}3", readings: recorded([(0, 0), (300, 990), (300, 1000)]) },
   ]
-  members = runs_file.parse(runs_file.to_csv([Member { name: "{name}x{name}", runs: named_runs }]))
+  members =
+    runs_file.parse(runs_file.to_csv([RecordedMember { name: "{name}x{name}", runs: named_runs }]))
   one_km = [Distance { length: 1_000_000, heading: "1 km" }]
   compared_at(members, 1) + board.to_text(members, one_km) + board.to_csv(members, one_km)
 }

@@ -1,11 +1,11 @@
 // Reads and writes the CSV that the club's runs are kept in, with a row for each reading.
 import csv
-import ../as_taken { Sample }
 import ../club { Member, Run }
 import ../units { Mm, Ms, Thousandths, decimal_text }
 import ./hops
 import ./names { Name }
 import ./problems { Problem }
+import ./recording { Reading, RecordedMember }
 
 pub data BadLine { line: Size, problem: Problem }
 
@@ -20,10 +20,10 @@ fn parse_thousandths(cell: Str) -> Int? {
 
 fn cell(rows: csv.Reader, column: Str) -> Str { (rows.get(column) else "").trim() }
 
-fn parse_sample(rows: csv.Reader) -> Sample {
+fn parse_reading(rows: csv.Reader) -> Reading {
   ms = parse_thousandths(cell(rows, "seconds")) else fail Problem.bad_seconds
   mm = parse_thousandths(cell(rows, "meters")) else fail Problem.bad_meters
-  Sample {
+  Reading {
     ms: Ms.of(ms) else fail Problem.bad_seconds,
     mm: Mm.of(mm) else fail Problem.bad_meters,
     is_paused: match cell(rows, "paused") {
@@ -37,10 +37,10 @@ fn parse_sample(rows: csv.Reader) -> Sample {
 // A member as the file is read. Members and runs are both found by their keys.
 type Entry { name: Text, runs: Map<Text, Run> = Map() }
 
-fn add_row(edit entries: Map<Text, Entry>, member_name: Name, run_name: Name, sample: Sample) {
+fn add_row(edit entries: Map<Text, Entry>, member_name: Name, run_name: Name, reading: Reading) {
   edit entry = entries.get_or_insert_by(member_name.key, () => Entry { name: member_name.clean })
   edit run = entry.runs.get_or_insert_by(run_name.key, () => Run { name: run_name.clean })
-  run.add(sample)
+  run.add(reading)
 }
 
 fn decode(bytes: [u8]) -> Str {
@@ -68,7 +68,7 @@ pub fn parse(bytes: [u8]) -> List<Member> {
     {
       member_name.read(cell(rows, "member"))
       run_name.read(cell(rows, "run"))
-      add_row(edit entries, member_name, run_name, parse_sample(rows))
+      add_row(edit entries, member_name, run_name, parse_reading(rows))
     } catch problem {
       fail BadLine { line: rows.line, problem }
     }
@@ -80,18 +80,18 @@ pub fn parse(bytes: [u8]) -> List<Member> {
   })
 }
 
-pub fn to_csv(members: [Member]) -> Text {
+pub fn to_csv(members: [RecordedMember]) -> Text {
   var rows = csv.Writer.for_programs(',', line_ending: :lf)
   rows.write_row(columns)
   for member in members {
     for run in member.runs {
-      for sample in run.samples {
-        paused = if sample.is_paused { "yes" } else { "no" }
+      for reading in run.readings {
+        paused = if reading.is_paused { "yes" } else { "no" }
         rows.write_row([
           member.name,
           run.name,
-          decimal_text(sample.ms),
-          decimal_text(sample.mm),
+          decimal_text(reading.ms),
+          decimal_text(reading.mm),
           paused,
         ])
       }

@@ -1,11 +1,13 @@
+import ../as_taken { Sample }
 import ../generators {
   HopMeters, Hops, MoveSeconds, Moves, ShortKm, Wobble, Wobbles, recording_of, with_hops,
   with_wobbles,
 }
-import ../helpers { recorded }
+import ../helpers { as_samples, recorded, sampled }
+import ../jumps
 import ../model
 import ../stretch
-import ../jumps
+import ./recording { RecordedRun }
 
 pub const header = "member,run,seconds,meters,paused\n"
 
@@ -15,15 +17,11 @@ test "rows are grouped by member and run, however the names are typed" {
     Member {
       name: "Ann",
       runs: [
-        Run {
-          name: "Park",
-          samples: recorded([(0, 0), (60, 200)], paused: [1]),
-          reach_mm: 200_000,
-        },
-        Run { name: "Hill", samples: recorded([(5, 10)]) },
+        Run { name: "Park", samples: sampled([(0, 0), (60, 200)], paused: [1]), reach_mm: 200_000 },
+        Run { name: "Hill", samples: sampled([(5, 10)]) },
       ],
     },
-    Member { name: "Ben", runs: [Run { name: "Park", samples: recorded([(0, 0)]) }] },
+    Member { name: "Ben", runs: [Run { name: "Park", samples: sampled([(0, 0)]) }] },
   ]
 }
 
@@ -87,30 +85,28 @@ test "a jump is kept, for the search to reject" {
   expect problem_in(each("Ann,Park,10,9000,", "Ann,Park,11,0,")) is none
 }
 
-fn club_of(samples: [Sample], reach_mm: Int = 0) -> List<Member> {
-  [Member { name: "Lee, \"Ann\"", runs: [Run { name: "Park", samples, reach_mm }] }]
+const quoted_name = "Lee, \"Ann\""
+
+fn file_of(readings: [Reading]) -> Text {
+  to_csv([RecordedMember { name: quoted_name, runs: [RecordedRun { name: "Park", readings }] }])
 }
-
-// Any sample that a file may have. One that's below zero is refused.
-data Reading { ms: Ms, mm: Mm, is_paused: Bool }
-
-fn Reading.sample(self) -> Sample { Sample { ms: @ms, mm: @mm, is_paused: @is_paused } }
 
 test "what's written reads back as it's taken, unless it's two outings" (
   first: Reading,
   second: Reading,
 ) {
-  samples = [first.sample(), second.sample()].sorted_by(sample => sample.ms)
-  written = to_csv(club_of(samples))
-  if model.second_outing(samples) is none {
-    expect parse(written) == club_of(model.as_taken(samples), model.reach_mm(samples))
+  readings = [first, second].sorted_by(reading => reading.ms)
+  if model.second_outing(readings) is none {
+    (samples, reach_mm) = (model.as_taken(readings), model.reach_mm(readings))
+    expect parse(file_of(readings))
+      == [Member { name: quoted_name, runs: [Run { name: "Park", samples, reach_mm }] }]
   } else {
-    expect parse(written) fails BadLine { line: 3, problem: :another_outing }
+    expect parse(file_of(readings)) fails BadLine { line: 3, problem: :another_outing }
   }
 }
 
 // The samples that a file with just this run is taken to have.
-fn taken(readings: [Sample]) -> List<Sample> { parse(to_csv(club_of(readings)))[0].runs[0].samples }
+fn taken(readings: [Reading]) -> List<Sample> { parse(file_of(readings))[0].runs[0].samples }
 
 test "a wobble is the same as standing still for its time" (moves: Moves, wobbles: Wobbles) {
   run = recording_of(moves)
@@ -121,14 +117,14 @@ test "a wobble is the same as standing still for its time" (moves: Moves, wobble
     seconds: if wobble.mm > 0 { 0 } else { wobble.seconds },
   })
 
-  expect taken(readings) == with_wobbles(run, standing)
+  expect taken(readings) == as_samples(with_wobbles(run, standing))
 }
 
 test "the step after a wobble is measured from the distance as taken" {
   expect taken(recorded([(0, 500), (0, 510), (1, 514)]))
-    == recorded([(0, 500), (0, 500)]) + [Sample { ms: 1000, mm: 500_000, dropped_mm: 14_000 }]
+    == sampled([(0, 500), (0, 500)]) + [Sample { ms: 1000, mm: 500_000, dropped_mm: 14_000 }]
   expect jumps.find(taken(recorded([(0, 500), (0, 510), (1, 526)]))) == [false, true]
-  expect taken(recorded([(0, 500), (1, 490), (2, 512)])) == recorded([(0, 500), (1, 500), (2, 512)])
+  expect taken(recorded([(0, 500), (1, 490), (2, 512)])) == sampled([(0, 500), (1, 500), (2, 512)])
 }
 
 test "another outing is refused at its first row, however the two went" (
@@ -139,9 +135,9 @@ test "another outing is refused at its first row, however the two went" (
 ) {
   // The first outing ends at least a kilometer ahead of where the second begins.
   earlier = with_wobbles(recording_of(first), wobbles)
-    .map(sample => Sample { ..sample, mm: sample.mm + 1_150_000 })
+    .map(reading => Reading { ..reading, mm: reading.mm + 1_150_000 })
   gap_ms = earlier[earlier.size - 1].ms + 3_600_000 + Int(extra_ms)
-  later = recording_of(second).map(sample => Sample { ..sample, ms: sample.ms + gap_ms })
+  later = recording_of(second).map(reading => Reading { ..reading, ms: reading.ms + gap_ms })
   expect taken(earlier + later) fails BadLine { line, problem: :another_outing }
     and line == earlier.size + 2
 }
@@ -169,14 +165,14 @@ type TwitchMm = Int where -15_000 <= it <= 30_000
 type Twitches = List<Twitch> where it.size <= 12
 
 test "short steps are taken as the model takes them" (twitches: Twitches) {
-  var readings = List<Sample>(), ms = 0, mm = 0
+  var readings = List<Reading>(), ms = 0, mm = 0
   for twitch in twitches {
-    readings.push(Sample { ms, mm, is_paused: twitch.is_paused })
+    readings.push(Reading { ms, mm, is_paused: twitch.is_paused })
     ms += twitch.ms + if twitch.waits { 58_000 } else { 0 }
     mm = max(mm + twitch.mm, 0)
   }
 
-  readings.push(Sample { ms, mm })
+  readings.push(Reading { ms, mm })
   expect taken(readings) == model.as_taken(readings)
 }
 
@@ -193,14 +189,14 @@ test "whatever came before, bridges a minute apart cost a race only their own ti
   var ms = start.ms, mm = start.mm
   for bridge in bridges {
     running_ms = (60 + bridge.extra_seconds) * 1000
-    readings.push(Sample { ms: ms + running_ms, mm: mm + 4 * running_ms })
+    readings.push(Reading { ms: ms + running_ms, mm: mm + 4 * running_ms })
     ms += running_ms + 1000
     mm += 4 * running_ms + bridge.meters * 1000
-    readings.push(Sample { ms, mm })
+    readings.push(Reading { ms, mm })
     race_mm += 4 * running_ms
   }
 
-  readings.push(Sample { ms: ms + 100_000, mm: mm + 400_000 })
+  readings.push(Reading { ms: ms + 100_000, mm: mm + 400_000 })
   race = taken(readings)[warm_up.size..]
   expect stretch.fastest(race, race_mm + 400_000)?.ms == ms + 100_000 - start.ms
 }
@@ -216,8 +212,7 @@ test "mixed rows all reach their own run, in order" (unsorted: List<Row>) {
     paused = if row.reading.is_paused { "yes" } else { "" }
     written = "{if row.is_shouted { names.upper_ascii() } else { names }},{numbers},{paused}\n"
     earlier = rows.filter(other => other.member == row.member and other.run == row.run)
-    if model.second_outing(earlier.map(other => other.reading.sample()) + [row.reading.sample()])
-        is none {
+    if model.second_outing(earlier.map(other => other.reading) + [row.reading]) is none {
       text.add(written)
       rows.push(row)
     } else {
@@ -234,8 +229,8 @@ test "mixed rows all reach their own run, in order" (unsorted: List<Row>) {
         row => row.member.name == member.name.lower_ascii()
           and row.run.name == run.name.lower_ascii()
       )
-      expect run.samples == model.as_taken(own.map(row => row.reading.sample()))
-      expect run.reach_mm == model.reach_mm(own.map(row => row.reading.sample()))
+      expect run.samples == model.as_taken(own.map(row => row.reading))
+      expect run.reach_mm == model.reach_mm(own.map(row => row.reading))
       count += run.samples.size
     }
   }
