@@ -1,31 +1,27 @@
-import ./generators { Moves, ShortKm, samples_of }
-import ./helpers { sampled }
+import ./generators { Moves, ShortKm, recording_of }
+import ./helpers { recorded, run_of }
 import ./model
 
-fn run(points: [(Int, Int)], paused: [Int] = []) -> Run {
-  Run { name: "Park", samples: sampled(points, paused) }
-}
-
 test "an even run has the same best both ways" {
-  expect compare([run([(0, 0), (1000, 3000)])], 2).by_laps?.reason
+  expect compare([run_of(recorded([(0, 0), (1000, 3000)]))], 2).by_laps?.reason
     == Reason { jump: none, paused: 0, gained: 0 }
 }
 
 test "a start between the marks gains time" {
-  bests = compare([run([(0, 0), (150, 500), (350, 1500), (500, 2000)])], 1)
+  bests = compare([run_of(recorded([(0, 0), (150, 500), (350, 1500), (500, 2000)]))], 1)
   expect bests.by_laps?.time() == 250.0 and bests.by_stretch?.time() == 200.0
   expect bests.by_laps?.reason == Reason { jump: none, paused: 0, gained: 50.0 }
 }
 
 test "a pause can move the best to another run" {
-  with_pause = run([(0, 0), (120, 500), (180, 500), (300, 1000)], paused: [1])
-  bests = compare([with_pause, run([(0, 0), (280, 1000)])], 1)
+  with_pause = run_of(recorded([(0, 0), (120, 500), (180, 500), (300, 1000)], paused: [1]))
+  bests = compare([with_pause, run_of(recorded([(0, 0), (280, 1000)]))], 1)
   expect bests.by_laps?.run == 0 and bests.by_stretch?.run == 1
   expect bests.by_laps?.reason == Reason { jump: none, paused: 60.0, gained: 20.0 }
 }
 
 test "a jump can take a best away" {
-  jumpy = run([(0, 0), (150, 500), (151, 1000)])
+  jumpy = run_of(recorded([(0, 0), (150, 500), (151, 1000)]))
   bests = compare([jumpy], 1)
   expect bests.by_stretch is none
   expect bests.by_laps?.reason
@@ -33,23 +29,23 @@ test "a jump can take a best away" {
 }
 
 test "a distance that resets leaves a stretch, but no whole lap" {
-  bests = compare([run([(0, 800), (1, 0), (301, 1000)])], 1)
+  bests = compare([run_of(recorded([(0, 800), (1, 0), (301, 1000)]))], 1)
   expect bests.by_stretch?.time() == 300.0 and bests.by_laps is none
 }
 
 test "two short runs aren't joined" {
-  short = run([(0, 0), (200, 600)])
+  short = run_of(recorded([(0, 0), (200, 600)]))
   expect compare([short, short], 1) == Bests { by_laps: none, by_stretch: none }
 }
 
 test "of equal runs, the earlier is kept" {
-  even = run([(0, 0), (300, 1000)])
+  even = run_of(recorded([(0, 0), (300, 1000)]))
   bests = compare([even, even], 1)
   expect bests.by_laps?.run == 0 and bests.by_stretch?.run == 0
 }
 
 test "only what's in the recording is blamed" (first: Moves, second: Moves, km: ShortKm) {
-  runs = [first, second].map(moves => Run { name: "Park", samples: samples_of(moves) })
+  runs = [first, second].map(moves => run_of(recording_of(moves)))
   bests = compare(runs, km)
   before = bests.by_laps else return
   samples = runs[before.run].samples

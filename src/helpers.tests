@@ -1,5 +1,6 @@
 import ./as_taken { Sample }
-import ./intake/recording { Reading }
+import ./club { Member, Run }
+import ./intake/recording { Reading, RecordedRun }
 
 // Builds a recording from (seconds, meters) pairs. `paused` lists the steps that the timer skips.
 pub fn recorded(points: [(Int, Int)], paused: [Int] = []) -> List<Reading> {
@@ -17,4 +18,19 @@ pub fn as_samples(readings: [Reading]) -> List<Sample> {
 
 pub fn sampled(points: [(Int, Int)], paused: [Int] = []) -> List<Sample> {
   as_samples(recorded(points, paused))
+}
+
+// A recording of that length and time.
+pub fn one_step(mm: Int, ms: Int) -> List<Reading> {
+  [Reading { ms: 0, mm: 0 }, Reading { ms, mm }]
+}
+
+// The run as a file's would be taken, with wobbles held and hops mended.
+pub fn run_of(readings: [Reading], name: Str = "Park") -> Run {
+  Run.of(RecordedRun { name, readings })
+}
+
+// A member with one run, in the park.
+pub fn member_of(name: Str, readings: [Reading]) -> Member {
+  Member { name, runs: [run_of(readings)] }
 }

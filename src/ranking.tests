@@ -1,20 +1,14 @@
-import ./as_taken { Sample }
-import ./club { Run }
+import ./helpers { one_step, run_of }
 
-// A member with an even run of 800 m for each time.
-fn member(times_ms: [Int]) -> Member {
-  runs = times_ms.map(ms => Run {
-    name: "Park",
-    samples: [Sample { ms: 0, mm: 0 }, Sample { ms, mm: 800_000 }],
+// Each place, with the position of the member who took it. Each has an even run of 800 m for each
+// of their times.
+fn places(club: [List<Int>]) -> List<(Int, Int)> {
+  members = club.map(times_ms => Member {
+    name: "Ann",
+    runs: times_ms.map(ms => run_of(one_step(800_000, ms))),
   })
 
-  Member { name: "Ann", runs }
-}
-
-// Each place, with the position of the member who took it.
-fn places(club: [List<Int>]) -> List<(Int, Int)> {
-  rank(club.map(times_ms => member(times_ms)), 800_000)
-    .map(placing => (placing.place, Int(placing.entrant.member)))
+  rank(members, 800_000).map(placing => (placing.place, Int(placing.entrant.member)))
 }
 
 test "the same tenth shares a place, in the file's order, and the next place is skipped" {

@@ -1,17 +1,9 @@
-import ./as_taken { Sample }
-import ./club { Run }
-import ./helpers { sampled }
+import ./helpers { member_of, one_step, recorded }
 
-fn member(take samples: List<Sample>) -> Member {
-  Member { name: "Ann", runs: [Run { name: "Park", samples }] }
-}
-
-fn kilometer_in(ms: Int) -> Member {
-  member([Sample { ms: 0, mm: 0 }, Sample { ms, mm: 1_000_000 }])
-}
+fn kilometer_in(ms: Int) -> Member { member_of("Ben", one_step(1_000_000, ms)) }
 
 test "a record that was set with a pause changes hands" {
-  paused = member(sampled([(0, 0), (120, 500), (180, 500), (300, 1000)], paused: [1]))
+  paused = member_of("Ann", recorded([(0, 0), (120, 500), (180, 500), (300, 1000)], paused: [1]))
   standings = Standings.of([paused, kilometer_in(270_000)], 1)
   expect standings.by_laps == Record { time: 240.0, holders: [0] }
   expect standings.by_stretch == Record { time: 270.0, holders: [1] }
