@@ -1,10 +1,12 @@
-// Mends a *hop*, which is a small jump forward, as when a watch catches up after a bridge.
+// The third stage of a run, which mends its hops. A *hop* is a small jump forward, as when a watch
+// catches up after a bridge.
 part proofs/hops
 
 import ../as_taken { Sample }
 import ../jumps { is_runnable }
 import ../stretch { Point, Stretch, elapsed_ms, fastest, is_effort, is_passed, watch_mm }
 import ../units { Length, max_ms }
+import ./wobbles { HeldRun }
 
 const max_hop_mm = 25_000
 const min_hop_gap_ms = 60_000
@@ -48,17 +50,10 @@ spec fn is_moved_back(samples: [Sample], taken: [Sample], at: Int) -> Bool {
     and taken[at].is_paused == samples[at].is_paused
 }
 
-// These are samples that a file may have, in the order that it has to have them.
-fn is_as_recorded(samples: [Sample]) -> Bool {
-  samples.all(sample => sample.mm >= 0 and sample.dropped_mm == 0)
-    and every at in 1..samples.size { samples[at - 1].ms <= samples[at].ms }
-}
-
-// Takes each mended hop's meters off every sample after it. Give it a whole run, with its wobbles
-// held. Whether a hop is mended can't depend on what follows it, or adding rows to a run could take
-// its best away.
-pub fn mended(samples: [Sample]) -> List<Sample> {
-  require is_as_recorded(samples)
+// Takes each mended hop's meters off every sample after it. Whether a hop is mended can't depend on
+// what follows it, or adding rows to a run could take its best away.
+pub fn mended(run: HeldRun) -> List<Sample> {
+  spec samples = run.unmended()
 
   // The dropped meters add up. A run with no hop to mend is left just as it is.
   claim every at in 0..samples.size { is_moved_back(samples, result, at) }
@@ -80,8 +75,8 @@ pub fn mended(samples: [Sample]) -> List<Sample> {
 
   claim never panics
 
-  is_jump = jumps.find(samples)
-  var taken = copy samples, dropped_mm = 0
+  var taken = run.unmended(), dropped_mm = 0
+  is_jump = jumps.find(taken)
   var calm_ms = 0  // A hop is mended if it begins at this time or later.
   for step in 0..is_jump.size {
     invariant dropped_mm == dropped_before(samples, step)
@@ -91,71 +86,72 @@ pub fn mended(samples: [Sample]) -> List<Sample> {
       if at <= step { is_moved_back(samples, taken, at) } else { taken[at] == samples[at] }
     }
 
-    (from, to) = (samples[step], samples[step + 1])
+    (from, to) = (run.held[step], run.held[step + 1])
     if is_jump[step] {
       is_small = 0 < to.mm - from.mm <= max_hop_mm and not from.is_paused
       if is_small and from.ms >= calm_ms { dropped_mm += to.mm - from.mm }
       calm_ms = to.ms + min_hop_gap_ms
     }
 
-    taken[step + 1] = Sample { ..to, mm: to.mm - dropped_mm, dropped_mm }
+    taken[step + 1] = Sample { ..taken[step + 1], mm: to.mm - dropped_mm, dropped_mm }
   }
 
   taken
 }
 
 // A mended step is no longer a jump. Every other jump still cuts the run, and there's no new one.
-pub proof fn only_mended_hops_stop_being_jumps(samples: [Sample]) {
-  require is_as_recorded(samples)
+pub proof fn only_mended_hops_stop_being_jumps(run: HeldRun) {
+  spec samples = run.unmended()
   claim every step in 0..samples.size - 1 {
-    is_runnable(mended(samples), step, step + 1)
+    is_runnable(mended(run), step, step + 1)
       == (is_runnable(samples, step, step + 1) or is_to_be_mended(samples, step))
   }
 
-  jumps.same_pauses_drift_alike(samples, mended(samples), samples.size - 2)
+  jumps.same_pauses_drift_alike(samples, mended(run), samples.size - 2)
 }
 
 // A point in a mended run is as far along its step as the watch had the runner, so it's never below
 // zero.
-pub proof fn a_point_is_on_the_watch(samples: [Sample], point: Point) {
-  require is_as_recorded(samples), is_passed(mended(samples), point)
+pub proof fn a_point_is_on_the_watch(run: HeldRun, point: Point) {
+  require is_passed(mended(run), point)
 
-  spec shown_mm = watch_mm(mended(samples), point)
+  spec samples = run.unmended()
+  spec shown_mm = watch_mm(mended(run), point)
   claim 0 <= samples[point.step].mm <= shown_mm <= samples[point.step + 1].mm
-  claim shown_mm - samples[point.step].mm == point.mm - mended(samples)[point.step].mm
+  claim shown_mm - samples[point.step].mm == point.mm - mended(run)[point.step].mm
 }
 
 // Adding samples to the end of a run never changes how the earlier ones are taken, so it never
 // makes the best slower or takes it away.
-pub proof fn later_samples_undo_no_mending(samples: [Sample], longer: [Sample], length: Length) {
-  require samples.is_prefix_of(longer), is_as_recorded(longer)
-  claim mended(samples).is_prefix_of(mended(longer))
-  claim if fastest(mended(samples), length) is some(before) {
+pub proof fn later_samples_undo_no_mending(run: HeldRun, longer: HeldRun, length: Length) {
+  require run.held.is_prefix_of(longer.held)
+  claim mended(run).is_prefix_of(mended(longer))
+  claim if fastest(mended(run), length) is some(before) {
     fastest(mended(longer), length) is some(after) and after.ms <= before.ms
   }
 
-  jumps.later_samples_change_no_jump(samples, longer)
-  same_hops_drop_alike(samples, longer, samples.size - 1)
-  stretch.more_running_is_never_slower(mended(longer), samples.size, length)
+  jumps.later_samples_change_no_jump(run.unmended(), longer.unmended())
+  same_hops_drop_alike(run.unmended(), longer.unmended(), run.held.size - 1)
+  stretch.more_running_is_never_slower(mended(longer), run.held.size, length)
 }
 
 // Nobody is worse off for a mended hop: it never makes a best slower, or takes it away.
-pub proof fn mending_never_costs_a_best(samples: [Sample], length: Length) {
-  require is_as_recorded(samples)
+pub proof fn mending_never_costs_a_best(run: HeldRun, length: Length) {
+  spec samples = run.unmended()
   claim if fastest(samples, length) is some(before) {
-    fastest(mended(samples), length) is some(after) and after.ms <= before.ms
+    fastest(mended(run), length) is some(after) and after.ms <= before.ms
   }
 
   if fastest(samples, length) is some(before) {
     // No hop lies within the old best, so both of its ends move alike.
     running_drops_nothing(samples, before.start.step, before.end.step + 1)
     back = dropped_before(samples, before.start.step)
-    prove is_moved_step(samples, mended(samples), before.start.step, back)
-    prove is_moved_step(samples, mended(samples), before.end.step, back)
+    prove is_moved_step(samples, mended(run), before.start.step, back)
+    prove is_moved_step(samples, mended(run), before.end.step, back)
     start = Point { step: before.start.step, mm: before.start.mm - back }
     end = Point { step: before.end.step, mm: before.end.mm - back }
-    only_mended_hops_stop_being_jumps(samples)
-    prove is_effort(mended(samples), length, start, end)
-    moving_back_keeps_the_time(samples, mended(samples), back, before, start, end)
+    only_mended_hops_stop_being_jumps(run)
+    prove is_effort(mended(run), length, start, end)
+    moving_back_keeps_the_time(samples, mended(run), back, before, start, end)
   }
 }

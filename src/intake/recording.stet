@@ -1,4 +1,4 @@
-// What a watch recorded, just as the file has it.
+// The first stage of a run: what its watch recorded, just as the file has it.
 import ../units { Mm, Ms }
 
 pub data Reading {

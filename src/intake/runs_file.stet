@@ -2,10 +2,10 @@
 import csv
 import ../club { Member, Run }
 import ../units { Mm, Ms, Thousandths, decimal_text }
-import ./hops
 import ./names { Name }
 import ./problems { Problem }
 import ./recording { Reading, RecordedMember }
+import ./wobbles { HeldRun }
 
 pub data BadLine { line: Size, problem: Problem }
 
@@ -34,13 +34,20 @@ fn parse_reading(rows: csv.Reader) -> Reading {
   }
 }
 
-// A member as the file is read. Members and runs are both found by their keys.
-type Entry { name: Text, runs: Map<Text, Run> = Map() }
+// A member and a run as the file is read. Both are found by their keys.
+type MemberEntry { name: Text, runs: Map<Text, RunEntry> = Map() }
+type RunEntry { name: Text, held: HeldRun = HeldRun() }
 
-fn add_row(edit entries: Map<Text, Entry>, member_name: Name, run_name: Name, reading: Reading) {
-  edit entry = entries.get_or_insert_by(member_name.key, () => Entry { name: member_name.clean })
-  edit run = entry.runs.get_or_insert_by(run_name.key, () => Run { name: run_name.clean })
-  run.add(reading)
+fn add_row(
+  edit entries: Map<Text, MemberEntry>,
+  member_name: Name,
+  run_name: Name,
+  reading: Reading,
+) {
+  edit entry =
+    entries.get_or_insert_by(member_name.key, () => MemberEntry { name: member_name.clean })
+  edit run = entry.runs.get_or_insert_by(run_name.key, () => RunEntry { name: run_name.clean })
+  run.held.add(reading)
 }
 
 fn decode(bytes: [u8]) -> Str {
@@ -49,8 +56,7 @@ fn decode(bytes: [u8]) -> Str {
   fail BadLine { line: bytes[..at].count(byte => byte == '\n') + 1, problem: :not_utf8 }
 }
 
-// Members and their runs come in the order that the file first names them. All that comes after
-// uses the samples as taken here, with wobbles held and hops mended.
+// Members and their runs come in the order that the file first names them.
 pub fn parse(bytes: [u8]) -> List<Member> {
   var rows = csv.named_reader(decode(bytes), ',')
   rows.rename_columns(name => name.trim().lower_ascii())
@@ -63,7 +69,7 @@ pub fn parse(bytes: [u8]) -> List<Member> {
     fail BadLine { line: rows.line, problem: :unknown_column }
   }
 
-  var entries = Map<Text, Entry>(), member_name = Name(), run_name = Name()
+  var entries = Map<Text, MemberEntry>(), member_name = Name(), run_name = Name()
   while rows.next() {
     {
       member_name.read(cell(rows, "member"))
@@ -76,7 +82,7 @@ pub fn parse(bytes: [u8]) -> List<Member> {
 
   entries.map((_, entry) => Member {
     name: entry.name,
-    runs: entry.runs.map((_, run) => Run { ..run, samples: hops.mended(run.samples) }),
+    runs: entry.runs.map((_, run) => Run(run.name, run.held)),
   })
 }
 

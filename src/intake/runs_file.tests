@@ -11,18 +11,20 @@ import ./recording { RecordedRun }
 
 pub const header = "member,run,seconds,meters,paused\n"
 
+// A run's name, samples and reach.
+type RunContents = (Text, List<Sample>, Int)
+
+fn contents(members: [Member]) -> List<(Text, List<RunContents>)> {
+  members.map(
+    member => (member.name, member.runs.map(run => (run.name, run.samples, run.reach_mm)))
+  )
+}
+
 test "rows are grouped by member and run, however the names are typed" {
   text = header + "Ann,Park,0,0,\nBen,Park,0,0,no\nann ,park,60,200,yes\nAnn,Hill,5,10,\n"
-  expect parse(text) == [
-    Member {
-      name: "Ann",
-      runs: [
-        Run { name: "Park", samples: sampled([(0, 0), (60, 200)], paused: [1]), reach_mm: 200_000 },
-        Run { name: "Hill", samples: sampled([(5, 10)]) },
-      ],
-    },
-    Member { name: "Ben", runs: [Run { name: "Park", samples: sampled([(0, 0)]) }] },
-  ]
+  park: RunContents = ("Park", sampled([(0, 0), (60, 200)], paused: [1]), 200_000)
+  expect contents(parse(text))
+    == [("Ann", [park, ("Hill", sampled([(5, 10)]), 0)]), ("Ben", [("Park", sampled([(0, 0)]), 0)])]
 }
 
 test "columns come in any order, paused is optional, and numbers are rounded" {
@@ -85,7 +87,7 @@ test "a jump is kept, for the search to reject" {
   expect problem_in(each("Ann,Park,10,9000,", "Ann,Park,11,0,")) is none
 }
 
-const quoted_name = "Lee, \"Ann\""
+const quoted_name: Text = "Lee, \"Ann\""
 
 fn file_of(readings: [Reading]) -> Text {
   to_csv([RecordedMember { name: quoted_name, runs: [RecordedRun { name: "Park", readings }] }])
@@ -98,8 +100,7 @@ test "what's written reads back as it's taken, unless it's two outings" (
   readings = [first, second].sorted_by(reading => reading.ms)
   if model.second_outing(readings) is none {
     (samples, reach_mm) = (model.as_taken(readings), model.reach_mm(readings))
-    expect parse(file_of(readings))
-      == [Member { name: quoted_name, runs: [Run { name: "Park", samples, reach_mm }] }]
+    expect contents(parse(file_of(readings))) == [(quoted_name, [("Park", samples, reach_mm)])]
   } else {
     expect parse(file_of(readings)) fails BadLine { line: 3, problem: :another_outing }
   }
