@@ -3,7 +3,7 @@ import ./as_taken { Sample }
 import ./helpers { as_samples, recorded }
 import ./intake/recording { Reading }
 
-// One step of a generated run. Its lengths are multiples of 50 m, so ends often fall on run.
+// One step of a generated run. Its lengths are multiples of 50 m, so ends often fall on samples.
 pub type Move =
   | run(fifties: Few, seconds: MoveSeconds)  // It's a jump if the time is too short.
   | stand(seconds: MoveSeconds)
@@ -23,8 +23,9 @@ pub fn recording_of(moves: [Move]) -> List<Reading> {
     (seconds, meters) = points[step]
     if move is :pause(_) | :run_paused(_, _) { paused.push(step) }
     points.push(match move {
-      :run(fifties, taken) | :run_paused(fifties, taken) => (seconds + taken, meters + fifties * 50)
-      :stand(taken) | :pause(taken) => (seconds + taken, meters)
+      :run(fifties, lasted) | :run_paused(fifties, lasted) =>
+        (seconds + lasted, meters + fifties * 50)
+      :stand(lasted) | :pause(lasted) => (seconds + lasted, meters)
       :slip_back(fifties) => (seconds + 1, max(meters - fifties * 50, 0))
     })
   }
@@ -74,7 +75,7 @@ pub fn with_wobbles(run: [Reading], wobbles: [Wobble]) -> List<Reading> {
   readings
 }
 
-// An extra step after one of a recording's own. It's too fast to be running, and no wobble.
+// An extra step after one of a run's readings. It's too fast to be running, and no wobble.
 pub data Hop { after: u8, meters: HopMeters, takes_a_second: Bool }
 pub type HopMeters = Int where 13 <= it <= 25
 pub type Hops = List<Hop> where it.size <= 3

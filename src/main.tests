@@ -1,9 +1,7 @@
 // Runs the real main, and the real Python, on a simulated machine. The tests here are of what main
 // does when something else fails. Each rule has a file of its own in cases/.
 import server/scenarios { CommandResult, run_command, start_command, write_file }
-import ./club
 import ./laps { FastestLaps, Laps }
-import ./units
 
 pub const runs = """
   member,run,seconds,meters,paused

@@ -1,12 +1,6 @@
 import ../as_taken { Sample }
-import ../generators {
-  HopMeters, Hops, MoveSeconds, Moves, ShortKm, Wobble, Wobbles, recording_of, with_hops,
-  with_wobbles,
-}
-import ../helpers { as_samples, recorded, sampled }
-import ../jumps
+import ../helpers { sampled }
 import ../model
-import ../stretch
 import ./recording { RecordedRun }
 
 pub const header = "member,run,seconds,meters,paused\n"
@@ -48,7 +42,7 @@ test "a wrong header is refused" {
   }
 }
 
-fn problem_in(row: Str) -> Problem? {
+pub fn problem_in(row: Str) -> Problem? {
   _ = parse("{header}Ann,Park,10,50,\n{row}\n") catch BadLine { line: 3, problem } {
     return problem
   }
@@ -71,16 +65,6 @@ test "the limits are as the messages say" {
   expect problem_in("Ann,Park,10000000000.001,60,") == :bad_seconds
   expect problem_in("Ann,Park,20,100000000.001,") == :bad_meters
   expect problem_in("Ann,Park,20,-0.001,") == :bad_meters
-}
-
-test "another outing is over 10 m behind the sample as taken, and over an hour after it" {
-  expect problem_in("Ann,Park,3610.001,39.999,") == :another_outing
-  expect problem_in(each("Ann,Park,3610,0,", "Ann,Park,3610.001,40,", "Ann,Park,99999,60,")) is none
-
-  // The wobble is taken to be at 50 m, and the hour counts from its time.
-  wobbly = "{header}Ann,Park,10,50,\nAnn,Park,20,44,\nBen,Park,0,0,\n"
-  expect parse("{wobbly}Ann,Park,3621,38,\n") fails BadLine { line: 5, problem: :another_outing }
-  expect parse("{wobbly}Ann,Park,3620,38,\n")[0].runs[0].samples.size == 3
 }
 
 test "a jump is kept, for the search to reject" {
@@ -107,100 +91,7 @@ test "what's written reads back as it's taken, unless it's two outings" (
 }
 
 // The samples that a file with just this run is taken to have.
-fn taken(readings: [Reading]) -> List<Sample> { parse(file_of(readings))[0].runs[0].samples }
-
-test "a wobble is the same as standing still for its time" (moves: Moves, wobbles: Wobbles) {
-  run = recording_of(moves)
-  readings = with_wobbles(run, wobbles)
-  standing = wobbles.map(wobble => Wobble {
-    ..wobble,
-    mm: 0,
-    seconds: if wobble.mm > 0 { 0 } else { wobble.seconds },
-  })
-
-  expect taken(readings) == as_samples(with_wobbles(run, standing))
-}
-
-test "the step after a wobble is measured from the distance as taken" {
-  expect taken(recorded([(0, 500), (0, 510), (1, 514)]))
-    == sampled([(0, 500), (0, 500)]) + [Sample { ms: 1000, mm: 500_000, dropped_mm: 14_000 }]
-  expect jumps.find(taken(recorded([(0, 500), (0, 510), (1, 526)]))) == [false, true]
-  expect taken(recorded([(0, 500), (1, 490), (2, 512)])) == sampled([(0, 500), (1, 500), (2, 512)])
-}
-
-test "another outing is refused at its first row, however the two went" (
-  first: Moves,
-  second: Moves,
-  wobbles: Wobbles,
-  extra_ms: u32,
-) {
-  // The first outing ends at least a kilometer ahead of where the second begins.
-  earlier = with_wobbles(recording_of(first), wobbles)
-    .map(reading => Reading { ..reading, mm: reading.mm + 1_150_000 })
-  gap_ms = earlier[earlier.size - 1].ms + 3_600_000 + Int(extra_ms)
-  later = recording_of(second).map(reading => Reading { ..reading, ms: reading.ms + gap_ms })
-  expect taken(earlier + later) fails BadLine { line, problem: :another_outing }
-    and line == earlier.size + 2
-}
-
-test "another row changes no earlier one, and costs no best" (
-  moves: Moves,
-  wobbles: Wobbles,
-  hops: Hops,
-  km: ShortKm,
-) {
-  readings = with_wobbles(with_hops(recording_of(moves), hops), wobbles)
-  for size in 1..readings.size {
-    (before, after) = (taken(readings[..size]), taken(readings[..size + 1]))
-    expect after[..size] == before
-    best = stretch.fastest(before, km * 1_000_000) else continue
-    expect stretch.fastest(after, km * 1_000_000) is some(later) and later.ms <= best.ms
-  }
-}
-
-// A step so short that it's often a wobble, a hop or a jump, or just beside being one. One that
-// waits takes 58 s longer, so that jumps are often about a minute apart.
-data Twitch { ms: TwitchMs, mm: TwitchMm, is_paused: Bool, waits: Bool }
-type TwitchMs = Int where 0 <= it <= 3000
-type TwitchMm = Int where -15_000 <= it <= 30_000
-type Twitches = List<Twitch> where it.size <= 12
-
-test "short steps are taken as the model takes them" (twitches: Twitches) {
-  var readings = List<Reading>(), ms = 0, mm = 0
-  for twitch in twitches {
-    readings.push(Reading { ms, mm, is_paused: twitch.is_paused })
-    ms += twitch.ms + if twitch.waits { 58_000 } else { 0 }
-    mm = max(mm + twitch.mm, 0)
-  }
-
-  readings.push(Reading { ms, mm })
-  expect taken(readings) == model.as_taken(readings)
-}
-
-// A hop of a second, after a minute or more at 4 m/s.
-data Bridge { extra_seconds: MoveSeconds, meters: HopMeters }
-type Bridges = List<Bridge> where it.size <= 20
-
-test "whatever came before, bridges a minute apart cost a race only their own time" (
-  warm_up: Moves,
-  bridges: Bridges,
-) {
-  var readings = recording_of(warm_up), race_mm = 0
-  start = readings[readings.size - 1]
-  var ms = start.ms, mm = start.mm
-  for bridge in bridges {
-    running_ms = (60 + bridge.extra_seconds) * 1000
-    readings.push(Reading { ms: ms + running_ms, mm: mm + 4 * running_ms })
-    ms += running_ms + 1000
-    mm += 4 * running_ms + bridge.meters * 1000
-    readings.push(Reading { ms, mm })
-    race_mm += 4 * running_ms
-  }
-
-  readings.push(Reading { ms: ms + 100_000, mm: mm + 400_000 })
-  race = taken(readings)[warm_up.size..]
-  expect stretch.fastest(race, race_mm + 400_000)?.ms == ms + 100_000 - start.ms
-}
+pub fn taken(readings: [Reading]) -> List<Sample> { parse(file_of(readings))[0].runs[0].samples }
 
 type Who = ann | ben | cy
 data Row { member: Who, run: Who, is_shouted: Bool, reading: Reading }
