@@ -15,21 +15,18 @@
 12. No name in the file can put a control character in any output.
 
 ## Other rules
-- The older function in legacy/whole_laps.py stands as the group's. Its splits are whole kilometers, and it knows nothing of jumps.
-- Times are rounded up to a tenth of a second, and members with the same tenth share a record. A record changes hands whenever its holders differ, even if one only joins another.
+- The older function in legacy/whole_laps.py knows nothing of jumps, and counts its laps from a run's first sample.
+- A record changes hands whenever its holders differ, even if one only joins another.
 - A pause's total includes its steps that are jumps for another reason, and any that come before the stretch or the laps. Going backward takes nothing off it.
 - The step after a wobble may be a jump, since it's measured from the distance as taken. Readings of 500 m and 510 m in one second, and 514 m in the next, are a hop of 14 m in 1 s.
-- A mended hop moves every later sample back, even past another jump, so that jump keeps its true size.
 - A distance that starts again within the hour is one run with a jump in it. The old laps stop counting until the distance passes its earlier high.
 - Standing still just before or after a stretch isn't part of it. That includes a mended hop, even one that takes no time, so such a stretch begins at the reading after it. A stretch may begin or end at the edge of a jump.
 - If a member's stretches are equal to the millisecond, the one that's shown is from the run that's first in the file. Of exactly equal ones in a run, it's the earliest. The same goes for the old laps.
-- Where a stretch began is given as the watch's own distance, rounded down to a meter, and the time since the run's first sample, rounded up to a tenth. Whole laps count from that sample.
+- The distance at which a stretch began is rounded down to a meter.
 - A pause while standing at the old laps' first mark isn't among the pauses that they left out, since it's no part of the effort. A wait there with the timer running is part of the laps.
-- If the old laps crossed jumps, only the first is named. Their pauses are given too, and so is any time that the stretch saves on the laps with those put back.
+- If the old laps crossed a jump, the reason also gives their pauses, and any time that the stretch saves on the laps with those put back.
 - A member with no time either way is left out of that distance's table.
-- A tab or a line break in a name is white space, so it becomes a plain space. An accented letter matches whether it's written as one character or two.
-- Rows of different runs may be mixed.
-- A mistake anywhere in the file refuses all of it, with the line. That includes an unknown column, and a time that goes back within a run.
+- In a name, a tab or a line break is white space and not a control character. An accented letter matches whether it's written as one character or two.
 - Seconds run from 0 to 10,000,000,000 and meters from 0 to 100,000,000, so that interpolation is exact. Both are rounded to three places as they're read.
 - The board's distances are written in lower case, with no sign or space, and are checked before the file is read. `1mi` is headed `1 mi`, and `1000m` is headed `1000 m`.
 - Whether a run is short is decided to the millimeter, so at a distance that isn't whole meters, its two lengths may be printed alike.

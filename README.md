@@ -1,108 +1,115 @@
 # Fastest Stretch of a Run
 
-Replaces a running group's whole-lap personal bests with the fastest stretch starting anywhere, and
-shows which club records change hands. It also prints a record board at real race distances.
+A runner's fastest five kilometers rarely begins exactly at a kilometer mark. This program finds each
+club member's fastest stretch of a distance, wherever it began. It compares that with the group's
+older personal best, which adds up whole kilometer laps and leaves out pauses, and shows which club
+records change hands. It also prints a record board at real race distances.
 
-## Running it
-Build it with `stet build`, which needs Python 3.11 and a C compiler. Keep `tmp/main.foreign`
-beside `tmp/main`, since it has the group's older function (legacy/whole_laps.py) and its Python.
-
-    tmp/main demo --km 5          # compare a made-up club
-    tmp/main sample > runs.csv    # write that club's runs
-    tmp/main compare runs.csv     # compare a file (- is standard input), at 1, 5 and 10 km
-    tmp/main board runs.csv       # rank a file's members at race distances
-
-The first of those prints:
-
-    5 km
-    Member     Laps  Stretch   Change  Stretch began
-    Amara   19:21.6  20:56.2  +1:34.6  0.166 km, 0:38.9 into Town loop
-    Ben     20:23.3  19:40.2  -0:43.1  1.565 km, 8:29.9 into River tempo
-    Chloe   24:47.4  24:47.4   0:00.0  0.007 km, 0:02.7 into Track night
-    Dev     21:38.8  22:18.2  +0:39.4  0.019 km, 0:05.0 into Park 5K
-    Elif    20:26.9  20:25.5  -0:01.4  0.458 km, 2:14.6 into Harbor 10K
-
-    The record changes hands, from Amara (19:21.6) to Ben (19:40.2).
-      Amara: the laps in Town loop left out 1:35.0 of pauses, but another start saves 0:00.4.
-      Ben: another start saves 0:43.1.
-        The winning stretch began at 1.565 km, 8:29.9 into River tempo.
-    Other changes:
-      Dev: the laps in Tunnel route crossed a jump of 420 m in 5 s at 2.304 km.
-      Elif: another start saves 0:01.4.
-
-`--km` takes whole kilometers, and can be repeated. The file has a row for each sample:
+## A first comparison
+Save this as `runs.csv`:
 
     member,run,seconds,meters,paused
     Ann,Park,0,0,no
     Ann,Park,120,500,yes
     Ann,Park,180,500,no
     Ann,Park,300,1000,no
+    Ben,Hill,0,0,no
+    Ben,Hill,160,500,no
+    Ben,Hill,390,1500,no
+    Ben,Hill,550,2000,no
 
-`seconds` is a clock that never pauses, and `meters` is the distance so far. `paused` is optional,
-and `yes` means that the watch was paused until the next sample. Give each outing its own name,
-since all of a member's rows with one name are one run. A file is refused, with the line, if a
-sample is more than 10 m behind its run's previous one and more than an hour after it.
+Then build the program, which needs Python 3.11 and a C compiler, and compare the runs at 1 km:
+
+    stet build
+    tmp/main compare runs.csv --km 1
+
+The second command prints:
+
+    1 km
+    Member    Laps  Stretch   Change  Stretch began
+    Ann     4:00.0   5:00.0  +1:00.0  0.000 km, 0:00.0 into Park
+    Ben     4:35.0   3:50.0  -0:45.0  0.500 km, 2:40.0 into Hill
+
+    The record changes hands, from Ann (4:00.0) to Ben (3:50.0).
+      Ann: the laps in Park left out 1:00.0 of pauses.
+      Ben: another start saves 0:45.0.
+        The winning stretch began at 0.500 km, 2:40.0 into Hill.
+
+Ann paused her watch for a minute, which the laps left out and the stretch counts. Ben's fastest
+kilometer lay across a kilometer mark, so the laps missed it.
+
+`--km` takes whole kilometers, and can be repeated. Without it, the runs are compared at 1, 5 and
+10 km. A file named `-` is standard input. To see a larger club, `tmp/main demo` compares a made-up
+one, and `tmp/main sample` prints that club's file.
+
+Keep `tmp/main.foreign` beside `tmp/main`, since it has the group's older function
+(legacy/whole_laps.py) and its Python.
+
+## The record board
+`board` reads the same file and ranks the same fastest stretches. The old laps play no part.
+
+    tmp/main board runs.csv --distance 1km --distance mile
+
+That prints:
+
+    1 km
+    Place  Member    Time  Per km  Stretch began
+        1  Ben     3:50.0  3:50.0  0.500 km, 2:40.0 into Hill
+        2  Ann     5:00.0  5:00.0  0.000 km, 0:00.0 into Park
+
+    Mile
+    Place  Member    Time  Per km  Stretch began
+        1  Ben     7:05.0  4:24.1  0.000 km, 0:00.0 into Hill
+
+`--distance` can be repeated. It takes `mile`, `half`, `marathon`, or digits joined to `m`, `km` or
+`mi`, as in `800m` or `10mi`. With `m` or `km` there may be up to three decimal places, as in `1.5km`.
+A distance has to be from 400 m to 100,000 km. The default is 400m, 1km, mile, 5km, 10km, half and
+marathon. The shortest comes first, and equal distances get one section, named by the first given.
+
+Times are rounded up to a tenth of a second. Members with the same tenth share a record, and on the
+board they share a place, as in 1, 1, 3, and come in the file's order. `Per km` is the time as shown,
+divided by the distance and rounded up to a tenth.
+
+`--csv` prints only the rankings, for a spreadsheet. Open it with commas as the separator. A name
+that would run as a formula gets an apostrophe in front.
+
+    tmp/main board runs.csv --distance 1km --csv
+
+That prints:
+
+    distance,place,member,seconds,run,start_meters,start_seconds
+    1 km,1,Ben,230.0,Hill,500,160.0
+    1 km,2,Ann,300.0,Park,0,0.0
+
+## The file of runs
+The file is a CSV in UTF-8, with a row for each *sample* that a watch took. `seconds` is a clock that
+never pauses, and `meters` is the distance so far. The column `paused` is optional, and `yes` means
+that the watch was paused until the next sample.
+
+Give each outing its own name, since all of a member's rows with one name are one run. Rows of
+different runs may be mixed.
+
+A mistake anywhere refuses the whole file, and the message gives its line. An unknown column is a
+mistake, and so is a sample that's earlier than its run's previous one. So is one that's more than
+10 m behind the previous one and more than an hour after it, since that looks like another outing.
 
 As a member's or a run's name is read, the invisible U+200B, U+200E, U+200F and U+FEFF are dropped.
 Then each run of white space, no-break spaces included, becomes one plain space, and the name is
 trimmed. If nothing is left, it's refused as blank. In matching names, case is ignored and `’`
-equals `'`. The first spelling is shown, cleaned. Ignoring case has a limit: it makes `Weiß` and
-`Weiss` one member, but leaves `Yılmaz` and `YILMAZ` two.
+equals `'`. The first spelling is shown, cleaned. A control character in a name is printed as `�` in
+every output.
 
 The exit code is 1 for a mistake in the file, 2 for a wrong option, a file that can't be read or a
 missing `main.foreign`, and 3 if the Python raises an error or gives a wrong answer, or output is
 lost. If Python's process dies, as it may when memory runs out, the command panics with 101.
 
-## The record board
-`board` reads and refuses files just as `compare` does, and ranks the same fastest stretches. The old
-laps play no part. For the made-up club, `tmp/main board runs.csv --distance mile --distance 10km`
-prints:
-
-    Mile
-    Place  Member    Time  Per km  Stretch began
-        1  Amara   6:12.0  3:51.2  3.643 km, 15:43.1 into Town loop
-        2  Ben     6:19.0  3:55.5  2.754 km, 13:11.1 into River tempo
-        3  Elif    6:29.0  4:01.8  7.739 km, 32:16.1 into Harbor 10K
-        4  Chloe   6:50.6  4:15.2  0.824 km, 4:44.5 into Track night
-        5  Dev     7:09.6  4:27.0  1.099 km, 4:55.5 into Park 5K
-
-    10 km
-    Place  Member     Time  Per km  Stretch began
-        1  Elif    40:59.4  4:06.0  0.483 km, 2:20.7 into Harbor 10K
-        2  Amara   46:58.6  4:41.9  1.473 km, 6:56.5 into Sunday long
-        3  Ben     47:19.8  4:44.0  0.000 km, 0:00.0 into River tempo
-    Broken runs:
-      Dev: Tunnel route has a jump of 420 m in 5 s at 2.304 km, and its longest part is 7.702 km.
-
-**A GPS error weighs most at short distances.** An error of 20 m is too small to be a jump if it's
-spread over a few seconds, but it's 5% of 400 m and only 0.2% of 10 km. The fastest stretch also
-tends to be the one with the error in it. So check a short record before you publish it.
-
-`--distance` can be repeated. It takes `mile`, `half`, `marathon`, or digits joined to `m`, `km` or
-`mi`, as in `800m` or `10mi`. With `m` or `km` there may be up to three decimal places, as in `1.5km`.
-The limits are 400 m and 100,000 km. The default is 400m, 1km, mile, 5km, 10km, half and marathon.
-The shortest comes first, and equal distances get one section, named by the first given.
-
-Members with the same tenth of a second share a place, as in 1, 1, 3, and come in the file's order.
-`Per km` is the time as shown, divided by the distance and rounded up to a tenth.
-
-Jumps cut a run into *parts*. A run is *broken* at a distance if its forward steps, jumps included,
-add up to at least that distance, but no part is that long. The board lists it even if its member
-has a time from another run. The jump that's named ends the longest part, or begins it if that's the
-run's last. Of equal parts, the first is taken.
-
-`--csv` prints only the rankings, for a spreadsheet. Open it with commas as the separator. A name
-that would run as a formula gets an apostrophe in front. A control character in a name is printed as
-`�`, here and in every other output.
-
-    distance,place,member,seconds,run,start_meters,start_seconds
-    Mile,1,Amara,372.0,Town loop,3643,943.1
-    Mile,2,Ben,379.0,River tempo,2754,791.1
-
 ## What counts as running
+Watches make mistakes, so a run isn't always *taken* just as it was recorded. Small errors are put
+right, and no stretch crosses a large one.
+
 A sample is a *wobble* if it's at most 10 m behind the previous one, or has the same time and is at
-most 10 m ahead. It keeps its time and its `paused`, but is taken to be at the previous sample's
-distance, as that one was taken.
+most 10 m ahead. A wobble is *held*: it keeps its time and its `paused`, but is taken to be at the
+previous sample's distance, as that one was taken.
 
 A *step* runs from one sample to the next. No stretch crosses a *jump*, which is a step that:
 - goes backward, or faster than 12.5 m/s,
@@ -118,7 +125,7 @@ A hop is *mended* unless an earlier jump of that run, mended or not, ended less 
 hop began. The step keeps its time but covers no distance, and every later sample of that run is
 taken to be that many meters further back, so the dropped meters add up. Readings of 500 m, 520 m a
 second later, and then 1,020 m are taken as 500 m, 500 m and 1,000 m. The step is then no jump, and
-a stretch may cross it.
+a stretch may cross it. A later jump keeps its true size, since both of its ends move back.
 
 Any other hop still cuts the run, since hops in a row look like a car. But a hop stays mended
 whatever follows it, so a glitch on the way home can't cost you the race.
@@ -126,19 +133,54 @@ whatever follows it, so a glitch on the way home can't cost you the race.
 Times, laps and lengths use the distances as taken. But where a stretch began and where a jump was
 are printed as the watch's own distance, with wobbles held and nothing dropped for earlier hops.
 
+## Runs that get no time
+A run that seems to go a distance but has no stretch of it is either broken or short. It's listed at
+the end of that distance's section, even if its member has a time from another run. Members, and then
+their runs, come in the file's order.
+
+Jumps cut a run into *parts*. A run is *broken* at a distance if its forward steps, jumps included,
+add up to at least that distance, but no part is that long. Only `board` lists broken runs. The jump
+that's named ends the longest part, or begins it if that's the run's last. Of equal parts, the first
+is taken.
+
+    Broken runs:
+      Dev: Tunnel route has a jump of 420 m in 5 s at 2.304 km, and its longest part is 7.702 km.
+
 A run is *short* at a distance if its highest reading in the file is at least that far past its
-first, but its forward steps as taken, jumps included, add up to less. `compare` and `board` end
-that distance's section with a line for each, even if its member has a time from another run. Both
-lengths are rounded down to a meter. Members, and then their runs, come in the file's order.
+first, but its forward steps as taken, jumps included, add up to less. Both `compare` and `board`
+list short runs, and round the two lengths down to a meter.
 
     Short runs:
       Ann: Race reads 10.010 km, but is 9.996 km without its hops and wobbles.
 
-There are three limits to what the samples can tell:
-- A ride with the watch running looks like fast running, so it can still take a record.
+## Known limits
+The samples can't always tell running from an error. These can give a time that nobody ran, and
+nothing flags them, so **check a record before you publish it,** above all a short one:
+- A ride with the watch running looks like fast running, so it can take a record.
+- The first 50 m of a paused ride count. A runner who covers 350 m in 70 s, pauses and is driven off
+  can get 1:14.0 for 400 m.
+- A GPS error of 20 m is too small to be a jump if it's spread over a few seconds. It's only 0.2% of
+  10 km, but it's 5% of 400 m, and the fastest stretch tends to be the one with the error in it.
+- A lost signal that comes back 520 m ahead after a minute is no jump, and gives 0:46.2 for 400 m.
+- Two outings with one name are joined if the odometer carries on from one to the next. Two runs of
+  5 km a week apart are then ranked at 10 km, with the week in their time.
+
+These can cost a runner a time that they did run:
 - A runner who forgot to resume looks like a paused ride, so no stretch crosses that part.
+- A spike that comes back still cuts the run. If readings a second apart are 4,000 m, 4,020 m and
+  4,008 m, the hop is mended, but the 12 m backward are a jump.
+- A second hop within 60 s of the first cuts the run.
+- A small error at a stop can cut the run. Drifting back more than 10 m in all is a jump, and so is
+  catching up by 12 m at once while still paused.
+- A race that's stopped just past the line can be short once its hops and wobbles are taken off.
+- One missing reading that's written as 0 cuts the run, and the jump that's named may then be at
+  0.000 km, and not where the fault was.
 - A watch that counts in hundredths of a mile, with a row each second, gives no times. Each of its
   steps forward is a hop of 16 m, and they come too close together to be mended.
+
+These can mislead in other ways:
+- One reading that's far too high can list a short jog as a broken marathon.
+- Ignoring case makes `Weiß` and `Weiss` one member, but leaves `Yılmaz` and `YILMAZ` two.
 
 ## What's proved
 These hold for any samples that a file may have and any distance, to the millimeter, taking the pace
@@ -161,8 +203,8 @@ For a best effort:
   name.
 
 For the way that samples are taken:
-- A sample is refused for its place in a run just when it's earlier than the previous one, or more
-  than 10 m behind it and more than an hour later.
+- A sample is refused as not following the previous one just when it's earlier, or more than 10 m
+  behind it and more than an hour later.
 - A wobble is held as above, so it keeps its time, and the step to it is never a jump. Holding
   wobbles changes no other row.
 - A hop is mended as above just when no jump ended less than 60 s before it. The step keeps its
@@ -171,6 +213,7 @@ For the way that samples are taken:
 - Mending keeps each sample's distance on the watch, beside its distance as taken.
 - Mending never makes a best effort slower than if the hops had cut the run, or takes it away. But
   it does shorten the run, so it can cost an old best.
+- A run's samples are its held ones, mended once.
 - A later row never changes how an earlier one was held or mended, or which steps are jumps.
 
 For the comparison:
@@ -195,12 +238,11 @@ For the board:
 - A broken run's part is its longest, or the first of equals, and is shorter than the distance. Its
   jump is a real one that ends that part, or begins it if it's the last.
 
-For short runs:
+For short runs, in both commands:
 - A run is listed as short just when it is, with the length of its forward steps. Each is listed
   once, by member and then by run.
 - A run whose readings reach the distance has a stretch, is broken or is short, and only one of
-  those. Each row is proved to update how far they reach, but that this figure is kept with its run
-  is only tested.
+  those. How far they reach is updated by each row, and kept when the run is mended.
 
 The proofs begin once a row has been read and its run found, and end once the answers are worked
 out. That the printed tables, sentences and CSV show those answers is only tested, down to whether a
@@ -214,21 +256,32 @@ run: they have to be in the recording, and unless they cross a jump, their time 
 timer's, to the millisecond. If not, the command prints no comparison and exits with 3.
 
 ## What's only tested
+These are covered by tests, and by no proof:
 - That the old best is the member's fastest laps, that its time is right where it crosses a jump,
   and that a right answer from Python is never refused.
 - Reading the CSV, including how names are cleaned and matched, which run a row goes to, and a
   refusal's line and message.
-- That each run is handed over for mending once, after its wobbles have been held.
 - The options and the exit codes, including how a distance is read and headed, and the order of the
   board's sections.
 - The wording and layout of the report and the board, including how a time or a distance is written,
   and which value goes in which cell.
 - That a jump is printed at the watch's own distance, and that a stretch which sets off at a hop of
-  no time is placed after it.
+  no time begins after it.
+- That only the board prints the broken runs.
 - The board's CSV, with its quotes and apostrophes.
 - That no name puts a control character in any output.
 
 The way from the CSV to the whole report, Python included, is compared with a slow model on generated
-clubs (src/model.tests), and so are the board and its CSV. The built program is also run on a million
-samples, with and without hops, on runs with wild distances, and on a board of a quarter of a million
-members.
+clubs (src/model.tests and src/cases/drawn.tests), and so are the board and its CSV. The built program
+is also run on a million samples, with and without hops, on runs with wild distances, and on a board
+of a quarter of a million members.
+
+## Finding your way in the code
+- src/club.stet says how a row becomes a run as taken, and src/intake/ has those stages.
+- src/stretch.stet finds the fastest stretch, and src/laps.stet calls the older function.
+- src/report.stet writes the comparison, and src/board.stet writes the board.
+- A module's tests are beside it. src/cases/ has the tests of whole commands, with a file for each
+  rule, and test/ has the scripts that run the built program.
+
+`stet prove --thorough` proves the claims, and `stet test --thorough --scripts` runs all the tests.
+NOTES.md has the rules that must always hold, and the finer ones that this page leaves out.
