@@ -167,7 +167,7 @@ nothing flags them, so **check a record before you publish it,** above all a sho
 
 These can cost a runner a time that they did run:
 - A runner who forgot to resume looks like a paused ride, so no stretch crosses that part.
-- A spike that comes back still cuts the run. If readings a second apart are 4,000 m, 4,020 m and
+- A spike that comes back can cut the run. If readings a second apart are 4,000 m, 4,020 m and
   4,008 m, the hop is mended, but the 12 m backward are a jump.
 - A second hop within 60 s of the first cuts the run.
 - A small error at a stop can cut the run. Drifting back more than 10 m in all is a jump, and so is
@@ -238,7 +238,7 @@ For the board:
 - A broken run's part is its longest, or the first of equals, and is shorter than the distance. Its
   jump is a real one that ends that part, or begins it if it's the last.
 
-For short runs, in both commands:
+For short runs:
 - A run is listed as short just when it is, with the length of its forward steps. Each is listed
   once, by member and then by run.
 - A run whose readings reach the distance has a stretch, is broken or is short, and only one of
@@ -261,13 +261,14 @@ These are covered by tests, and by no proof:
   and that a right answer from Python is never refused.
 - Reading the CSV, including how names are cleaned and matched, which run a row goes to, and a
   refusal's line and message.
+- That each run is handed over for mending under its own name, with all of its rows.
 - The options and the exit codes, including how a distance is read and headed, and the order of the
   board's sections.
 - The wording and layout of the report and the board, including how a time or a distance is written,
   and which value goes in which cell.
 - That a jump is printed at the watch's own distance, and that a stretch which sets off at a hop of
   no time begins after it.
-- That only the board prints the broken runs.
+- That both commands print the short runs, and only the board the broken ones.
 - The board's CSV, with its quotes and apostrophes.
 - That no name puts a control character in any output.
 
